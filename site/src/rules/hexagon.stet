@@ -1,0 +1,62 @@
+// How tiles meet: side to side, and three at a time in a hexagon.
+import ./lattice { Point, are_parallel }
+import ./tile { Index, Tile }
+
+// One side of one tile, which is named by its position in the patch's list.
+pub data Side { tile: Size, index: Index }
+
+pub fn Side.next(self) -> Side { Side { tile: @tile, index: (@index + 1) % 4 } }
+pub fn Side.opposite(self) -> Side { Side { tile: @tile, index: (@index + 2) % 4 } }
+pub fn Side.previous(self) -> Side { Side { tile: @tile, index: (@index + 3) % 4 } }
+
+pub fn Side.start(self, tiles: [Tile]) -> read Point { tiles[@tile].corners[@index] }
+pub fn Side.end(self, tiles: [Tile]) -> read Point { tiles[@tile].corner(@index, 1) }
+
+// Whether these are the two banks of one edge.
+pub fn touches(tiles: [Tile], one: Side, other: Side) -> Bool {
+  one.start(tiles) == other.end(tiles) and one.end(tiles) == other.start(tiles)
+}
+
+// Three tiles, counterclockwise round the hub where they meet. Each is given by its spoke, which is
+// the side of it that starts at the hub.
+pub data Trio { first: Side, second: Side, third: Side }
+
+pub fn Trio.has(self, tile: Int) -> Bool {
+  tile == @first.tile or tile == @second.tile or tile == @third.tile
+}
+
+// Three diamonds form a hexagon when they close up round one corner, with room for no other.
+pub fn is_hexagon(tiles: [Tile], trio: Trio) -> Bool {
+  Trio { first, second, third } = trio
+  first.tile < tiles.size
+    and second.tile < tiles.size
+    and third.tile < tiles.size
+    and first.tile != second.tile
+    and second.tile != third.tile
+    and third.tile != first.tile
+    and touches(tiles, first.previous(), second)
+    and touches(tiles, second.previous(), third)
+    and touches(tiles, third.previous(), first)
+}
+
+// Where a hexagon's tiles lie after a flip. Each slides along the spoke that it doesn't touch.
+pub fn Trio.flipped_tiles(self, tiles: [Tile]) -> (Tile, Tile, Tile) {
+  (slid(tiles, @first, @third), slid(tiles, @second, @first), slid(tiles, @third, @second))
+}
+
+fn slid(tiles: [Tile], side: Side, spoke: Side) -> Tile {
+  claim has_slid(tiles, side, spoke, result)
+
+  tiles[side.tile].moved(spoke.end(tiles).minus(spoke.start(tiles)))
+}
+
+pub spec fn has_slid(tiles: [Tile], side: Side, spoke: Side, tile: Tile) -> Bool {
+  every index: Index {
+    are_parallel(
+      tiles[side.tile].corners[index],
+      tile.corners[index],
+      spoke.start(tiles),
+      spoke.end(tiles),
+    )
+  }
+}

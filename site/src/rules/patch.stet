@@ -1,0 +1,34 @@
+// A patch of tiles, and the flip, which is the only way to change one.
+import ./hexagon { Trio, has_slid, is_hexagon }
+import ./lattice { Point }
+import ./seams { bank, exposure, keeps_outline, outline }
+import ./tile { Tile }
+
+pub type Patch { pub readonly tiles: List<Tile>, as_laid: Frozen<List<Tile>> }
+  // No tile comes, goes or changes shape, so the count of each diamond is fixed.
+  claim @tiles.size == @as_laid.size
+  claim every id in 0..@tiles.size { @tiles[id].shape == @as_laid[id].shape }
+  // No crack opens, and the border stays where it was laid.
+  claim every edge: (Point, Point) { exposure(@tiles, edge) == exposure(@as_laid, edge) }
+
+pub fn Patch.new(tiles: List<Tile>) -> Patch { Patch { tiles, as_laid: Frozen.of(tiles) } }
+
+// Rearranges a hexagon inside its outline.
+pub fn Patch.flip(edit self, trio: Trio) {
+  require is_hexagon(@tiles, trio)
+  claim has_slid(old @tiles, trio.first, trio.third, @tiles[trio.first.tile])
+  claim has_slid(old @tiles, trio.second, trio.first, @tiles[trio.second.tile])
+  claim has_slid(old @tiles, trio.third, trio.second, @tiles[trio.third.tile])
+  claim every id in 0..@tiles.size { trio.has(id) or @tiles[id] == (old @tiles)[id] }
+
+  (first, second, third) = trio.flipped_tiles(@tiles)
+  prove every edge: (Point, Point) {
+    bank(first, edge) + bank(second, edge) + bank(third, edge) == outline(@tiles, trio, edge)
+  } by {
+    keeps_outline(@tiles, trio, first, second, third, edge)
+  }
+
+  @tiles[trio.first.tile] = first
+  @tiles[trio.second.tile] = second
+  @tiles[trio.third.tile] = third
+}
