@@ -1,0 +1,80 @@
+// Finding the tiles and the hexagons beside a tile.
+import ./hexagon { Side, Trio, is_hexagon, touches }
+import ./tile { Tile }
+
+// The sides that lie against this one. In a tiling there's one, or none at the border.
+fn facing(tiles: [Tile], side: Side) -> List<Side> {
+  require side.tile < tiles.size
+  claim every other: Side {
+    result.has(other) == (other.tile < tiles.size and touches(tiles, side, other))
+  }
+
+  var found = List<Side>()
+  for tile in 0..tiles.size {
+    invariant every other: Side {
+      found.has(other) == (other.tile < tile and touches(tiles, side, other))
+    }
+
+    for index in 0..4 {
+      if touches(tiles, side, Side { tile, index }) { found.push(Side { tile, index }) }
+    }
+  }
+
+  found
+}
+
+pub fn across(tiles: [Tile], side: Side) -> Side? { facing(tiles, side).first() }
+
+// The hexagon whose hub is where this side starts.
+pub fn hexagon_at(tiles: [Tile], first: Side) -> Trio? {
+  require first.tile < tiles.size
+  claim if result is some(trio) { trio.first == first and is_hexagon(tiles, trio) }
+  claim if result is none {
+    every trio: Trio { trio.first != first or not is_hexagon(tiles, trio) }
+  }
+
+  seconds = facing(tiles, first.previous())
+  for i, second in seconds {
+    invariant every tried: Trio {
+      not (tried.first == first and seconds[..i].has(tried.second) and is_hexagon(tiles, tried))
+    }
+
+    thirds = facing(tiles, second.previous())
+    for j, third in thirds {
+      invariant every tried: Trio {
+        not (tried.first == first
+          and tried.second == second
+          and thirds[..j].has(tried.third)
+          and is_hexagon(tiles, tried))
+      }
+
+      trio = Trio { first, second, third }
+      if is_hexagon(tiles, trio) { return trio }
+    }
+  }
+
+  none
+}
+
+// The hexagon that has this side inside it, with a hub at either end.
+pub fn hexagon_around(tiles: [Tile], side: Side) -> Trio? {
+  hexagon_at(tiles, side) else hexagon_at(tiles, side.next())
+}
+
+// Every hexagon, once each.
+pub fn hexagons(tiles: [Tile]) -> List<Trio> {
+  sides(tiles)
+    .filter_map(side => hexagon_at(tiles, side))
+    .filter(trio => trio.first.tile < min(trio.second.tile, trio.third.tile))
+}
+
+pub fn sides(tiles: [Tile]) -> List<Side> {
+  List.filled_by(tiles.size * 4, n => Side { tile: n / 4, index: n % 4 })
+}
+
+// Follows a ribbon to the border, and gives the side by which it leaves each tile, from `start` on.
+pub fn ribbon_from(tiles: [Tile], start: Side) -> List<Side> {
+  var exits: List<Side> = [start]
+  while across(tiles, exits[exits.size - 1]) is some(entry) { exits.push(entry.opposite()) }
+  exits
+}
