@@ -1,0 +1,26 @@
+// One attempt at a puzzle.
+import ./patch { Patch }
+import ./run { Move, send }
+import ./star { is_star }
+
+pub type Game { pub readonly patch: Patch, pub readonly moves: List<Move> }
+
+pub fn Game.new(patch: Patch) -> Game { Game { patch, moves: [] } }
+
+pub fn Game.is_won(self) -> Bool { is_star(@patch.tiles) }
+
+// Returns false if the move starts in no hexagon, or the game is over.
+pub fn Game.play(edit self, move: Move) -> Bool {
+  // A run counts once however long it is, and a refused move costs nothing.
+  claim if result { @moves == old @moves + [move] } else { identical(self, old self) }
+  claim if old @is_won() { not result }
+
+  if @is_won() or send(edit @patch, move) is none { return false }
+  @moves.push(move)
+  true
+}
+
+// Par earns three stars, and up to half as many runs again earns two.
+pub fn rating(runs: Int, par: Int) -> Int {
+  if runs <= par { 3 } else if runs <= par + par.ceil_div(2) { 2 } else { 1 }
+}
