@@ -18,10 +18,10 @@ pub fn Vector.toward(self, other: Vector, share: F64) -> Vector {
   @plus(other.minus(self).times(share))
 }
 
-// The first family's edges point up the screen, so that a star stands upright.
+// The first family's edges point down the screen, so that a star stands upright.
 const axes = List.filled_by(5, family => Vector {
-  x: (tau * F64(family) / 5.0).sin(),
-  y: -(tau * F64(family) / 5.0).cos(),
+  x: -(tau * F64(family) / 5.0).sin(),
+  y: (tau * F64(family) / 5.0).cos(),
 })
 
 pub fn axis(family: Family) -> Vector { axes[family] }
