@@ -16,7 +16,7 @@ pub data Puzzle { number: Number, title: Text, grid: Pentagrid, radius: F64, par
 pub fn Puzzle.patch(self) -> Patch { @grid.patch(@radius) }
 
 pub table Chosen | title: Str     | offsets: [Int; 5]       | radius: F64 | par: Int {
-  first_light    | "First Light"  | [27, 47, 30, 48, 48]    | 3.3         | 1
+  first_light    | "First Light"  | [27, 47, 30, 48, 48]    | 3.4         | 1
   two_strays     | "Two Strays"   | [32, 54, 38, 56, 20]    | 3.6         | 2
   crescent       | "Crescent"     | [51, 43, 43, 55, 8]     | 4.0         | 2
   rosette        | "Rosette"      | [60, 60, 60, 60, 60]    | 4.3         | 5

@@ -13,6 +13,7 @@ pub fn Vector.dot(self, other: Vector) -> F64 { @x * other.x + @y * other.y }
 pub fn Vector.cross(self, other: Vector) -> F64 { @x * other.y - @y * other.x }
 pub fn Vector.length(self) -> F64 { @dot(self).sqrt() }
 pub fn Vector.distance(self, other: Vector) -> F64 { @minus(other).length() }
+pub fn Vector.degrees(self) -> F64 { @y.atan2(@x) * 360.0 / tau }
 
 pub fn Vector.toward(self, other: Vector, share: F64) -> Vector {
   @plus(other.minus(self).times(share))

@@ -1,0 +1,54 @@
+// What a player points at: a pearl on each hexagon, and an arrow outside each of its sides.
+import ../rules/hexagon { Trio }
+import ../rules/neighbors { across, hexagons }
+import ../rules/run { Move, moves_from }
+import ../rules/tile { Tile }
+import ../rules/vector { Vector, project }
+
+// These are in tile edges.
+const pearl_reach = 0.8
+const arrow_gap = 0.6
+
+pub data Pearl { trio: Trio, place: Vector, outline: List<Vector> }
+
+pub fn Pearl.new(tiles: [Tile], trio: Trio) -> Pearl {
+  rim = [trio.first, trio.second, trio.third].flat_map(spoke => [spoke.next(), spoke.opposite()])
+  Pearl {
+    trio,
+    place: project(trio.first.start(tiles)),
+    outline: rim.map(side => project(side.start(tiles))),
+  }
+}
+
+pub fn pearls(tiles: [Tile]) -> List<Pearl> { hexagons(tiles).map(trio => Pearl(tiles, trio)) }
+
+pub fn pearl_near(all: [Pearl], place: Vector) -> Pearl? {
+  nearest = try all.min_by(pearl => pearl.place.distance(place))
+  if nearest.place.distance(place) <= pearl_reach { nearest } else { none }
+}
+
+pub data Arrow { move: Move, place: Vector, heading: Vector }
+
+// A hexagon's six arrows, clockwise on the screen.
+pub fn arrows(tiles: [Tile], pearl: Pearl) -> List<Arrow> {
+  moves_from(pearl.trio)
+    .map(move => arrow_for(tiles, move))
+    .sorted_by(arrow => arrow.heading.degrees())
+}
+
+fn arrow_for(tiles: [Tile], move: Move) -> Arrow {
+  entry = across(tiles, move) else panic("a move crosses a spoke")
+  (start, end) = (project(entry.opposite().start(tiles)), project(entry.opposite().end(tiles)))
+  heading = Vector { x: end.y - start.y, y: start.x - end.x }
+  Arrow { move, place: start.toward(end, 0.5).plus(heading.times(arrow_gap)), heading }
+}
+
+pub fn arrow_near(all: [Arrow], place: Vector, reach: F64) -> Arrow? {
+  nearest = try all.min_by(arrow => arrow.place.distance(place))
+  if nearest.place.distance(place) <= reach { nearest } else { none }
+}
+
+// The arrow that a drag from `start` to `end` is heading for.
+pub fn arrow_toward(all: [Arrow], start: Vector, end: Vector) -> Arrow? {
+  all.max_by(arrow => arrow.place.minus(start).dot(end.minus(start)) / arrow.place.distance(start))
+}

@@ -1,0 +1,49 @@
+// What the page tests use to read the picture and to point at it.
+import test_tabs { BrowserTab, css, wait }
+import ./rules/vector { Vector }
+
+pub fn number(text: Str) -> F64 { text.to_float() else panic("that isn't a number") }
+
+pub fn attribute(tab: BrowserTab, selector: Str, name: Str) -> Text {
+  tab.attribute(css(selector), name) else panic("the attribute is missing")
+}
+
+pub fn text(tab: BrowserTab, selector: Str) -> Text { tab.texts(css(selector)).join("|") }
+
+pub fn parse_pair(pair: Str) -> Vector {
+  (x, y) = pair.cut(',')
+  Vector { x: number(x), y: number(y else "") }
+}
+
+// Where a circle or a moved group is drawn.
+pub fn place(tab: BrowserTab, selector: Str) -> Vector {
+  if tab.attribute(css(selector), "transform") is some(transform) {
+    return parse_pair(transform.cut(')').0.replace("translate(", ""))
+  }
+
+  Vector { x: number(attribute(tab, selector, "cx")), y: number(attribute(tab, selector, "cy")) }
+}
+
+pub fn point(tab: BrowserTab, at: Vector) { tab.point_at(css("#board"), at.x, at.y) }
+
+pub fn click(tab: BrowserTab, at: Vector) {
+  point(tab, at)
+  tab.pointer_down()
+  tab.pointer_up()
+}
+
+// In the first puzzle, this pearl is at the tip of the one stray gold diamond.
+pub const tip_pearl = Vector { x: 0.951, y: -0.309 }
+pub const winning_arrow = Vector { x: -0.192, y: -0.757 }
+
+// This run of two flips pulls two more gold diamonds out of place, and then jams.
+pub const west_pearl = Vector { x: -1.539, y: -0.5 }
+pub const harmful_arrow = Vector { x: -0.29, y: 0.725 }
+
+pub fn drag(tab: BrowserTab, from: Vector, to: Vector) {
+  point(tab, from)
+  tab.pointer_down()
+  point(tab, to)
+  tab.pointer_up()
+  wait(3s)
+}

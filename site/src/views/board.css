@@ -1,0 +1,11 @@
+#board {
+  display: block;
+  width: 100%;
+  overflow: visible;
+  touch-action: pinch-zoom;
+  user-select: none;
+  -webkit-user-select: none;
+  -webkit-tap-highlight-color: transparent;
+}
+
+#board.is-pointing { cursor: pointer }

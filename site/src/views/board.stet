@@ -1,0 +1,32 @@
+// The picture that the game is played on.
+import ../rules/vector { Vector }
+import ../state/aim
+import ../state/play
+import ./handles { Arrows, Pearls }
+import ./mosaic { Frame, Mosaic }
+
+pub view Board() {
+  <svg
+    id="board"
+    class.is-pointing={aim.hovered is not none or aim.aimed is not none}
+    viewBox="{-play.extent} {-play.extent} {2.0 * play.extent} {2.0 * play.extent}"
+    role="application"
+    aria-label="Mosaic"
+    on.pointerdown={if event.button == 0 { aim.pointer_down(event.id, place_of(event)) }}
+    on.pointermove={aim.pointer_move(event.id, place_of(event))}
+    on.pointerup={aim.pointer_up(event.id)}
+    on.pointercancel={aim.pointer_lost()}
+    on.pointerleave={aim.pointer_lost()}
+  >
+    <Frame tiles={play.tiles}/>
+    <Mosaic tiles={play.tiles}/>
+    <Pearls/>
+    <Arrows/>
+  </svg>
+}
+
+fn place_of(event: PointerEvent) -> Vector {
+  Vector { x: event.x / event.width - 0.5, y: event.y / event.height - 0.5 }.times(
+    2.0 * play.extent
+  )
+}
