@@ -36,7 +36,7 @@ pub fn click(tab: BrowserTab, at: Vector) {
 pub const tip_pearl = Vector { x: 0.951, y: -0.309 }
 pub const winning_arrow = Vector { x: -0.192, y: -0.757 }
 
-// This run of two flips pulls two more gold diamonds out of place, and then jams.
+// This run of three flips pulls two more gold diamonds out of place on its way to the border.
 pub const west_pearl = Vector { x: -1.539, y: -0.5 }
 pub const harmful_arrow = Vector { x: -0.29, y: 0.725 }
 

@@ -1,7 +1,8 @@
 // What a player points at: a pearl on each hexagon, and an arrow outside each of its sides.
 import ../rules/hexagon { Trio }
 import ../rules/neighbors { across, hexagons }
-import ../rules/run { Move, moves_from }
+import ../rules/patch { Patch }
+import ../rules/run { Move, moves_from, send }
 import ../rules/tile { Tile }
 import ../rules/vector { Vector, project }
 
@@ -27,20 +28,26 @@ pub fn pearl_near(all: [Pearl], place: Vector) -> Pearl? {
   if nearest.place.distance(place) <= pearl_reach { nearest } else { none }
 }
 
-pub data Arrow { move: Move, place: Vector, heading: Vector }
+pub data Arrow { move: Move, place: Vector, heading: Vector, flip_count: Size }
 
 // A hexagon's six arrows, clockwise on the screen.
-pub fn arrows(tiles: [Tile], pearl: Pearl) -> List<Arrow> {
+pub fn arrows(patch: Patch, pearl: Pearl) -> List<Arrow> {
   moves_from(pearl.trio)
-    .map(move => arrow_for(tiles, move))
+    .map(move => arrow_for(patch, move))
     .sorted_by(arrow => arrow.heading.degrees())
 }
 
-fn arrow_for(tiles: [Tile], move: Move) -> Arrow {
+fn arrow_for(patch: Patch, move: Move) -> Arrow {
+  tiles = patch.tiles
   entry = across(tiles, move) else panic("a move crosses a spoke")
   (start, end) = (project(entry.opposite().start(tiles)), project(entry.opposite().end(tiles)))
   heading = Vector { x: end.y - start.y, y: start.x - end.x }
-  Arrow { move, place: start.toward(end, 0.5).plus(heading.times(arrow_gap)), heading }
+  place = start.toward(end, 0.5).plus(heading.times(arrow_gap))
+  Arrow { move, place, heading, flip_count: count_flips(patch, move) }
+}
+
+fn count_flips(take patch: Patch, move: Move) -> Size {
+  send(edit patch, move).map(run => run.flips.size) else 0
 }
 
 pub fn arrow_near(all: [Arrow], place: Vector, reach: F64) -> Arrow? {

@@ -1,4 +1,5 @@
 // Choosing a run: first a pearl, and then one of its arrows.
+import ../picture/ripple { ripple_of }
 import ../picture/targets { Arrow, Pearl }
 import ../rules/vector { Vector }
 import ./play
@@ -14,7 +15,8 @@ pub var chosen: Pearl? = none
 pub var aimed: Arrow? = none
 
 pub live pearls: List<Pearl> = if play.is_won { [] } else { targets.pearls(play.tiles) }
-pub live arrows: List<Arrow> = @chosen.map(pearl => targets.arrows(play.tiles, pearl)) else []
+pub live arrows: List<Arrow> = @chosen.map(pearl => targets.arrows(play.game.patch, pearl)) else []
+pub live preview = if @aimed is some(arrow) { ripple_of(play.game.patch, arrow.move) } else { none }
 
 // Arrows grow with the patch, so that they stay large enough to press.
 pub live arrow_radius = 0.16 + 0.035 * play.extent

@@ -4,6 +4,7 @@ import ../state/aim
 import ../state/play
 import ./handles { Arrows, Pearls }
 import ./mosaic { Frame, Mosaic }
+import ./preview { Preview }
 
 pub view Board() {
   <svg
@@ -21,6 +22,7 @@ pub view Board() {
     <Frame tiles={play.tiles}/>
     <Mosaic tiles={play.tiles}/>
     <Pearls/>
+    if aim.preview is some(ripple) { <Preview ripple={ripple}/> }
     <Arrows/>
   </svg>
 }

@@ -9,5 +9,7 @@
 
 .arrow path { fill: var(--night); stroke: var(--pearl); stroke-width: 0.1; stroke-linejoin: round }
 .arrow.is-aimed path { fill: var(--pearl); stroke: var(--night) }
+.arrow text { fill: var(--pearl); font: 700 10px var(--font-sans); text-anchor: middle }
+.arrow.is-aimed text { fill: var(--night) }
 
 @keyframes appear { from { opacity: 0 } }

@@ -29,6 +29,7 @@ pub view Arrows() {
           d="M1.45,0L.56,.7A.9,.9 0 1 1 .56,-.7Z"
           transform="rotate({arrow.heading.degrees()})"
         />
+        <text y="3.6" transform="scale(0.1)">"{arrow.flip_count}"</text>
       </g>
     }
   </g>

@@ -1,0 +1,42 @@
+// A run laid out flip by flip, to preview it and to play it on the screen.
+import ../rules/hexagon { Trio }
+import ../rules/patch { Patch }
+import ../rules/run { Move, send }
+import ../rules/star { beads, is_star }
+import ../rules/tile { Tile }
+import ../rules/vector { Vector, project }
+import ./targets { Pearl }
+
+// One flip, and the tiles as they lay before it.
+pub data Stage { tiles: List<Tile>, trio: Trio, outline: List<Vector> }
+
+pub fn Stage.middle(self) -> Vector { @outline[0].toward(@outline[3], 0.5) }
+
+// `stop` has the ends of the edge where the run comes to rest.
+pub data Ripple { stages: List<Stage>, after: List<Tile>, stop: List<Vector>, is_jammed: Bool }
+
+pub fn ripple_of(patch: Patch, move: Move) -> Ripple? {
+  var after = copy patch
+  run = try send(edit after, move)
+
+  var replay = copy patch, stages = List<Stage>()
+  for trio in run.flips {
+    stages.push(Stage { tiles: replay.tiles, trio, outline: Pearl(replay.tiles, trio).outline })
+    replay.flip(trio)
+  }
+
+  stop = [run.front.start(after.tiles), run.front.end(after.tiles)].map(project)
+  Ripple { stages, after: after.tiles, stop, is_jammed: run.jam is not none }
+}
+
+pub fn Ripple.summary(self) -> Text {
+  ending = if @is_jammed { "jams" } else { "meets the border" }
+  "{@stages.size.with_noun("flip", "flips")}, then it {ending}. {@effect()}"
+}
+
+fn Ripple.effect(self) -> Text {
+  if is_star(@after) { return "That makes the star!" }
+  change = beads(@after).size - beads(@stages[0].tiles).size
+  if change == 0 { return "The thread keeps as many beads." }
+  "The thread {if change < 0 { "sheds" } else { "gains" }} {change.abs().with_noun("bead", "beads")}."
+}
