@@ -2,6 +2,7 @@
 import ../picture/ripple { ripple_of }
 import ../picture/targets { Arrow, Pearl }
 import ../rules/vector { Vector }
+import ./motion
 import ./play
 
 // A press that strays less than this many tile edges is a tap.
@@ -31,6 +32,9 @@ pub fn clear() {
 pub fn pointer_down(pointer: Int, place: Vector) {
   // A second finger is the start of a pinch.
   if @press is some(press) and press.pointer != pointer { return clear() }
+
+  // The pearls are hidden while a run plays, so a press then only skips to its end.
+  if motion.is_moving { return motion.stop() }
 
   @aimed = arrow_under(place)
   @press = Press { pointer, start: place, is_on_pearl: @aimed is none }

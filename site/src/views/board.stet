@@ -1,7 +1,9 @@
 // The picture that the game is played on.
 import ../rules/vector { Vector }
 import ../state/aim
+import ../state/motion
 import ../state/play
+import ./effects { Splashes }
 import ./handles { Arrows, Pearls }
 import ./mosaic { Frame, Mosaic }
 import ./preview { Preview }
@@ -20,8 +22,9 @@ pub view Board() {
     on.pointerleave={aim.pointer_lost()}
   >
     <Frame tiles={play.tiles}/>
-    <Mosaic tiles={play.tiles}/>
-    <Pearls/>
+    <Mosaic/>
+    <Splashes/>
+    if not motion.is_moving { <Pearls/> }
     if aim.preview is some(ripple) { <Preview ripple={ripple}/> }
     <Arrows/>
   </svg>

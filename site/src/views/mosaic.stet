@@ -5,26 +5,36 @@ import ../rules/neighbors { across, sides }
 import ../rules/star { gold_count, is_gold, thread }
 import ../rules/tile { Tile }
 import ../rules/vector { Vector, center, project }
+import ../state/motion
 
-pub view Mosaic(tiles: [Tile]) {
-  live threaded = thread(tiles).map(side => side.tile)
-  live beads = @threaded.filter(id => not is_gold(id))
-  live thread_path = svg.smooth_loop(@threaded.map(id => center(tiles[id])))
+pub view Mosaic() {
+  live threaded = thread(motion.tiles).map(side => side.tile)
+  live beads = @threaded.filter(id => not is_gold(id)).map(id => motion.places[id])
+  live thread_path = svg.smooth_loop(@threaded.map(id => motion.places[id]))
 
   <g class="mosaic">
-    for id in gold_count..tiles.size {
-      <Diamond id={id} tile={tiles[id]} place={center(tiles[id])}/>
-    }
+    <Layer from={gold_count} to={motion.tiles.size}/>
     <path class="thread-shadow" d={@thread_path}/>
     <polygon class="home" points={svg.points(star_outline())}/>
     <path class="thread" d={@thread_path}/>
-    for i, id in @beads key i {
-      <circle class="bead" cx={center(tiles[id]).x} cy={center(tiles[id]).y} r="0.085"/>
-    }
-    for id in 0..gold_count {
-      <Diamond id={id} tile={tiles[id]} place={center(tiles[id])}/>
+    for i, bead in @beads key i { <circle class="bead" cx={bead.x} cy={bead.y} r="0.085"/> }
+    <Layer from={0} to={gold_count}/>
+  </g>
+}
+
+view Layer(from: Int, to: Int) {
+  <g>
+    for id in from..to {
+      <Diamond id={id} tile={motion.tiles[id]} place={motion.places[id]} scale={scale_of(id)}/>
     }
   </g>
+}
+
+// In a flip, gold rises over the other tiles, which shrink to slip past each other.
+fn scale_of(id: Int) -> F64 {
+  trio = motion.flipping else return 1.0
+  if not trio.has(id) { return 1.0 }
+  1.0 + motion.lift * (if is_gold(id) { 0.12 } else { -0.3 })
 }
 
 // A line round the patch's border.
@@ -41,13 +51,14 @@ fn star_outline() -> List<Vector> {
   [0, 1, 2, 3, 4].flat_map(family => Tile(Point {}, family, :fat).corners[1..3].map(project))
 }
 
-pub view Diamond(id: Int, tile: Tile, place: Vector) {
+pub view Diamond(id: Int, tile: Tile, place: Vector, scale: F64 = 1.0) {
   live corners = tile.corners.map(corner => project(corner).minus(center(tile)))
 
   <g
     class="tile {tile.shape.name}"
     class.gold={is_gold(id)}
-    transform="translate({svg.pair(place)})"
+    data-tile={id}
+    transform="translate({svg.pair(place)}) scale({scale})"
   >
     if is_gold(id) {
       <polygon class="face" points={svg.points(@corners)}/>

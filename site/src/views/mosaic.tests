@@ -1,0 +1,69 @@
+import test_tabs { BrowserTab, css, open_tab, wait }
+import ../player {
+  attribute, click, drag, harmful_arrow, parse_pair, place, text, tip_pearl, west_pearl,
+  winning_arrow,
+}
+
+with test_tabs
+
+// The middle of every side of every tile, as it's drawn.
+fn drawn_sides(tab: BrowserTab) -> List<Vector> {
+  var middles = List<Vector>()
+  for id in 0..tab.count(css(".tile")) {
+    at = place(tab, "[data-tile='{id}']")
+    corners = attribute(tab, "[data-tile='{id}'] .face", "points").split(' ').list().map(parse_pair)
+    for i in 0..4 {
+      middles.push(at.plus(corners[i].toward(corners[(i + 1) % 4], 0.5)))
+    }
+  }
+
+  middles
+}
+
+fn drawn_border(tab: BrowserTab) -> List<Vector> {
+  all = drawn_sides(tab)
+  all.filter(side => all.count(other => other.distance(side) < 0.01) != 2)
+}
+
+test "the tiles are drawn with the same border after a run, and no crack" {
+  set_time_limit(120s)
+  tab = open_tab("/")
+  before = drawn_border(tab)
+  expect attribute(tab, ".frame .rim", "d").bytes.count(byte => byte == 'M') == before.size
+  expect tab.count(css(".bead")) == 2
+  drag(tab, west_pearl, harmful_arrow)
+  after = drawn_border(tab)
+  expect after.size == before.size and tab.count(css(".bead")) == 6
+  expect after.all(side => before.any(other => other.distance(side) < 0.01))
+}
+
+test "a gold diamond slides one edge to its place in the star" {
+  tab = open_tab("/")
+  home = Vector { x: 0.769, y: -0.25 }
+  expect place(tab, "[data-tile='3']") == Vector { x: 1.72, y: -0.559 }
+  click(tab, tip_pearl)
+  click(tab, winning_arrow)
+  wait(160ms)
+  expect 0.2 < place(tab, "[data-tile='3']").distance(home) < 0.8
+  wait(1s)
+  expect place(tab, "[data-tile='3']") == home
+}
+
+test "a press during a run skips to its end, and chooses nothing" {
+  tab = open_tab("/")
+  click(tab, west_pearl)
+  click(tab, harmful_arrow)
+  expect tab.count(css(".pearl")) == 0
+  click(tab, tip_pearl)
+  expect tab.count(css(".bead")) == 6
+    and tab.count(css(".arrow")) == 0
+    and text(tab, "#runs") == "1"
+}
+
+test "with reduced motion, a run is over at once" {
+  tab = open_tab("/")
+  tab.set_reduced_motion(true)
+  click(tab, west_pearl)
+  click(tab, harmful_arrow)
+  expect tab.count(css(".bead")) == 6 and tab.count(css(".splash")) == 0
+}
