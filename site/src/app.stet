@@ -1,12 +1,18 @@
-import ./state/aim
 import ./state/play
 import ./views/board { Board }
+import ./views/panel { Controls, Scores, Status }
 
 view Page() {
-  <main>
-    <h1>"Ripples in Rhombus Tiles"</h1>
-    <p>"Runs: " <span id="runs">"{play.runs}"</span></p>
-    <p id="status" role="status">{aim.preview.map(ripple => ripple.summary()) else ""}</p>
-    <div style.width="640px"><Board/></div>
+  <main class="dark">
+    <header>
+      <h1>"Ripples " <span>"in Rhombus Tiles"</span></h1>
+    </header>
+    <div class="table"><Board/></div>
+    <section class="play" aria-labelledby="title">
+      <h2 id="title"><small>"No. {play.puzzle.number}"</small>" {play.puzzle.title}"</h2>
+      <Scores/>
+      <Status/>
+      <Controls/>
+    </section>
   </main>
 }

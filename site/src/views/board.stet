@@ -3,7 +3,7 @@ import ../rules/vector { Vector }
 import ../state/aim
 import ../state/motion
 import ../state/play
-import ./effects { Splashes }
+import ./effects { Radiance, Splashes }
 import ./handles { Arrows, Pearls }
 import ./mosaic { Frame, Mosaic }
 import ./preview { Preview }
@@ -24,6 +24,7 @@ pub view Board() {
     <Frame tiles={play.tiles}/>
     <Mosaic/>
     <Splashes/>
+    if play.shows_star { <Radiance tiles={play.tiles}/> }
     if not motion.is_moving { <Pearls/> }
     if aim.preview is some(ripple) { <Preview ripple={ripple}/> }
     <Arrows/>

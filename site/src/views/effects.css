@@ -10,3 +10,21 @@
 }
 
 @keyframes spread { from { transform: scale(0.3); opacity: 0.85 } }
+
+.radiance polygon {
+  fill: #ffe9a8;
+  fill-opacity: 0;
+  stroke: var(--gold);
+  stroke-width: 0.04;
+  stroke-linejoin: round;
+  animation: wash 1.1s ease-out backwards;
+}
+
+@keyframes wash {
+  from { stroke-opacity: 0 }
+  25% { fill-opacity: 0.75 }
+}
+
+@media (prefers-reduced-motion: reduce) {
+  .radiance polygon { animation: none }
+}

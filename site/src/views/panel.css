@@ -1,0 +1,32 @@
+.scores { display: grid; grid-template-columns: repeat(3, 1fr); gap: 0; margin: 0; text-align: center }
+.scores div + div { border-left: 1px solid var(--hairline) }
+.scores dt { color: var(--mist); font-size: 0.72rem; letter-spacing: 0.1em; text-transform: uppercase }
+.scores dd { margin: 0; font: 2.1rem/1.2 var(--font-heading); font-variant-numeric: lining-nums }
+#beads { color: var(--gold) }
+
+/* Its height is steady, so that the buttons below don't move as the words change. */
+.advice {
+  display: flex;
+  flex-wrap: wrap;
+  align-items: center;
+  align-content: center;
+  justify-content: center;
+  gap: 0.5rem;
+  min-height: 6.25rem;
+  padding: 0.6rem 1rem;
+  border: 1px solid var(--hairline);
+  border-radius: 0.75rem;
+  background: var(--glass);
+  text-align: center;
+}
+
+.advice p { margin: 0; font-size: 0.95rem; text-wrap: balance }
+.advice.is-won { border-color: var(--gold) }
+
+.stars { display: inline-flex; color: #ffffff30 }
+.stars span { display: flex }
+.stars :global(svg) { width: 1.1em; height: 1.1em; fill: currentColor; stroke: none }
+.stars .is-lit { color: var(--gold) }
+
+.controls { display: grid; grid-auto-flow: column; grid-auto-columns: 1fr; gap: 0.4rem }
+.controls button { min-height: 2.6rem; padding-inline: 0; gap: 0.3rem }

@@ -1,0 +1,70 @@
+// The score, the advice and the buttons beside the board.
+import icons { Icon }
+import ../rules/game { rating }
+import ../rules/star { beads }
+import ../state/aim
+import ../state/motion
+import ../state/play
+
+pub view Scores() {
+  <dl class="scores">
+    <div><dt>"Runs"</dt><dd id="runs">"{play.runs}"</dd></div>
+    <div><dt>"Par"</dt><dd id="par">"{play.puzzle.par}"</dd></div>
+    <div><dt>"Beads left"</dt><dd id="beads">"{beads(motion.tiles).size}"</dd></div>
+  </dl>
+}
+
+pub view Status() {
+  <div class="advice" class.is-won={play.shows_star}>
+    if play.shows_star { <Stars count={rating(play.runs, play.puzzle.par)}/> }
+    <p id="status" role="status">{advice()}</p>
+  </div>
+}
+
+fn advice() -> Text {
+  if play.shows_star { return verdict(play.runs, play.puzzle.par) }
+  if aim.preview is some(ripple) { return ripple.summary() }
+  if aim.chosen is not none {
+    return "Now pick an arrow. Its number is how many flips will run along that ribbon."
+  }
+
+  if play.runs > 0 {
+    return "Draw the thread tight. Each bead on it is a tile that keeps two gold diamonds apart."
+  }
+
+  "Bring the five gold diamonds into the dotted star. Press a white pearl to start a run of flips there."
+}
+
+fn verdict(runs: Int, par: Int) -> Text {
+  standing = if runs == par {
+    "right on"
+  } else if runs < par {
+    "{par - runs} under"
+  } else {
+    "{runs - par} over"
+  }
+
+  "A star in {runs.with_noun("run", "runs")}, {standing} par."
+}
+
+pub view Stars(count: Int) {
+  <span class="stars" role="img" aria-label="{count} of 3 stars">
+    for star in 0..3 {
+      <span class.is-lit={star < count}><Icon name={icons.star}/></span>
+    }
+  </span>
+}
+
+pub view Controls() {
+  <div class="controls">
+    <button disabled={not play.history.can_undo()} on.click={play.undo_run()}>
+      <Icon name={icons.undo_2}/>"Undo"
+    </button>
+    <button disabled={not play.history.can_redo()} on.click={play.redo_run()}>
+      <Icon name={icons.redo_2}/>"Redo"
+    </button>
+    <button disabled={play.runs == 0} on.click={play.start_over()}>
+      <Icon name={icons.rotate_ccw}/>"Restart"
+    </button>
+  </div>
+}
