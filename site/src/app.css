@@ -6,6 +6,7 @@ main {
   margin-inline: auto;
   padding: 1rem;
   overflow: clip;
+  background: none;
 }
 
 header { display: flex; align-items: center; justify-content: space-between }
@@ -13,7 +14,7 @@ header { display: flex; align-items: center; justify-content: space-between }
 h1 { color: var(--gold); font-size: 1.9rem; font-weight: 400; line-height: 1 }
 h1 span { display: block; margin-top: 0.3em; color: var(--pearl); font-size: 0.48em; font-style: italic; letter-spacing: 0.02em }
 
-h2 { font-size: 1.4rem; font-weight: 400; text-align: center }
+h2 { font: 1.5rem var(--font-heading); text-align: center }
 h2 small { margin-right: 0.25em; color: var(--mist); font-size: 0.75em }
 
 .table { margin: -1rem }

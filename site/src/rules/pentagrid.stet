@@ -1,6 +1,8 @@
 // De Bruijn's construction. Five families of evenly spaced lines cross each other, and each
 // crossing becomes a diamond of a Penrose tiling. The diamonds along one line are a ribbon.
 import ./lattice { Family, Point }
+import ./hexagon { Side }
+import ./neighbors { across }
 import ./patch { Patch }
 import ./tile { Shape, Tile, second_family }
 import ./vector { Vector, axis, center }
@@ -20,13 +22,26 @@ pub fn Pentagrid.distance_to(self, family: Family, line: Int) -> F64 {
   F64(line) + F64(@offsets[family]) / 100.0
 }
 
-// Lays every tile whose center is within `radius` edges of the middle. The fat ones where two
+// Lays the tiles whose centers are within `radius` edges of the middle. The fat ones where two
 // lines numbered 0 cross come first, in the order of their families.
 pub fn Pentagrid.patch(self, radius: F64) -> Patch {
   farthest_line =
     (radius / magnification).to_int_clamped(0, 100) + @offsets.sum(offset => offset.abs()) / 100 + 1
   all = crossings(farthest_line).sorted_by(crossing => not crossing.is_on_pentagon())
-  Patch(all.map(crossing => @tile_at(crossing)).filter(tile => center(tile).length() <= radius))
+  tiles = all.map(crossing => @tile_at(crossing)).filter(tile => center(tile).length() <= radius)
+  Patch(without_spurs(tiles))
+}
+
+// A tile that hangs on by one side could never flip, and makes the border ragged.
+fn without_spurs(tiles: [Tile]) -> List<Tile> {
+  var kept = List<Tile>()
+  for id, tile in tiles {
+    neighbor_count =
+      [0, 1, 2, 3].count(index => across(tiles, Side { tile: id, index }) is not none)
+    if neighbor_count >= 2 { kept.push(tile) }
+  }
+
+  kept
 }
 
 fn Crossing.is_on_pentagon(self) -> Bool { @shape == :fat and @line == 0 and @second_line == 0 }

@@ -2,11 +2,14 @@
 // lands.
 import ../picture/ripple { Ripple }
 import ../picture/svg
-import ../rules/star { gold_count, thread }
-import ../rules/vector { center }
+import ../rules/star { gold_count }
 
 pub view Preview(ripple: Ripple) {
+  live course =
+    ripple.stages.map(stage => stage.middle()) + [ripple.stop[0].toward(ripple.stop[1], 0.5)]
+
   <g class="preview">
+    <path class="shade" d={bystanders(ripple)}/>
     for i, stage in ripple.stages key i {
       <polygon
         class="stage"
@@ -14,15 +17,22 @@ pub view Preview(ripple: Ripple) {
         style.animation-delay="{i * 130}ms"
       />
     }
-    <path
-      class="next-thread"
-      d={svg.smooth_loop(thread(ripple.after).map(side => center(ripple.after[side.tile])))}
-    />
     for id in 0..gold_count {
       if ripple.after[id] != ripple.stages[0].tiles[id] {
         <polygon class="landing" points={svg.diamond(ripple.after[id])}/>
       }
     }
+    <polyline class="course" points={svg.points(@course)}/>
     <polyline class="stop" points={svg.points(ripple.stop)}/>
   </g>
+}
+
+// A path round every tile that the run leaves alone.
+fn bystanders(ripple: Ripple) -> Text {
+  var path = ""
+  for id, tile in ripple.after {
+    if not ripple.stages.any(stage => stage.trio.has(id)) { path.add("M{svg.diamond(tile)}Z") }
+  }
+
+  path
 }
