@@ -35,5 +35,6 @@ h2 small { margin-right: 0.25em; color: var(--mist); font-size: 0.75em }
   header { grid-row: 2 }
   h1 { font-size: 3rem }
   .play { grid-row: 3; padding-top: 1.1rem; border-top: 1px solid var(--hairline) }
+  .shelf { grid-row: 4 }
   .table { grid-area: 1 / 2 / -1; position: sticky; top: 0; display: grid; align-items: center; height: 100dvh; margin: 0 }
 }

@@ -1,6 +1,8 @@
+import widgets/tooltips
 import ./state/play
 import ./views/board { Board }
 import ./views/panel { Controls, Scores, Status }
+import ./views/shelf { Shelf }
 
 view Page() {
   <main class="dark">
@@ -14,5 +16,7 @@ view Page() {
       <Status/>
       <Controls/>
     </section>
+    <div class="shelf"><Shelf/></div>
+    <tooltips.Tooltips/>
   </main>
 }

@@ -1,9 +1,11 @@
 // How tiles meet: side to side, and three at a time in a hexagon.
+import json { Json }
 import ./lattice { Point, are_parallel }
 import ./tile { Index, Tile }
 
 // One side of one tile, which is named by its position in the patch's list.
 pub data Side { tile: Size, index: Index }
+Side is Json
 
 pub fn Side.next(self) -> Side { Side { tile: @tile, index: (@index + 1) % 4 } }
 pub fn Side.opposite(self) -> Side { Side { tile: @tile, index: (@index + 2) % 4 } }

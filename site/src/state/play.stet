@@ -1,11 +1,13 @@
 // The puzzle that's open, and the game on it.
+import router
 import extra/undo
 import ../picture/ripple { ripple_of }
-import ../puzzles { Puzzle }
+import ../puzzles { Number, Puzzle, last_number }
 import ../rules/game { Game }
 import ../rules/run { Move }
 import ./aim
 import ./motion
+import ./progress
 
 pub var puzzle = Puzzle(1)
 pub var game = Game(Puzzle(1).patch())
@@ -19,13 +21,37 @@ pub live shows_star = @is_won and not motion.is_moving
 // Half the picture's width in tile edges, which leaves room for arrows beyond the border.
 pub live extent = @puzzle.radius + 1.5
 
+task open_first { open(linked_number() else progress.last_opened()) }
+
+fn linked_number() -> Number? { Number.of(try router.query("puzzle")?.to_int()) }
+
+// Takes a puzzle up where it was left, with its runs ready to undo.
+pub fn open(number: Number) {
+  @puzzle = Puzzle(number)
+  @game = Game(@puzzle.patch())
+  @history.clear()
+  for move in progress.moves(number) {
+    if not record(move) { break }
+  }
+
+  after_change()
+  router.replace("?puzzle={number}")
+}
+
+pub fn open_next() { open(@puzzle.number % last_number + 1) }
+
 pub fn send(move: Move) {
-  before = @game
-  ripple = ripple_of(before.patch, move) else return
-  if not @game.play(move) { return }
-  @history.record(before)
+  ripple = ripple_of(@game.patch, move) else return
+  if not record(move) { return }
   after_change()
   motion.show(ripple)
+}
+
+fn record(move: Move) -> Bool {
+  before = @game
+  if not @game.play(move) { return false }
+  @history.record(before)
+  true
 }
 
 pub fn undo_run() {
@@ -47,4 +73,5 @@ pub fn start_over() {
 fn after_change() {
   aim.clear()
   motion.stop()
+  progress.save(@puzzle.number, @game)
 }

@@ -5,12 +5,21 @@ import ../rules/star { beads }
 import ../state/aim
 import ../state/motion
 import ../state/play
+import ../state/progress
 
 pub view Scores() {
+  live best = progress.fewest_runs(play.puzzle.number)
+
   <dl class="scores">
     <div><dt>"Runs"</dt><dd id="runs">"{play.runs}"</dd></div>
     <div><dt>"Par"</dt><dd id="par">"{play.puzzle.par}"</dd></div>
-    <div><dt>"Beads left"</dt><dd id="beads">"{beads(motion.tiles).size}"</dd></div>
+    <div>
+      <dt>"Best"</dt>
+      <dd id="best">
+        if @best is some(runs) { "{runs}" } else { "–" }
+      </dd>
+    </div>
+    <div><dt>"Beads"</dt><dd id="beads">"{beads(motion.tiles).size}"</dd></div>
   </dl>
 }
 
@@ -18,6 +27,11 @@ pub view Status() {
   <div class="advice" class.is-won={play.shows_star}>
     if play.shows_star { <Stars count={rating(play.runs, play.puzzle.par)}/> }
     <p id="status" role="status">{advice()}</p>
+    if play.shows_star {
+      <button id="next" class="primary" autofocus on.click={play.open_next()}>
+        "Next puzzle"<Icon name={icons.arrow_right}/>
+      </button>
+    }
   </div>
 }
 

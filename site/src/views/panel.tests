@@ -5,7 +5,7 @@ import ../player {
 
 with test_tabs
 
-fn scores(tab: BrowserTab) -> Text { text(tab, ".scores dd") }
+fn scores(tab: BrowserTab) -> Text { text(tab, "#runs, #par, #beads") }
 
 expect verdict(4, 5) == "A star in 4 runs, 1 under par."
 expect verdict(8, 5) == "A star in 8 runs, 3 over par."

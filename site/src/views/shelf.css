@@ -1,0 +1,12 @@
+nav {
+  display: grid;
+  grid-template-columns: repeat(6, 1fr);
+  gap: 0.4rem;
+  padding-top: 1.25rem;
+  border-top: 1px solid var(--hairline);
+}
+
+.choice { flex-direction: column; gap: 0.15rem; height: 3.2rem; padding: 0; font-size: 0.62rem }
+.choice b { font: 1.15rem/1.1 var(--font-heading); font-variant-numeric: lining-nums }
+nav .choice[aria-current="true"] { border-color: var(--gold); color: var(--gold) }
+.wild { grid-column: 1 / -1; min-height: 2.6rem }
