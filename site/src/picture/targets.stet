@@ -28,6 +28,12 @@ pub fn pearl_near(all: [Pearl], place: Vector) -> Pearl? {
   if nearest.place.distance(place) <= pearl_reach { nearest } else { none }
 }
 
+// The pearl that a step from `place` leads to. One that's off to the side counts as farther away.
+pub fn pearl_beyond(all: [Pearl], place: Vector, heading: Vector) -> Pearl? {
+  ahead = all.filter(pearl => pearl.place.minus(place).dot(heading) > 0.1)
+  ahead.min_by(pearl => pearl.place.distance(place) + pearl.place.minus(place).cross(heading).abs())
+}
+
 pub data Arrow { move: Move, place: Vector, heading: Vector, flip_count: Size }
 
 // A hexagon's six arrows, clockwise on the screen.

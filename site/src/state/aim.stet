@@ -1,6 +1,7 @@
 // Choosing a run: first a pearl, and then one of its arrows.
 import ../picture/ripple { ripple_of }
 import ../picture/targets { Arrow, Pearl }
+import ../rules/run { Move, moves_from }
 import ../rules/vector { Vector }
 import ./motion
 import ./play
@@ -13,8 +14,12 @@ data Press { pointer: Int, start: Vector, is_on_pearl: Bool }
 var press: Press? = none
 pub var hovered: Pearl? = none
 pub var chosen: Pearl? = none
-pub var aimed: Arrow? = none
 
+// The pointer aims for as long as it's on an arrow. An arrow that's pinned stays aimed without it.
+pub var pointed: Arrow? = none
+var pinned: Arrow? = none
+
+pub live aimed = @pointed else @pinned
 pub live pearls: List<Pearl> = if play.is_won { [] } else { targets.pearls(play.tiles) }
 pub live arrows: List<Arrow> = @chosen.map(pearl => targets.arrows(play.game.patch, pearl)) else []
 pub live preview = if @aimed is some(arrow) { ripple_of(play.game.patch, arrow.move) } else { none }
@@ -26,7 +31,22 @@ pub fn clear() {
   @press = none
   @hovered = none
   @chosen = none
-  @aimed = none
+  @pointed = none
+  @pinned = none
+}
+
+pub fn hover(pearl: Pearl) {
+  clear()
+  motion.stop()
+  @hovered = pearl
+}
+
+// Chooses the pearl that this move starts from, and aims its arrow.
+pub fn pin(move: Move) {
+  clear()
+  motion.stop()
+  @chosen = @pearls.first_where(pearl => moves_from(pearl.trio).has(move))
+  @pinned = @arrows.first_where(arrow => arrow.move == move)
 }
 
 pub fn pointer_down(pointer: Int, place: Vector) {
@@ -36,33 +56,40 @@ pub fn pointer_down(pointer: Int, place: Vector) {
   // The pearls are hidden while a run plays, so a press then only skips to its end.
   if motion.is_moving { return motion.stop() }
 
-  @aimed = arrow_under(place)
-  @press = Press { pointer, start: place, is_on_pearl: @aimed is none }
+  @pointed = arrow_under(place)
+  @press = Press { pointer, start: place, is_on_pearl: @pointed is none }
   @hovered = none
-  if @aimed is none { @chosen = targets.pearl_near(@pearls, place) }
+  if @pointed is not none { return }
+  pearl = targets.pearl_near(@pearls, place)
+  if pearl != @chosen { @pinned = none }
+  @chosen = pearl
 }
 
 pub fn pointer_move(pointer: Int, place: Vector) {
   if @press is some(press) {
     if press.pointer != pointer { return }
-    @aimed = if press.is_on_pearl { dragged_arrow(press.start, place) } else { arrow_under(place) }
+    @pointed = if press.is_on_pearl {
+      dragged_arrow(press.start, place)
+    } else {
+      arrow_under(place)
+    }
   } else {
-    @aimed = arrow_under(place)
-    @hovered = if @aimed is none { targets.pearl_near(@pearls, place) } else { none }
+    @pointed = arrow_under(place)
+    @hovered = if @pointed is none { targets.pearl_near(@pearls, place) } else { none }
   }
 }
 
 pub fn pointer_up(pointer: Int) {
   if @press?.pointer != pointer { return }
   @press = none
-  if @aimed?.move is some(move) { play.send(move) }
+  if @pointed?.move is some(move) { play.send(move) }
 }
 
 // The pointer has left the picture, or the browser has taken it over.
 pub fn pointer_lost() {
   @press = none
   @hovered = none
-  @aimed = none
+  @pointed = none
 }
 
 fn arrow_under(place: Vector) -> Arrow? { targets.arrow_near(@arrows, place, @arrow_radius * 1.5) }

@@ -9,3 +9,5 @@
 }
 
 #board.is-pointing { cursor: pointer }
+#board:focus { outline: none }
+#board:focus-visible { outline: 1px solid var(--mist); outline-offset: -0.75rem; border-radius: 2rem }

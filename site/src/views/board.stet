@@ -1,6 +1,7 @@
 // The picture that the game is played on.
 import ../rules/vector { Vector }
 import ../state/aim
+import ../state/keyboard
 import ../state/motion
 import ../state/play
 import ./effects { Radiance, Splashes }
@@ -11,10 +12,12 @@ import ./preview { Preview }
 pub view Board() {
   <svg
     id="board"
-    class.is-pointing={aim.hovered is not none or aim.aimed is not none}
+    class.is-pointing={aim.hovered is not none or aim.pointed is not none}
     viewBox="{-play.extent} {-play.extent} {2.0 * play.extent} {2.0 * play.extent}"
     role="application"
-    aria-label="Mosaic"
+    aria-label="Mosaic. Use the arrow keys and Enter to choose a pearl, and then an arrow."
+    tabindex="0"
+    on.keydown={keyboard.press(event)}
     on.pointerdown={if event.button == 0 { aim.pointer_down(event.id, place_of(event)) }}
     on.pointermove={aim.pointer_move(event.id, place_of(event))}
     on.pointerup={aim.pointer_up(event.id)}

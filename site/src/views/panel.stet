@@ -28,11 +28,16 @@ pub view Status() {
     if play.shows_star { <Stars count={rating(play.runs, play.puzzle.par)}/> }
     <p id="status" role="status">{advice()}</p>
     if play.shows_star {
-      <button id="next" class="primary" autofocus on.click={play.open_next()}>
+      <button id="next" class="primary" autofocus on.click={go_on()}>
         "Next puzzle"<Icon name={icons.arrow_right}/>
       </button>
     }
   </div>
+}
+
+fn go_on() {
+  play.open_next()
+  Window.focus("board")
 }
 
 fn advice() -> Text {
