@@ -1,3 +1,4 @@
+import widgets/toasts
 import widgets/tooltips
 import ./state/play
 import ./views/board { Board }
@@ -18,5 +19,6 @@ view Page() {
     </section>
     <div class="shelf"><Shelf/></div>
     <tooltips.Tooltips/>
+    <toasts.ToastList/>
   </main>
 }

@@ -3,6 +3,7 @@ import icons { Icon }
 import ../rules/game { rating }
 import ../rules/star { beads }
 import ../state/aim
+import ../state/hints
 import ../state/motion
 import ../state/play
 import ../state/progress
@@ -84,6 +85,13 @@ pub view Controls() {
     </button>
     <button disabled={play.runs == 0} on.click={play.start_over()}>
       <Icon name={icons.rotate_ccw}/>"Restart"
+    </button>
+    <button disabled={play.is_won} aria-busy={hints.ask.running} on.click={hints.ask()}>
+      if hints.is_shown {
+        <Icon name={icons.play}/>"Play it"
+      } else {
+        <Icon name={icons.lightbulb}/>"Hint"
+      }
     </button>
   </div>
 }

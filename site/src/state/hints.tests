@@ -1,0 +1,49 @@
+import test_tabs { BrowserTab, css, open_tab, wait }
+import ../player { drag, harmful_arrow, point, text, west_pearl }
+import ../rules/vector { Vector }
+
+with test_tabs
+
+fn follow_hints(tab: BrowserTab) {
+  while tab.is_enabled("Hint") {
+    tab.click("Hint")
+    wait(100ms)
+    tab.click("Play it")
+  }
+
+  wait(3s)
+}
+
+test "following the hints makes par" {
+  set_time_limit(120s)
+  tab = open_tab("/?puzzle=4")
+  follow_hints(tab)
+  expect text(tab, "#status") == "A star in 5 runs, right on par."
+}
+
+test "hints find a new way when the player strays from the last one" {
+  tab = open_tab("/")
+  tab.click("Hint")
+  wait(100ms)
+  drag(tab, west_pearl, harmful_arrow)
+  expect text(tab, "#beads") == "6"
+  follow_hints(tab)
+  expect text(tab, "#beads") == "0"
+}
+
+test "a hint costs no run, and stays while the pointer wanders" {
+  tab = open_tab("/")
+  tab.click("Hint")
+  wait(100ms)
+  point(tab, Vector { x: -4.0, y: -4.0 })
+  expect text(tab, "#status").ends_with("That makes the star!") and text(tab, "#runs") == "0"
+}
+
+test "one puzzle's hint is never given for another" {
+  tab = open_tab("/")
+  tab.click("Hint")
+  wait(100ms)
+  tab.click(css("#puzzle-2"))
+  follow_hints(tab)
+  expect text(tab, "#status") == "A star in 2 runs, right on par."
+}
