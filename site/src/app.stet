@@ -4,11 +4,13 @@ import ./state/play
 import ./views/board { Board }
 import ./views/panel { Controls, Scores, Status }
 import ./views/shelf { Shelf }
+import ./views/toolbar { Toolbar }
 
 view Page() {
   <main class="dark">
     <header>
       <h1>"Ripples " <span>"in Rhombus Tiles"</span></h1>
+      <Toolbar/>
     </header>
     <div class="table"><Board/></div>
     <section class="play" aria-labelledby="title">

@@ -2,6 +2,7 @@
 // can be cut short at any moment.
 import ../picture/ripple { Ripple, Stage }
 import ../rules/vector { center }
+import ./chimes
 import ./play
 
 const flip_ms = 300.0
@@ -35,10 +36,11 @@ pub action show(ripple: Ripple) {
   restart if running
 
   reset()
-  if Window.matches_media("(prefers-reduced-motion: reduce)") { return }
+  if Window.matches_media("(prefers-reduced-motion: reduce)") { return chimes.ring(0) }
   @stages = ripple.stages
   @run_number += 1
   while @is_moving {
+    chimes.ring(@stage_number)
     start = await Window.next_frame()
     while @progress < 1.0 {
       now = await Window.next_frame()

@@ -6,6 +6,8 @@ import ../rules/star { gold_count, is_gold, thread }
 import ../rules/tile { Tile }
 import ../rules/vector { Vector, center, project }
 import ../state/motion
+import ../state/settings
+import ./ribbons { Ribbons }
 
 pub view Mosaic() {
   live threaded = thread(motion.tiles).map(side => side.tile)
@@ -72,6 +74,7 @@ pub view Diamond(id: Int, tile: Tile, place: Vector, scale: F64 = 1.0) {
       />
     }
     <polygon class="bevel" points={svg.points(@corners.map(corner => corner.times(0.84)))}/>
+    if settings.shows_ribbons { <Ribbons tile={tile}/> }
   </g>
 }
 
