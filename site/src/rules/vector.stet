@@ -15,6 +15,11 @@ pub fn Vector.length(self) -> F64 { @dot(self).sqrt() }
 pub fn Vector.distance(self, other: Vector) -> F64 { @minus(other).length() }
 pub fn Vector.degrees(self) -> F64 { @y.atan2(@x) * 360.0 / tau }
 
+pub fn Vector.turned(self, turns: F64) -> Vector {
+  (sine, cosine) = ((turns * tau).sin(), (turns * tau).cos())
+  Vector { x: @x * cosine - @y * sine, y: @x * sine + @y * cosine }
+}
+
 pub fn Vector.toward(self, other: Vector, share: F64) -> Vector {
   @plus(other.minus(self).times(share))
 }

@@ -1,11 +1,11 @@
 // Plays a run on the screen, a flip at a time. The game has already made the whole move, so this
 // can be cut short at any moment.
 import ../picture/ripple { Ripple, Stage }
-import ../rules/vector { center }
+import ../rules/vector { Vector, center }
 import ./chimes
 import ./play
 
-const flip_ms = 300.0
+const flip_ms = 340.0
 
 var stages: List<Stage> = []
 var stage_number = 0
@@ -16,18 +16,23 @@ var progress = 0.0
 // This tells one run's rings from the next one's.
 pub var run_number = 0
 
-pub live flipping = @stages.get(@stage_number)?.trio
-pub live is_moving = @flipping is not none
-pub live tiles = @stages.get(@stage_number)?.tiles else play.tiles
+pub live stage = @stages.get(@stage_number)
+pub live is_moving = @stage is not none
+pub live tiles = @stage?.tiles else play.tiles
 
-live starts = @tiles.map(center)
-live ends = (@stages.get(@stage_number + 1)?.tiles else play.tiles).map(center)
-live eased = @progress * @progress * (3.0 - 2.0 * @progress)
+// Half a turn takes a hexagon's tiles just where a flip does, and keeps them together on the way.
+pub live eased = @progress * @progress * (3.0 - 2.0 * @progress)
 
-pub live places = List.filled_by(@starts.size, id => @starts[id].toward(@ends[id], @eased))
+pub fn is_turning(tile: Int) -> Bool { @stage is some(stage) and stage.trio.has(tile) }
 
-// How high the flipping tiles are lifted, which is 1 halfway through.
-pub live lift = 4.0 * @progress * (1.0 - @progress)
+pub fn place(tile: Int) -> Vector {
+  at_rest = center(@tiles[tile])
+  if @stage is some(stage) and stage.trio.has(tile) {
+    return stage.middle().plus(at_rest.minus(stage.middle()).turned(@eased / 2.0))
+  }
+
+  at_rest
+}
 
 // The middle of each hexagon that has begun to flip.
 pub live splashes = @stages[..min(@stage_number + 1, @stages.size)].map(stage => stage.middle())

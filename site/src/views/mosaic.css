@@ -1,9 +1,4 @@
-.face { stroke: var(--grout); stroke-width: 0.045; stroke-linejoin: round }
-.bevel { fill: #fff; fill-opacity: 0.03; stroke: #fff; stroke-opacity: 0.13; stroke-width: 0.014 }
-
-.gold .face { fill: #dc9c22 }
-.gold .facet { fill: #ffd766 }
-.gold .bevel { stroke-opacity: 0.5 }
+.bed { fill: #bff3f5 }
 
 .thread { fill: none; stroke: var(--gold); stroke-width: 0.05 }
 .thread-shadow { fill: none; stroke: var(--grout); stroke-opacity: 0.55; stroke-width: 0.12 }
@@ -11,7 +6,7 @@
 .home {
   fill: none;
   stroke: var(--gold);
-  stroke-width: 0.045;
+  stroke-width: 0.06;
   stroke-dasharray: 0 0.125;
   stroke-linecap: round;
 }

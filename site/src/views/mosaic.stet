@@ -4,17 +4,17 @@ import ../rules/lattice { Point }
 import ../rules/neighbors { across, sides }
 import ../rules/star { gold_count, is_gold, thread }
 import ../rules/tile { Tile }
-import ../rules/vector { Vector, center, project }
+import ../rules/vector { Vector, project }
 import ../state/motion
-import ../state/settings
-import ./ribbons { Ribbons }
+import ./diamond { Diamond }
 
 pub view Mosaic() {
   live threaded = thread(motion.tiles).map(side => side.tile)
-  live beads = @threaded.filter(id => not is_gold(id)).map(id => motion.places[id])
-  live thread_path = svg.smooth_loop(@threaded.map(id => motion.places[id]))
+  live beads = @threaded.filter(id => not is_gold(id)).map(id => motion.place(id))
+  live thread_path = svg.smooth_loop(@threaded.map(id => motion.place(id)))
 
   <g class="mosaic">
+    if motion.stage is some(stage) { <polygon class="bed" points={svg.points(stage.outline)}/> }
     <Layer from={gold_count} to={motion.tiles.size}/>
     <path class="thread-shadow" d={@thread_path}/>
     <polygon class="home" points={svg.points(star_outline())}/>
@@ -24,19 +24,22 @@ pub view Mosaic() {
   </g>
 }
 
+// The tiles with these ids. Any that are turning go on top.
 view Layer(from: Int, to: Int) {
   <g>
     for id in from..to {
-      <Diamond id={id} tile={motion.tiles[id]} place={motion.places[id]} scale={scale_of(id)}/>
+      if not motion.is_turning(id) { <Diamond id={id} tile={motion.tiles[id]}/> }
+    }
+    if motion.stage is some(stage) {
+      <g transform="rotate({180.0 * motion.eased} {svg.pair(stage.middle())})">
+        for id in [stage.trio.first.tile, stage.trio.second.tile, stage.trio.third.tile] {
+          if from <= id < to {
+            <Diamond id={id} tile={stage.tiles[id]} turned={motion.eased}/>
+          }
+        }
+      </g>
     }
   </g>
-}
-
-// In a flip, gold rises over the other tiles, which shrink to slip past each other.
-fn scale_of(id: Int) -> F64 {
-  trio = motion.flipping else return 1.0
-  if not trio.has(id) { return 1.0 }
-  1.0 + motion.lift * (if is_gold(id) { 0.12 } else { -0.3 })
 }
 
 // A line round the patch's border.
@@ -51,40 +54,4 @@ pub view Frame(tiles: [Tile]) {
 // A corner's coordinates count lines of the grid, so the gold tips can only meet in the middle.
 fn star_outline() -> List<Vector> {
   [0, 1, 2, 3, 4].flat_map(family => Tile(Point {}, family, :fat).corners[1..3].map(project))
-}
-
-pub view Diamond(id: Int, tile: Tile, place: Vector, scale: F64 = 1.0) {
-  live corners = tile.corners.map(corner => project(corner).minus(center(tile)))
-
-  <g
-    class="tile {tile.shape.name}"
-    class.gold={is_gold(id)}
-    data-tile={id}
-    transform="translate({svg.pair(place)}) scale({scale})"
-  >
-    if is_gold(id) {
-      <polygon class="face" points={svg.points(@corners)}/>
-      <polygon class="facet" points={svg.points(@corners[..3].map(corner => corner.times(0.955)))}/>
-    } else {
-      (hue, saturation, lightness) = glaze(id, tile)
-      <polygon
-        class="face"
-        points={svg.points(@corners)}
-        fill="hsl({hue} {saturation}% {lightness}%)"
-      />
-    }
-    <polygon class="bevel" points={svg.points(@corners.map(corner => corner.times(0.84)))}/>
-    if settings.shows_ribbons { <Ribbons tile={tile}/> }
-  </g>
-}
-
-// Each direction has its own shade, so that a hexagon looks like a cube, and each tile differs a
-// little, as if it were glazed by hand.
-fn glaze(id: Int, tile: Tile) -> (Int, Int, Int) {
-  shade = tile.family * 2 % 5
-  speckle = id * 7 % 5
-  match tile.shape {
-    :fat => (226 - shade * 4 + speckle, 58, 25 + shade * 5 + speckle / 2)
-    :thin => (188 - shade * 3 + speckle, 48, 33 + shade * 4 + speckle / 2)
-  }
 }

@@ -1,6 +1,6 @@
 import test_tabs { BrowserTab, css, open_tab, wait }
 import ../player {
-  attribute, click, drag, harmful_arrow, parse_pair, place, text, tip_pearl, west_pearl,
+  attribute, click, drag, harmful_arrow, number, parse_pair, place, text, tip_pearl, west_pearl,
   winning_arrow,
 }
 
@@ -37,14 +37,15 @@ test "the tiles are drawn with the same border after a run, and no crack" {
   expect after.all(side => before.any(other => other.distance(side) < 0.01))
 }
 
-test "a gold diamond slides one edge to its place in the star" {
+test "a gold diamond turns with its hexagon to its place in the star" {
   tab = open_tab("/")
   home = Vector { x: 0.769, y: -0.25 }
   expect place(tab, "[data-tile='3']") == Vector { x: 1.72, y: -0.559 }
   click(tab, tip_pearl)
   click(tab, winning_arrow)
   wait(160ms)
-  expect 0.2 < place(tab, "[data-tile='3']").distance(home) < 0.8
+  (angle, middle) = attribute(tab, "g:has(> [data-tile='3'])", "transform").cut(' ')
+  expect 30.0 < number(angle.replace("rotate(", "")) < 150.0 and middle == "1.245,-0.405)"
   wait(1s)
   expect place(tab, "[data-tile='3']") == home
 }
