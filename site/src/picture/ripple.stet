@@ -2,9 +2,9 @@
 import ../rules/hexagon { Trio }
 import ../rules/patch { Patch }
 import ../rules/run { Move, send }
-import ../rules/star { beads, is_star }
+import ../rules/star { beads, is_star, thread }
 import ../rules/tile { Tile }
-import ../rules/vector { Vector, project }
+import ../rules/vector { Vector, center, project }
 import ./targets { Pearl }
 
 // One flip, and the tiles as they lay before it.
@@ -37,6 +37,19 @@ pub fn Ripple.summary(self) -> Text {
 fn Ripple.effect(self) -> Text {
   if is_star(@after) { return "That makes the star!" }
   change = beads(@after).size - beads(@stages[0].tiles).size
-  if change == 0 { return "The thread keeps as many beads." }
+  if change == 0 { return "The thread {@change_in_slack()}." }
   "The thread {if change < 0 { "sheds" } else { "gains" }} {change.abs().with_noun("bead", "beads")}."
+}
+
+fn Ripple.change_in_slack(self) -> Str {
+  growth = area_in_thread(@after) - area_in_thread(@stages[0].tiles)
+  if growth.abs() < 0.001 { return "gets no tighter" }
+  if growth < 0.0 { "draws in" } else { "bulges out" }
+}
+
+fn area_in_thread(tiles: [Tile]) -> F64 {
+  places = thread(tiles).map(side => center(tiles[side.tile]))
+  var doubled = 0.0
+  for i, place in places { doubled += place.cross(places[(i + 1) % places.size]) }
+  doubled.abs() / 2.0
 }

@@ -2,7 +2,7 @@
 // lands.
 import ../picture/ripple { Ripple }
 import ../picture/svg
-import ../rules/star { gold_count }
+import ../rules/star { gold_count, is_gold }
 
 pub view Preview(ripple: Ripple) {
   live course =
@@ -27,10 +27,11 @@ pub view Preview(ripple: Ripple) {
   </g>
 }
 
-// A path round every tile that the run leaves alone.
+// A path round every tile that the run leaves alone, apart from the gold.
 fn bystanders(ripple: Ripple) -> Text {
   var path = ""
   for id, tile in ripple.after {
+    if is_gold(id) { continue }
     if not ripple.stages.any(stage => stage.trio.has(id)) { path.add("M{svg.diamond(tile)}Z") }
   }
 

@@ -31,6 +31,6 @@ test "the preview says when a run leaves the thread as it is" {
   tab = open_tab("/")
   click(tab, Vector { x: -1.902, y: 0.0 })
   point(tab, Vector { x: -3.269, y: -0.757 })
-  expect text(tab, "#status") == "1 flip, then it meets the border. The thread keeps as many beads."
+  expect text(tab, "#status") == "1 flip, then it meets the border. The thread gets no tighter."
   expect tab.count(css(".landing")) == 0
 }
