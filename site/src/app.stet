@@ -1,5 +1,7 @@
 import widgets/toasts
 import widgets/tooltips
+import ./state/commands
+import ./views/help { Help }
 import ./state/play
 import ./views/board { Board }
 import ./views/panel { Controls, Scores, Status }
@@ -7,7 +9,7 @@ import ./views/shelf { Shelf }
 import ./views/toolbar { Toolbar }
 
 view Page() {
-  <main class="dark">
+  <main class="dark" on.keydown={commands.press(event)}>
     <header>
       <h1>"Ripples " <span>"in Rhombus Tiles"</span></h1>
       <Toolbar/>
@@ -20,6 +22,7 @@ view Page() {
       <Controls/>
     </section>
     <div class="shelf"><Shelf/></div>
+    if commands.shows_help { <Help/> }
     <tooltips.Tooltips/>
     <toasts.ToastList/>
   </main>

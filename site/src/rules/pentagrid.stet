@@ -22,6 +22,10 @@ pub fn Pentagrid.distance_to(self, family: Family, line: Int) -> F64 {
   F64(line) + F64(@offsets[family]) / 100.0
 }
 
+pub fn Pentagrid.pentagon_corner(self, family: Family) -> Vector {
+  @place_of(Crossing { family, shape: :fat, line: 0, second_line: 0 })
+}
+
 // Lays the tiles whose centers are within `radius` edges of the middle. The fat ones where two
 // lines numbered 0 cross come first, in the order of their families.
 pub fn Pentagrid.patch(self, radius: F64) -> Patch {

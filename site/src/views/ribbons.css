@@ -4,3 +4,5 @@
 .ribbon[data-family="2"] { stroke: #d9a8ff }
 .ribbon[data-family="3"] { stroke: #8fe3ff }
 .ribbon[data-family="4"] { stroke: #ffffff }
+
+.crossing { fill: var(--gold); stroke: var(--grout); stroke-width: 0.05 }

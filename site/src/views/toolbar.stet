@@ -1,9 +1,10 @@
-// The switches beside the title.
+// The buttons beside the title.
 import icons { Icon }
+import ../state/commands
 import ../state/settings
 
 pub view Toolbar() {
-  <div class="row" style.gap="0" style.flex-wrap="nowrap">
+  <div class="tools">
     <Tool
       label="Show ribbons"
       aria-pressed={settings.shows_ribbons}
@@ -13,6 +14,9 @@ pub view Toolbar() {
     </Tool>
     <Tool label="Sound" aria-pressed={settings.has_sound} on.click={settings.toggle_sound()}>
       <Icon name={if settings.has_sound { icons.volume_2 } else { icons.volume_x }}/>
+    </Tool>
+    <Tool label="How to play" on.click={commands.open_help()}>
+      <Icon name={icons.circle_question_mark}/>
     </Tool>
   </div>
 }

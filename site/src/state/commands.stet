@@ -1,0 +1,34 @@
+// The shortcuts that work anywhere on the page.
+import widgets/shortcuts { Command }
+import ./hints
+import ./play
+import ./settings
+
+pub type Order = undo | redo | start_over | hint | ribbons | help
+
+pub const all = [
+  Command { id: Order.undo, label: "Undo", keys: "mod+z" },
+  Command { id: Order.redo, label: "Redo", keys: "mod+shift+z" },
+  Command { id: Order.start_over, label: "Restart", keys: "r" },
+  Command { id: Order.hint, label: "Show a hint, then play it", keys: "h" },
+  Command { id: Order.ribbons, label: "Show ribbons", keys: "b" },
+  Command { id: Order.help, label: "How to play", keys: "?" },
+]
+
+var listener = shortcuts.Listener()
+pub var shows_help = false
+
+pub fn open_help() { @shows_help = true }
+pub fn close_help() { @shows_help = false }
+
+pub fn press(event: KeyEvent) {
+  order = @listener.press(event, all) else return
+  match order {
+    :undo => play.undo_run()
+    :redo => play.redo_run()
+    :start_over => play.start_over()
+    :hint => hints.ask()
+    :ribbons => settings.toggle_ribbons()
+    :help => open_help()
+  }
+}

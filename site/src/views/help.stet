@@ -1,0 +1,98 @@
+// How to play, with pictures that the game's own rules draw.
+import icons { Icon }
+import widgets/dialog
+import widgets/shortcuts
+import ../rules/lattice { Point }
+import ../rules/neighbors { hexagons }
+import ../rules/patch { Patch }
+import ../rules/star { gold_count }
+import ../rules/tile { Tile }
+import ../rules/vector { project }
+import ../state/commands
+import ../state/play
+import ./diamond { Diamond }
+import ./ribbons { Grid }
+
+const hexagon = [Tile(Point {}, 0, :fat), Tile(Point {}, 4, :fat), Tile(Point { a: 1 }, 4, :thin)]
+
+pub view Help() {
+  <dialog.Dialog class="help" aria-labelledby="help-title" on.close={commands.close_help()}>
+    <header>
+      <h2 id="help-title">"Gather the gold"</h2>
+      <button class="ghost icon" aria-label="Close" on.click={commands.close_help()}>
+        <Icon name={icons.x}/>
+      </button>
+    </header>
+    <div class="lessons"><Runs/><Goal/><Origin/></div>
+    <details>
+      <summary>"Keys"</summary>
+      <p>
+        "On the mosaic, the arrow keys pick a pearl or an arrow. Enter takes it, and Escape lets go."
+      </p>
+      <shortcuts.Sheet commands={commands.all}/>
+    </details>
+  </dialog.Dialog>
+}
+
+view Runs() {
+  <section>
+    <svg viewBox="-2.9 -0.8 5.8 3.2" role="img" aria-label="A hexagon before and after a flip">
+      <Hexagon tiles={hexagon} x={-1.6}/>
+      <path class="becomes" d="M-.3,.8H.3M.1,.6L.3,.8L.1,1"/>
+      <Hexagon tiles={flipped_hexagon()} x={1.6}/>
+    </svg>
+    <h3>"Send a run"</h3>
+    <p>
+      "A pearl marks three diamonds that form a hexagon, which can flip inside its outline. Press one and pick an arrow, or drag from it."
+    </p>
+    <p>
+      "Flips run on along that ribbon of tiles, and jam at the first diamond that's in no hexagon."
+    </p>
+  </section>
+}
+
+view Goal() {
+  <section>
+    <svg viewBox="-2 -2.1 4 4" role="img" aria-label="Five gold diamonds in a star">
+      for id in 0..gold_count { <Diamond id={id} tile={Tile(Point {}, id, :fat)}/> }
+    </svg>
+    <h3>"Make the star"</h3>
+    <p>
+      "A thread joins the gold diamonds. Flip other tiles out of its loop until it has no beads left, and they'll meet in the middle."
+    </p>
+    <p>
+      "A run counts once however long it is. Par earns three stars, and can sometimes be beaten."
+    </p>
+  </section>
+}
+
+view Origin() {
+  live fat = play.tiles.count(tile => tile.shape == :fat)
+
+  <section>
+    <svg viewBox="-2 -2 4 4" role="img" aria-label="Five families of crossing lines">
+      <Grid puzzle={play.puzzle}/>
+    </svg>
+    <h3>"Where it comes from"</h3>
+    <p>
+      "These five families of lines made your patch of Penrose tiling. Each crossing became a diamond, and each line a ribbon."
+    </p>
+    <p id="census">
+      "It has {@fat} fat diamonds and {play.tiles.size - @fat} thin ones, and always will."
+    </p>
+  </section>
+}
+
+view Hexagon(tiles: [Tile], x: F64) {
+  <g transform="translate({x},0)">
+    for i, tile in tiles key i { <Diamond id={gold_count + i} tile={tile}/> }
+    hub = project(hexagons(tiles)[0].first.start(tiles))
+    <circle class="hub" cx={hub.x} cy={hub.y} r="0.115"/>
+  </g>
+}
+
+fn flipped_hexagon() -> List<Tile> {
+  var patch = Patch(hexagon)
+  patch.flip(hexagons(hexagon)[0])
+  patch.tiles
+}

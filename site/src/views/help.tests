@@ -1,0 +1,33 @@
+import test_tabs { css, open_tab, wait }
+import ../player { place, text }
+import ../rules/vector { Vector }
+
+with test_tabs
+
+test "the help counts the patch's diamonds and draws its lines" {
+  tab = open_tab("/")
+  (fat, thin) = (tab.count(css(".tile.fat")), tab.count(css(".tile.thin")))
+  expect (fat, thin) == (28, 17)
+  tab.click("How to play")
+  expect text(tab, "#census") == "It has 28 fat diamonds and 17 thin ones, and always will."
+
+  // Lines 0.27 and 0.47 from the middle, and 72° apart, cross here.
+  expect place(tab, ".crossing:first-of-type").distance(Vector { x: -0.4065, y: 0.27 }) < 0.001
+  tab.click("Close")
+  expect tab.count(css("#census")) == 0
+}
+
+test "the shortcuts do what the help says, but not while it's open" {
+  tab = open_tab("/?puzzle=2")
+  for (key, runs) in [
+    ("h", "0"), ("h", "1"), ("ctrl+z", "0"), ("ctrl+shift+z", "1"), ("?", "1"), ("r", "1"),
+    ("escape", "1"), ("r", "0"),
+  ] {
+    tab.press(key)
+    wait(100ms)
+    expect text(tab, "#runs") == runs
+  }
+
+  tab.press("b")
+  expect tab.count(css(".ribbon")) > 0
+}
