@@ -19,5 +19,5 @@
 
 body { min-height: 100dvh; background: radial-gradient(circle at 62% 45%, var(--dusk), var(--night) 70%) }
 
-button:not(.primary, .ghost) { border-color: var(--hairline); background: var(--glass) }
+button:not(.primary, .ghost) { background: var(--glass) }
 button:not(.primary):enabled:hover { background: var(--hairline) }

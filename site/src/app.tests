@@ -1,7 +1,32 @@
-import test_tabs { css, open_tab }
+import test_tabs { becomes_true, css, open_tab, wait }
 
 test "the mosaic has five gold diamonds among the rest" with test_tabs {
   tab = open_tab("/")
   expect tab.count(css(".tile")) == 45
   expect tab.count(css(".tile.gold.fat")) == 5
+}
+
+test "the largest puzzle takes a hint and plays it" with test_tabs {
+  set_time_limit(120s)
+  tab = open_tab("/?puzzle=12")
+  tab.click("Hint")
+  expect becomes_true(20s, () => tab.is_visible("Play it"))
+  tab.click("Play it")
+  wait(3s)
+  expect tab.texts(css("#runs")) == ["1"]
+}
+
+test "the board and its buttons fit on a phone and on a laptop" with test_tabs {
+  (width, height) = each((360, 780), (1366, 650))
+  tab = open_tab("/?puzzle=4")
+  tab.resize(width, height)
+  expect not tab.overflows_horizontally(css("html"))
+  for box in [tab.bounding_box(css("#board")), tab.bounding_box("Hint")] {
+    expect box.x + box.width <= F64(width) and box.y + box.height <= F64(height)
+  }
+}
+
+test "pressing things at random breaks nothing" with test_tabs {
+  set_time_limit(180s)
+  open_tab("/").run_random_steps(40)
 }

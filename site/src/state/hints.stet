@@ -33,11 +33,14 @@ pub action ask() {
     // The page gets a moment to show that it's busy.
     await sleep(50ms)
     if play.is_won { return }
-    route = find_route(play.game.patch, search_width)
-    @plan = route.map(moves => Plan { puzzle: play.puzzle.number, moves: play.game.moves + moves })
+    route = find_route(play.game.patch, search_width) else return admit_defeat()
+    @plan = Plan { puzzle: play.puzzle.number, moves: play.game.moves + route }
   }
 
-  move = @next_move
-    else return toasts.show("No way to the star was found from here. Try undoing a few runs.")
+  move = @next_move else panic("the plan starts from this position")
   if @is_shown { play.send(move) } else { aim.pin(move) }
+}
+
+fn admit_defeat() {
+  toasts.show("No way to the star was found from here. Try undoing a few runs.")
 }

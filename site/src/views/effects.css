@@ -12,17 +12,19 @@
 @keyframes spread { from { transform: scale(0.3); opacity: 0.85 } }
 
 .radiance polygon {
-  fill: #ffe9a8;
-  fill-opacity: 0;
+  fill: var(--grout);
+  fill-opacity: 0.38;
   stroke: var(--gold);
-  stroke-width: 0.04;
+  stroke-width: 0.022;
   stroke-linejoin: round;
   animation: wash 1.1s ease-out backwards;
 }
 
+.halo { mix-blend-mode: screen }
+
 @keyframes wash {
-  from { stroke-opacity: 0 }
-  25% { fill-opacity: 0.75 }
+  from { fill: #ffe9a8; fill-opacity: 0; stroke-opacity: 0 }
+  25% { fill: #ffe9a8; fill-opacity: 0.75 }
 }
 
 @media (prefers-reduced-motion: reduce) {

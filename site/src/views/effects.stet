@@ -25,5 +25,10 @@ pub view Radiance(tiles: [Tile]) {
         style.animation-delay="{distance * 0.16}s"
       />
     }
+    <radialGradient id="halo">
+      <stop offset="0.15" stop-color="#ffb92e" stop-opacity="0.6"/>
+      <stop offset="1" stop-color="#ffb92e" stop-opacity="0"/>
+    </radialGradient>
+    <circle class="halo" r="2.8" fill="url(#halo)"/>
   </g>
 }

@@ -9,7 +9,7 @@
 
 .arrow path { fill: var(--night); stroke: var(--pearl); stroke-width: 0.1; stroke-linejoin: round }
 .arrow.is-aimed path { fill: var(--pearl); stroke: var(--night) }
-.arrows:has(.is-aimed) .arrow:not(.is-aimed) { opacity: 0.6 }
+.arrows:has(.is-aimed) .arrow:not(.is-aimed) { opacity: 0.8 }
 .arrow text { fill: var(--pearl); font: 700 10px var(--font-sans); text-anchor: middle }
 .arrow.is-aimed text { fill: var(--night) }
 

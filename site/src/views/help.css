@@ -2,8 +2,8 @@
 
 header { display: flex; align-items: center; justify-content: space-between }
 h2 { color: var(--gold); font: 1.8rem var(--font-heading) }
-h3 { font: 1.25rem var(--font-heading) }
-p { color: #ccd5ea }
+h3 { margin: 0.4rem 0 0; font: 1.25rem var(--font-heading) }
+p { margin: 0; color: #ccd5ea }
 
 .lessons { display: grid; grid-template-columns: repeat(auto-fit, minmax(14rem, 1fr)); gap: 1.5rem }
 section { display: grid; align-content: start; gap: 0.6rem }

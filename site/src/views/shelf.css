@@ -8,5 +8,5 @@ nav {
 
 .choice { flex-direction: column; gap: 0.15rem; height: 3.2rem; padding: 0; font-size: 0.62rem }
 .choice b { font: 1.15rem/1.1 var(--font-heading); font-variant-numeric: lining-nums }
-nav .choice[aria-current="true"] { border-color: var(--gold); color: var(--gold) }
+nav .choice[aria-current="true"] { box-shadow: inset 0 0 0 1px var(--gold); color: var(--gold) }
 .wild { grid-column: 1 / -1; min-height: 2.6rem }
