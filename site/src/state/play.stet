@@ -16,6 +16,7 @@ pub var history = undo.History<Game>.new()
 pub live tiles = @game.patch.tiles
 pub live runs = @game.moves.size
 pub live is_won = @game.is_won()
+pub live is_first_run = @puzzle.number == 1 and @runs == 0
 pub live shows_star = @is_won and not motion.is_moving
 
 // Half the picture's width in tile edges, which leaves room for arrows beyond the border.

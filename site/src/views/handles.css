@@ -13,4 +13,12 @@
 .arrow text { fill: var(--pearl); font: 700 10px var(--font-sans); text-anchor: middle }
 .arrow.is-aimed text { fill: var(--night) }
 
+.beacon { fill: #ff7a6655; stroke: var(--coral); stroke-width: 0.06 }
+.is-dimmed .beacon { display: none }
+
+@media (prefers-reduced-motion: no-preference) {
+  .beacon { transform-box: fill-box; transform-origin: center; animation: beckon 0.8s ease-in-out infinite alternate }
+}
+
+@keyframes beckon { to { transform: scale(1.4) } }
 @keyframes appear { from { opacity: 0 } }

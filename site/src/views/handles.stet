@@ -1,6 +1,11 @@
 // The pearls that mark the hexagons, and the arrows round the chosen one.
 import ../picture/svg
+import ../rules/hexagon { Side }
 import ../state/aim
+import ../state/play
+
+// A newcomer is shown the pearl at the tip of the first puzzle's stray diamond.
+const stray_tip = Side { tile: 3, index: 0 }
 
 pub view Pearls() {
   <g class="pearls" class.is-dimmed={aim.chosen is not none}>
@@ -8,6 +13,9 @@ pub view Pearls() {
       <polygon class="hovered" points={svg.points(pearl.outline)}/>
     }
     for pearl in aim.pearls key svg.pair(pearl.place) {
+      if play.is_first_run and pearl.trio.first == stray_tip {
+        <circle class="beacon" cx={pearl.place.x} cy={pearl.place.y} r="0.24"/>
+      }
       <circle class="pearl" cx={pearl.place.x} cy={pearl.place.y} r="0.115"/>
     }
   </g>

@@ -48,6 +48,10 @@ fn advice() -> Text {
     return "Now pick an arrow. Its number is how many flips will run along that ribbon."
   }
 
+  if play.is_first_run {
+    return "One gold diamond has strayed from the star. Press the ringed pearl, where three tiles form a hexagon."
+  }
+
   if play.runs > 0 {
     return "Draw the thread tight. Each bead on it is a tile that keeps two gold diamonds apart."
   }
