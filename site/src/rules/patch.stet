@@ -1,7 +1,7 @@
 // A patch of tiles, and the flip, which is the only way to change one.
 import ./hexagon { Trio, has_slid, is_hexagon }
 import ./lattice { Point }
-import ./seams { bank, exposure, keeps_outline, outline }
+import ./seams { bank, exposure, is_rearranged, keeps_outline, outline }
 import ./tile { Tile }
 
 pub type Patch { pub readonly tiles: List<Tile>, as_laid: Frozen<List<Tile>> }
@@ -16,6 +16,7 @@ pub fn Patch.new(tiles: List<Tile>) -> Patch { Patch { tiles, as_laid: Frozen.of
 // Rearranges a hexagon inside its outline.
 pub fn Patch.flip(edit self, trio: Trio) {
   require is_hexagon(@tiles, trio)
+  claim is_rearranged(@tiles, old @tiles)
   claim has_slid(old @tiles, trio.first, trio.third, @tiles[trio.first.tile])
   claim has_slid(old @tiles, trio.second, trio.first, @tiles[trio.second.tile])
   claim has_slid(old @tiles, trio.third, trio.second, @tiles[trio.third.tile])

@@ -9,6 +9,13 @@ pub spec fn exposure(tiles: [Tile], edge: (Point, Point)) -> Int {
   tiles.sum(tile => bank(tile, edge))
 }
 
+// Whether these are the same diamonds as before, with the same border and no new crack.
+pub spec fn is_rearranged(tiles: [Tile], before: [Tile]) -> Bool {
+  tiles.size == before.size
+    and every id in 0..tiles.size { tiles[id].shape == before[id].shape }
+    and every edge: (Point, Point) { exposure(tiles, edge) == exposure(before, edge) }
+}
+
 // The exposure of an edge if there were no tiles but these three.
 pub spec fn outline(tiles: [Tile], trio: Trio, edge: (Point, Point)) -> Int {
   bank(tiles[trio.first.tile], edge)
