@@ -25,3 +25,8 @@ test "so is a wild one" {
 test "a number always gives the same wild patch" {
   expect Puzzle(13) == Puzzle(13) and Puzzle(13).grid != Puzzle(14).grid
 }
+
+test "par can sometimes be beaten, as the help says" {
+  set_time_limit(120s)
+  expect Puzzle(12).par == 16 and find_route(Puzzle(12).patch(), 200)?.size == 15
+}
