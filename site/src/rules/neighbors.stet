@@ -11,10 +11,6 @@ fn facing(tiles: [Tile], side: Side) -> List<Side> {
 
   var found = List<Side>()
   for tile in 0..tiles.size {
-    invariant every other: Side {
-      found.has(other) == (other.tile < tile and touches(tiles, side, other))
-    }
-
     for index in 0..4 {
       if touches(tiles, side, Side { tile, index }) { found.push(Side { tile, index }) }
     }

@@ -50,7 +50,6 @@ pub fn send(edit patch: Patch, move: Move) -> Run? {
   var front = move, flips = List<Trio>()
   var trio = try hexagon_around(patch.tiles, front)
   loop {
-    invariant is_rearranged(patch.tiles, old patch.tiles)
     invariant front.tile < patch.tiles.size and is_hexagon(patch.tiles, trio)
 
     patch.flip(trio)

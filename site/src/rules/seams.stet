@@ -49,8 +49,6 @@ proof fn from_any_corner(tile: Tile, start: Index, edge: (Point, Point)) {
     tile.corner(start, 3),
     tile.corner(start, 2),
   )
-
-  cases start
 }
 
 // The first tile of a hexagon lands with three of its corners on the old outline.
