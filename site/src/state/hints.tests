@@ -47,3 +47,15 @@ test "one puzzle's hint is never given for another" {
   follow_hints(tab)
   expect text(tab, "#status") == "A star in 2 runs, right on par."
 }
+
+test "the rest of a long route is dropped once the player strays from it" {
+  tab = open_tab("/?puzzle=10")
+  tab.click("Hint")
+  wait(100ms)
+  for key in ["escape", "left", "enter", "enter"] { tab.press_in(css("#board"), key) }
+  expect text(tab, "#runs") == "1"
+  tab.click("Hint")
+  expect tab.attribute("Hint", "aria-busy") == "true"
+  wait(100ms)
+  expect tab.is_visible("Play it")
+}

@@ -68,3 +68,26 @@ test "with reduced motion, a run is over at once" {
   click(tab, harmful_arrow)
   expect tab.count(css(".bead")) == 6 and tab.count(css(".splash")) == 0
 }
+
+test "the thread goes from tile to neighboring tile, through every gold diamond and bead" {
+  tab = open_tab("/?puzzle=8")
+  curves = attribute(tab, ".thread", "d").split('Q').list().map(curve => "{curve}")
+  bends = curves[1..].map(curve => parse_pair(curve.cut(' ').0))
+  expect bends.size == 15
+  for i, bend in bends {
+    expect bend.distance(bends[(i + 1) % 15]) <= 1.001
+
+    // In this puzzle, two beads follow each gold diamond.
+    marker = if i % 3 == 0 { "[data-tile='{i / 3}']" } else { ".bead:nth-of-type({i - i / 3})" }
+    expect bend.distance(place(tab, marker)) < 0.01
+  }
+}
+
+test "the dotted star's points are where the gold diamonds end up" {
+  tab = open_tab("/")
+  outline = attribute(tab, ".home", "points").split(' ').list().map(parse_pair)
+  drag(tab, tip_pearl, winning_arrow)
+  for gold in 0..5 {
+    expect outline[2 * gold + 1].distance(place(tab, "[data-tile='{gold}']").times(2.0)) < 0.01
+  }
+}
