@@ -5,13 +5,17 @@ import ./seams { bank, exposure, is_rearranged, keeps_outline, outline }
 import ./tile { Tile }
 
 pub type Patch { pub readonly tiles: List<Tile>, as_laid: Frozen<List<Tile>> }
-  // No tile comes, goes or changes shape, so the count of each diamond is fixed.
+  // No tile comes, goes, turns or changes shape, so the count of each diamond is fixed.
   claim @tiles.size == @as_laid.size
-  claim every id in 0..@tiles.size { @tiles[id].shape == @as_laid[id].shape }
+  claim every id in 0..@tiles.size { @tiles[id].is_like(@as_laid[id]) }
   // No crack opens, and the border stays where it was laid.
   claim every edge: (Point, Point) { exposure(@tiles, edge) == exposure(@as_laid, edge) }
 
-pub fn Patch.new(tiles: List<Tile>) -> Patch { Patch { tiles, as_laid: Frozen.of(tiles) } }
+pub fn Patch.new(tiles: List<Tile>) -> Patch {
+  claim result.tiles == tiles and result.as_laid[..] == tiles
+
+  Patch { tiles, as_laid: Frozen.of(tiles) }
+}
 
 // Rearranges a hexagon inside its outline.
 pub fn Patch.flip(edit self, trio: Trio) {

@@ -12,7 +12,7 @@ pub spec fn exposure(tiles: [Tile], edge: (Point, Point)) -> Int {
 // Whether these are the same diamonds as before, with the same border and no new crack.
 pub spec fn is_rearranged(tiles: [Tile], before: [Tile]) -> Bool {
   tiles.size == before.size
-    and every id in 0..tiles.size { tiles[id].shape == before[id].shape }
+    and every id in 0..tiles.size { tiles[id].is_like(before[id]) }
     and every edge: (Point, Point) { exposure(tiles, edge) == exposure(before, edge) }
 }
 

@@ -2,6 +2,7 @@
 // ribbons between them close into a loop, the thread, and they're a star when that's drawn tight.
 import ./hexagon { Side, touches }
 import ./neighbors { ribbon_from }
+import ./seams { is_rearranged }
 import ./tile { Index, Tile }
 
 // The gold diamonds are the first tiles of a patch.
@@ -27,6 +28,12 @@ fn is_ring(tiles: [Tile], tip: Index) -> Bool {
 spec fn has_gold(tiles: [Tile]) -> Bool {
   tiles.size >= gold_count
     and every id in 0..gold_count { tiles[id].shape == :fat and tiles[id].family == id }
+}
+
+// So the claim on winning covers every position of a game, and not just its first.
+pub proof fn keeps_gold(tiles: [Tile], before: [Tile]) {
+  require has_gold(before) and is_rearranged(tiles, before)
+  claim has_gold(tiles)
 }
 
 spec fn tips_meet(tiles: [Tile], tip: Index) -> Bool {

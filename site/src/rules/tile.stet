@@ -27,6 +27,11 @@ pub fn Tile.new(start: Point, family: Family, shape: Shape) -> Tile {
   Tile { family, shape, corners }
 }
 
+// Whether these are the same diamond, pointing the same way, wherever each of them lies.
+pub spec fn Tile.is_like(self, other: Tile) -> Bool {
+  @shape == other.shape and @family == other.family
+}
+
 // The corner that's `turns` places on from corner `index`.
 pub fn Tile.corner(self, index: Index, turns: Index) -> read Point { @corners[(index + turns) % 4] }
 
