@@ -51,6 +51,15 @@ test "two tabs keep each other's progress" {
   expect text(first, ".scores dd") == "1|1|1|0"
 }
 
+test "a worse win in a tab that was already open doesn't raise the best score" {
+  set_time_limit(120s)
+  (first, second) = (open_tab("/?puzzle=1"), open_tab("/?puzzle=1"))
+  drag(first, tip_pearl, winning_arrow)
+  win_in_two(second)
+  first.reload()
+  expect text(first, ".scores dd") == "2|1|1|0" and text(second, ".scores dd") == "2|1|1|0"
+}
+
 test "a wild patch's address gives a friend the same patch" {
   set_time_limit(120s)
   tab = open_tab("/")

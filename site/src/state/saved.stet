@@ -1,0 +1,44 @@
+// What the browser keeps between visits. A game is kept as its moves and replayed by the rules, so
+// that nothing in storage can put a broken patch on the table.
+import json { Json }
+import ../puzzles { Number }
+import ../rules/game { Game }
+import ../rules/run { Move }
+
+data Attempt { moves: List<Move> = [], fewest_runs: Int? = none }
+
+pub type Saved { pub readonly last_opened: Number = 1, attempts: Map<Int, Attempt> = Map() }
+  // A best score is never lost, and never rises.
+  claim every method {
+    every puzzle: Number {
+      if old @fewest_runs(puzzle) is some(best) {
+        @fewest_runs(puzzle) is some(now) and now <= best
+      }
+    }
+  }
+
+Attempt is Json
+pub Saved is Json
+
+pub fn Saved.new() -> Saved { Saved {} }
+
+pub fn Saved.moves(self, number: Number) -> List<Move> { @attempts.get(number)?.moves else [] }
+pub fn Saved.fewest_runs(self, number: Number) -> Int? { @attempts.get(number)?.fewest_runs }
+
+pub fn Saved.note(edit self, number: Number, game: Game) {
+  spec best = old @fewest_runs(number)
+  spec is_record = game.is_won() and not (best is some(fewest) and fewest <= game.moves.size)
+  claim @fewest_runs(number) == if is_record { some(game.moves.size) } else { best }
+  claim @last_opened == number and @moves(number) == game.moves
+
+  // Saving one puzzle leaves the others alone.
+  claim every other: Int {
+    other == number or @attempts.get(other) == old @attempts.get(other)
+  }
+
+  @last_opened = number
+  edit latest = @attempts.get_or_insert(number, Attempt {})
+  latest.moves = game.moves
+  runs = game.moves.size
+  if game.is_won() { latest.fewest_runs = min(runs, latest.fewest_runs else runs) }
+}
