@@ -27,6 +27,18 @@ pub fn Trio.has(self, tile: Int) -> Bool {
   tile == @first.tile or tile == @second.tile or tile == @third.tile
 }
 
+// Whether this side lies against another of the three tiles, and not on their outline.
+pub spec fn Trio.has_inside(self, side: Side) -> Bool {
+  @has_spoke(side) or @has_spoke(side.next())
+}
+
+spec fn Trio.has_spoke(self, side: Side) -> Bool {
+  side == @first or side == @second or side == @third
+}
+
+// The same three tiles, starting from the second.
+pub spec fn Trio.turned(self) -> Trio { Trio { first: @second, second: @third, third: @first } }
+
 // Three diamonds form a hexagon when they close up round one corner, with room for no other.
 pub fn is_hexagon(tiles: [Tile], trio: Trio) -> Bool {
   Trio { first, second, third } = trio
@@ -61,4 +73,14 @@ pub spec fn has_slid(tiles: [Tile], side: Side, spoke: Side, tile: Tile) -> Bool
       spoke.end(tiles),
     )
   }
+}
+
+// Whether `after` is `before` with this hexagon flipped, and no other tile moved.
+pub spec fn is_flip(before: [Tile], trio: Trio, after: [Tile]) -> Bool {
+  is_hexagon(before, trio)
+    and after.size == before.size
+    and has_slid(before, trio.first, trio.third, after[trio.first.tile])
+    and has_slid(before, trio.second, trio.first, after[trio.second.tile])
+    and has_slid(before, trio.third, trio.second, after[trio.third.tile])
+    and every id in 0..after.size { trio.has(id) or after[id] == before[id] }
 }

@@ -65,6 +65,9 @@ pub fn hexagons(tiles: [Tile]) -> List<Trio> {
 }
 
 pub fn sides(tiles: [Tile]) -> List<Side> {
+  claim result.size == tiles.size * 4
+  claim every n, side in result { side.tile * 4 + side.index == n }
+
   List.filled_by(tiles.size * 4, n => Side { tile: n / 4, index: n % 4 })
 }
 

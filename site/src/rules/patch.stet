@@ -1,8 +1,10 @@
 // A patch of tiles, and the flip, which is the only way to change one.
-import ./hexagon { Trio, has_slid, is_hexagon }
+import ./hexagon { Trio, is_flip, is_hexagon }
 import ./lattice { Point }
+import ./posts { has_shared_post, is_single_file }
 import ./seams { bank, exposure, is_rearranged, keeps_outline, outline }
 import ./tile { Tile }
+import ./trades { keeps_single_file }
 
 pub type Patch { pub readonly tiles: List<Tile>, as_laid: Frozen<List<Tile>> }
   // No tile comes, goes, turns or changes shape, so the count of each diamond is fixed.
@@ -10,8 +12,11 @@ pub type Patch { pub readonly tiles: List<Tile>, as_laid: Frozen<List<Tile>> }
   claim every id in 0..@tiles.size { @tiles[id].is_like(@as_laid[id]) }
   // No crack opens, and the border stays where it was laid.
   claim every edge: (Point, Point) { exposure(@tiles, edge) == exposure(@as_laid, edge) }
+  // No two tiles are at one place on a ribbon, so a side has at most one tile against it.
+  claim is_single_file(@tiles)
 
 pub fn Patch.new(tiles: List<Tile>) -> Patch {
+  require not has_shared_post(tiles)
   claim result.tiles == tiles and result.as_laid[..] == tiles
 
   Patch { tiles, as_laid: Frozen.of(tiles) }
@@ -21,10 +26,7 @@ pub fn Patch.new(tiles: List<Tile>) -> Patch {
 pub fn Patch.flip(edit self, trio: Trio) {
   require is_hexagon(@tiles, trio)
   claim is_rearranged(@tiles, old @tiles)
-  claim has_slid(old @tiles, trio.first, trio.third, @tiles[trio.first.tile])
-  claim has_slid(old @tiles, trio.second, trio.first, @tiles[trio.second.tile])
-  claim has_slid(old @tiles, trio.third, trio.second, @tiles[trio.third.tile])
-  claim every id in 0..@tiles.size { trio.has(id) or @tiles[id] == (old @tiles)[id] }
+  claim is_flip(old @tiles, trio, @tiles)
 
   (first, second, third) = trio.flipped_tiles(@tiles)
   prove every edge: (Point, Point) {
@@ -36,4 +38,5 @@ pub fn Patch.flip(edit self, trio: Trio) {
   @tiles[trio.first.tile] = first
   @tiles[trio.second.tile] = second
   @tiles[trio.third.tile] = third
+  proof keeps_single_file(old @tiles, trio, @tiles)
 }

@@ -34,3 +34,9 @@ test "a second flip puts the tiles back" {
   patch.flip(trio_at(2))
   expect patch == narrow_hexagon()
 }
+
+test "two tiles can't be laid on the same side of one edge" {
+  (fat, thin) = (Tile(Point {}, 0, :fat), Tile(Point {}, 0, :thin))
+  expect has_shared_post([fat, thin]) and has_shared_post([fat, fat])
+  expect not has_shared_post([fat, Tile(Point {}, 4, :fat)]) and not has_shared_post([])
+}

@@ -52,7 +52,7 @@ proof fn from_any_corner(tile: Tile, start: Index, edge: (Point, Point)) {
 }
 
 // The first tile of a hexagon lands with three of its corners on the old outline.
-proof fn lands_on_outline(
+pub proof fn lands_on_outline(
   tiles: [Tile],
   own: Side,
   next: Side,

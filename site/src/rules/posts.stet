@@ -1,0 +1,121 @@
+// Where a side lies among the ribbons. Its coordinates say which ribbon crosses it and how far
+// along, so claims can speak of a ribbon without following it from tile to tile, as the code does.
+import ./hexagon { Side, Trio, is_flip, is_hexagon, touches }
+import ./lattice { Family, Point }
+import ./neighbors { sides }
+import ./tile { Index, Tile }
+
+// A line of the grid, followed one way. Each side that it leaves a tile by is a step of this
+// family, from one value of that coordinate to the next.
+pub data Ribbon { family: Family, from: Int, to: Int }
+
+// A place on a ribbon. The distance grows by one with each tile.
+pub spec data Post { ribbon: Ribbon, distance: Int }
+
+pub spec fn Post.advanced(self, tiles: Int) -> Post {
+  Post { ribbon: @ribbon, distance: @distance + tiles }
+}
+
+// The same place, for someone who's going the other way.
+pub spec fn Post.reversed(self) -> Post {
+  Post {
+    ribbon: Ribbon { family: @ribbon.family, from: @ribbon.to, to: @ribbon.from },
+    distance: -@distance,
+  }
+}
+
+pub spec fn post(tiles: [Tile], side: Side) -> Post {
+  require side.tile < tiles.size
+
+  post_between(side.start(tiles), side.end(tiles))
+}
+
+spec fn post_between(start: Point, end: Point) -> Post {
+  opaque
+  ribbon = ribbon_between(start, end)
+  steps = steps_left(start, ribbon.family)
+  Post { ribbon, distance: if ribbon.from < ribbon.to { -steps } else { steps } }
+}
+
+// Two of the other families point to the left of this one, and two to its right.
+spec fn steps_left(point: Point, family: Family) -> Int {
+  Point { a, b, c, d, e } = point
+  match family {
+    0 => b + c - d - e
+    1 => c + d - e - a
+    2 => d + e - a - b
+    3 => e + a - b - c
+    else => a + b - c - d
+  }
+}
+
+fn ribbon_between(start: Point, end: Point) -> Ribbon {
+  if start.a != end.a { return Ribbon { family: 0, from: start.a, to: end.a } }
+  if start.b != end.b { return Ribbon { family: 1, from: start.b, to: end.b } }
+  if start.c != end.c { return Ribbon { family: 2, from: start.c, to: end.c } }
+  if start.d != end.d { return Ribbon { family: 3, from: start.d, to: end.d } }
+  Ribbon { family: 4, from: start.e, to: end.e }
+}
+
+// Whether no two tiles are ever at the same place on a ribbon.
+pub spec fn is_single_file(tiles: [Tile]) -> Bool {
+  every one: Side {
+    every other: Side {
+      if one.tile < tiles.size and other.tile < tiles.size and one != other {
+        post(tiles, one) != post(tiles, other)
+      }
+    }
+  }
+}
+
+// The check that every new patch has to pass.
+pub fn has_shared_post(tiles: [Tile]) -> Bool {
+  claim result == not is_single_file(tiles)
+
+  var holders = Map<(Ribbon, Int), Side>()
+  all = sides(tiles)
+  for done, side in all {
+    invariant every key, holder in holders {
+      holder.tile * 4 + holder.index < done
+        and post(tiles, holder) == Post { ribbon: key.0, distance: key.1 }
+    }
+
+    invariant every earlier: Side {
+      if earlier.tile * 4 + earlier.index < done {
+        holders.get((post(tiles, earlier).ribbon, post(tiles, earlier).distance)) == earlier
+      }
+    }
+
+    measured = measure(side.start(tiles), side.end(tiles))
+    if holders.has(measured) { return true }
+    holders[measured] = side
+  }
+
+  false
+}
+
+fn measure(start: Point, end: Point) -> (Ribbon, Int) {
+  claim post_between(start, end) == Post { ribbon: result.0, distance: result.1 }
+
+  ribbon = ribbon_between(start, end)
+  (at, family) = ([start.a, start.b, start.c, start.d, start.e], ribbon.family)
+  steps = at[(family + 1) % 5] + at[(family + 2) % 5] - at[(family + 3) % 5] - at[(family + 4) % 5]
+  (ribbon, if ribbon.from < ribbon.to { -steps } else { steps })
+}
+
+pub proof fn crosses_tile(tiles: [Tile], side: Side) {
+  require side.tile < tiles.size
+  claim post_between(side.end(tiles), side.start(tiles)) == post(tiles, side).reversed()
+  claim post(tiles, side.opposite()) == post(tiles, side).reversed().advanced(1)
+
+  cases side.index, tiles[side.tile].family, tiles[side.tile].shape
+}
+
+pub proof fn crosses_seam(tiles: [Tile], exit: Side, entry: Side) {
+  require exit.tile < tiles.size and entry.tile < tiles.size and touches(tiles, exit, entry)
+  claim post(tiles, entry) == post(tiles, exit).reversed()
+  claim post(tiles, entry.opposite()) == post(tiles, exit).advanced(1)
+
+  crosses_tile(tiles, exit)
+  crosses_tile(tiles, entry)
+}
