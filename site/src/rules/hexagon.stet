@@ -11,8 +11,17 @@ pub fn Side.next(self) -> Side { Side { tile: @tile, index: (@index + 1) % 4 } }
 pub fn Side.opposite(self) -> Side { Side { tile: @tile, index: (@index + 2) % 4 } }
 pub fn Side.previous(self) -> Side { Side { tile: @tile, index: (@index + 3) % 4 } }
 
-pub fn Side.start(self, tiles: [Tile]) -> read Point { tiles[@tile].corners[@index] }
-pub fn Side.end(self, tiles: [Tile]) -> read Point { tiles[@tile].corner(@index, 1) }
+pub fn Side.start(self, tiles: [Tile]) -> read Point {
+  require @tile < tiles.size
+
+  tiles[@tile].corners[@index]
+}
+
+pub fn Side.end(self, tiles: [Tile]) -> read Point {
+  require @tile < tiles.size
+
+  tiles[@tile].corner(@index, 1)
+}
 
 // Whether these are the two banks of one edge.
 pub fn touches(tiles: [Tile], one: Side, other: Side) -> Bool {
