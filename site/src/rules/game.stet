@@ -1,6 +1,7 @@
 // One attempt at a puzzle.
+import ./hexagon { is_inside_a_hexagon }
 import ./patch { Patch }
-import ./run { Move, send, starts_in_a_hexagon }
+import ./run { Move, send }
 import ./seams { is_rearranged }
 import ./star { is_star }
 
@@ -14,7 +15,7 @@ pub fn Game.is_won(self) -> Bool { is_star(@patch.tiles) }
 pub fn Game.play(edit self, move: Move) -> Bool {
   // A run counts once however long it is, and a refused move costs nothing.
   claim if result { @moves == old @moves + [move] } else { identical(self, old self) }
-  claim result == (not old @is_won() and starts_in_a_hexagon(old @patch.tiles, move))
+  claim result == (not old @is_won() and is_inside_a_hexagon(old @patch.tiles, move))
   claim is_rearranged(@patch.tiles, old @patch.tiles)
 
   if @is_won() or send(edit @patch, move) is none { return false }

@@ -62,6 +62,11 @@ pub fn is_hexagon(tiles: [Tile], trio: Trio) -> Bool {
     and touches(tiles, third.previous(), first)
 }
 
+pub spec fn is_inside_a_hexagon(tiles: [Tile], side: Side) -> Bool {
+  opaque
+  any trio: Trio { is_hexagon(tiles, trio) and trio.has_inside(side) }
+}
+
 // Where a hexagon's tiles lie after a flip. Each slides along the spoke that it doesn't touch.
 pub fn Trio.flipped_tiles(self, tiles: [Tile]) -> (Tile, Tile, Tile) {
   (slid(tiles, @first, @third), slid(tiles, @second, @first), slid(tiles, @third, @second))

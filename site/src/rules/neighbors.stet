@@ -1,5 +1,5 @@
 // Finding the tiles and the hexagons beside a tile.
-import ./hexagon { Side, Trio, is_hexagon, touches }
+import ./hexagon { Side, Trio, is_hexagon, is_inside_a_hexagon, touches }
 import ./tile { Tile }
 
 // The sides that lie against this one. In a tiling there's one, or none at the border.
@@ -19,7 +19,21 @@ fn facing(tiles: [Tile], side: Side) -> List<Side> {
   found
 }
 
-pub fn across(tiles: [Tile], side: Side) -> Side? { facing(tiles, side).first() }
+pub fn across(tiles: [Tile], side: Side) -> Side? {
+  require side.tile < tiles.size
+  claim match result {
+    some(other) => other.tile < tiles.size and touches(tiles, side, other)
+    none => is_on_border(tiles, side)
+  }
+
+  facing(tiles, side).first()
+}
+
+pub spec fn is_on_border(tiles: [Tile], side: Side) -> Bool {
+  opaque
+  side.tile < tiles.size
+    and every other: Side { other.tile >= tiles.size or not touches(tiles, side, other) }
+}
 
 // The hexagon whose hub is where this side starts.
 pub fn hexagon_at(tiles: [Tile], first: Side) -> Trio? {
@@ -54,6 +68,17 @@ pub fn hexagon_at(tiles: [Tile], first: Side) -> Trio? {
 
 // The hexagon that has this side inside it, with a hub at either end.
 pub fn hexagon_around(tiles: [Tile], side: Side) -> Trio? {
+  require side.tile < tiles.size
+  claim if result is some(trio) { is_hexagon(tiles, trio) and trio.has_inside(side) }
+  claim (result is not none) == is_inside_a_hexagon(tiles, side)
+
+  // A hexagon can be named from any of its spokes.
+  prove every trio: Trio {
+    if is_hexagon(tiles, trio) {
+      is_hexagon(tiles, trio.turned()) and is_hexagon(tiles, trio.turned().turned())
+    }
+  }
+
   hexagon_at(tiles, side) else hexagon_at(tiles, side.next())
 }
 

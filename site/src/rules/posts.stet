@@ -1,6 +1,6 @@
 // Where a side lies among the ribbons. Its coordinates say which ribbon crosses it and how far
 // along, so claims can speak of a ribbon without following it from tile to tile, as the code does.
-import ./hexagon { Side, Trio, is_flip, is_hexagon, touches }
+import ./hexagon { Side, Trio, is_flip, is_hexagon, is_inside_a_hexagon, touches }
 import ./lattice { Family, Point }
 import ./neighbors { sides }
 import ./tile { Index, Tile }
@@ -118,4 +118,43 @@ pub proof fn crosses_seam(tiles: [Tile], exit: Side, entry: Side) {
 
   crosses_tile(tiles, exit)
   crosses_tile(tiles, entry)
+}
+
+// A side has at most one other against it.
+pub proof fn faces_one(tiles: [Tile], side: Side, one: Side, other: Side) {
+  require is_single_file(tiles)
+  require side.tile < tiles.size and one.tile < tiles.size and other.tile < tiles.size
+  claim if touches(tiles, side, one) and touches(tiles, side, other) { one == other }
+
+  if touches(tiles, side, one) and touches(tiles, side, other) {
+    prove post(tiles, one) == post(tiles, other)
+  }
+}
+
+// If one bank of an edge is inside a hexagon, so is the other.
+pub proof fn shares_hexagons(tiles: [Tile], one: Side, other: Side) {
+  require is_single_file(tiles)
+  require one.tile < tiles.size and other.tile < tiles.size and touches(tiles, one, other)
+  claim is_inside_a_hexagon(tiles, one) == is_inside_a_hexagon(tiles, other)
+
+  prove every trio: Trio {
+    if is_hexagon(tiles, trio) { trio.has_inside(one) == trio.has_inside(other) }
+  } by {
+    faces_inside(tiles, trio, one, other)
+    faces_inside(tiles, trio, other, one)
+  }
+}
+
+proof fn faces_inside(tiles: [Tile], trio: Trio, one: Side, other: Side) {
+  require is_single_file(tiles) and is_hexagon(tiles, trio)
+  require one.tile < tiles.size and other.tile < tiles.size and touches(tiles, one, other)
+  claim if trio.has_inside(one) { trio.has_inside(other) }
+
+  Trio { first, second, third } = trio
+  faces_one(tiles, one, other, first)
+  faces_one(tiles, one, other, second)
+  faces_one(tiles, one, other, third)
+  faces_one(tiles, one, other, first.previous())
+  faces_one(tiles, one, other, second.previous())
+  faces_one(tiles, one, other, third.previous())
 }
