@@ -103,6 +103,27 @@ fn measure(start: Point, end: Point) -> (Ribbon, Int) {
   (ribbon, if ribbon.from < ribbon.to { -steps } else { steps })
 }
 
+// Whether no ribbon goes on beyond this distance.
+pub spec fn is_within(tiles: [Tile], limit: Int) -> Bool {
+  every side: Side {
+    side.tile >= tiles.size or post(tiles, side).distance <= limit
+  }
+}
+
+// The greatest distance among the first `count` tiles.
+pub spec fn farthest(tiles: [Tile], count: Size) -> Int {
+  opaque
+
+  require count <= tiles.size
+  claim every side: Side { side.tile >= count or post(tiles, side).distance <= result }
+
+  if count == 0 { return 0 }
+  side = Side { tile: count - 1, index: 0 }
+  along = max(post(tiles, side).distance, post(tiles, side.opposite()).distance)
+  across = max(post(tiles, side.next()).distance, post(tiles, side.previous()).distance)
+  max(farthest(tiles, count - 1), max(along, across))
+}
+
 pub proof fn crosses_tile(tiles: [Tile], side: Side) {
   require side.tile < tiles.size
   claim post_between(side.end(tiles), side.start(tiles)) == post(tiles, side).reversed()

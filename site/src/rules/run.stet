@@ -2,9 +2,10 @@
 import ./hexagon { Side, Trio, is_flip, is_hexagon, is_inside_a_hexagon, touches }
 import ./neighbors { across, hexagon_around, is_on_border }
 import ./patch { Patch }
-import ./posts { shares_hexagons }
+import ./posts { crosses_seam, farthest, is_within, post, shares_hexagons }
 import ./seams { is_rearranged }
 import ./tile { Tile }
+import ./trades { stays_within, trades_posts }
 
 // A move pushes a tile through one of its sides, along the ribbon that crosses that side.
 pub type Move = Side
@@ -15,7 +16,7 @@ pub fn moves_from(trio: Trio) -> List<Move> {
 }
 
 // The tiles at one moment of a run, and the side that the run has reached.
-pub spec data Waypoint { tiles: List<Tile>, front: Side }
+pub data Waypoint { tiles: List<Tile>, front: Side }
 
 // `front` is the side by which the ribbon leaves the last hexagon. `jam` is the tile beyond that,
 // or none if the run reached the border. `trail` has the start, and a waypoint after each flip.
@@ -61,6 +62,22 @@ pub spec fn is_run(before: [Tile], move: Move, run: Run, after: [Tile]) -> Bool 
     and can_go_no_further(after, run)
 }
 
+// Whether `to` is on the same ribbon as `from`, and at least this many tiles further along.
+spec fn is_ahead(to: Waypoint, from: Waypoint, tiles: Int) -> Bool {
+  if from.front.tile >= from.tiles.size or to.front.tile >= to.tiles.size { return false }
+  (start, end) = (post(from.tiles, from.front), post(to.tiles, to.front))
+  end.ribbon == start.ribbon and end.distance >= start.distance + tiles
+}
+
+proof fn moves_ahead(from: Waypoint, trio: Trio, to: Waypoint) {
+  require is_next_flip(from, trio, to)
+  claim is_ahead(to, from, 1)
+
+  unfold is_next_flip(from, trio, to)
+  trades_posts(from.tiles, trio, to.tiles, to.front)
+  if to.front != from.front { crosses_seam(from.tiles, from.front, to.front.opposite()) }
+}
+
 // Flips the hexagon that the move starts in, and goes on for as long as the ribbon's next tile is
 // in a hexagon too. Returns none if there's no hexagon to start in.
 pub fn send(edit patch: Patch, move: Move) -> Run? {
@@ -69,18 +86,30 @@ pub fn send(edit patch: Patch, move: Move) -> Run? {
   claim (result is not none) == is_inside_a_hexagon(old patch.tiles, move)
   claim if result is some(run) { is_run(old patch.tiles, move, run, patch.tiles) }
 
+  // By its coordinates, it's on the move's own ribbon all the way, and never turns back.
+  claim if result is some(run) {
+    every done, waypoint in run.trail { is_ahead(waypoint, run.trail[0], done) }
+  }
+
+  claim terminates
+
   if move.tile >= patch.tiles.size { return none }
   var front = move, flips = List<Trio>()
   var trio = try hexagon_around(patch.tiles, front)
   spec var trail: List<Waypoint> = [Waypoint { tiles: patch.tiles, front }]
+  spec limit = farthest(patch.tiles, patch.tiles.size)
   loop {
+    decreases limit - post(patch.tiles, trail[flips.size].front).distance
+    invariant is_within(patch.tiles, limit)
+    invariant every done, waypoint in trail { is_ahead(waypoint, trail[0], done) }
     invariant is_hexagon(patch.tiles, trio) and trio.has_inside(front)
     invariant is_trail(trail, flips)
       and trail[0] == Waypoint { tiles: old patch.tiles, front: move }
     invariant trail[flips.size].tiles == patch.tiles and leads_on(trail[flips.size], front)
 
     patch.flip(trio)
-    prove is_next_flip(trail[flips.size], trio, Waypoint { tiles: patch.tiles, front })
+    proof stays_within(trail[flips.size].tiles, trio, patch.tiles, limit)
+    proof moves_ahead(trail[flips.size], trio, Waypoint { tiles: patch.tiles, front })
     flips.push(trio)
     spec trail += [Waypoint { tiles: patch.tiles, front }]
     entry = across(patch.tiles, front)

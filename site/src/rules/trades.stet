@@ -1,7 +1,7 @@
 // What a flip does to the ribbons: on each of three, two tiles trade places. None of this is ever
 // run.
 import ./hexagon { Side, Trio, has_slid, is_flip, is_hexagon }
-import ./posts { crosses_seam, crosses_tile, is_single_file, post }
+import ./posts { crosses_seam, crosses_tile, is_single_file, is_within, post }
 import ./seams { lands_on_outline }
 import ./tile { Tile }
 
@@ -76,5 +76,16 @@ pub proof fn keeps_single_file(before: [Tile], trio: Trio, after: [Tile]) {
   } by {
     trades_posts(before, trio, after, one)
     trades_posts(before, trio, after, other)
+  }
+}
+
+pub proof fn stays_within(before: [Tile], trio: Trio, after: [Tile], limit: Int) {
+  require is_flip(before, trio, after) and is_within(before, limit)
+  claim is_within(after, limit)
+
+  prove every side: Side {
+    side.tile >= after.size or post(after, side).distance <= limit
+  } by {
+    trades_posts(before, trio, after, side)
   }
 }
