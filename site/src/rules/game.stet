@@ -1,13 +1,17 @@
 // One attempt at a puzzle.
 import ./hexagon { is_inside_a_hexagon }
 import ./patch { Patch }
-import ./run { Move, send }
+import ./run { Move, Run, is_run, send }
 import ./seams { is_rearranged }
 import ./star { is_star }
 
 pub type Game { pub readonly patch: Patch, pub readonly moves: List<Move> }
 
-pub fn Game.new(patch: Patch) -> Game { Game { patch, moves: [] } }
+pub fn Game.new(patch: Patch) -> Game {
+  claim result.patch == patch and result.moves.is_empty()
+
+  Game { patch, moves: [] }
+}
 
 pub fn Game.is_won(self) -> Bool { is_star(@patch.tiles) }
 
@@ -16,6 +20,10 @@ pub fn Game.play(edit self, move: Move) -> Bool {
   // A run counts once however long it is, and a refused move costs nothing.
   claim if result { @moves == old @moves + [move] } else { identical(self, old self) }
   claim result == (not old @is_won() and is_inside_a_hexagon(old @patch.tiles, move))
+  claim if result {
+    any run: Run { is_run(old @patch.tiles, move, run, @patch.tiles) }
+  }
+
   claim is_rearranged(@patch.tiles, old @patch.tiles)
 
   if @is_won() or send(edit @patch, move) is none { return false }
