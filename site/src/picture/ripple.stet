@@ -1,7 +1,7 @@
 // A run laid out flip by flip, to preview it and to play it on the screen.
-import ../rules/hexagon { Trio }
+import ../rules/hexagon { Trio, flips_one_way, is_inside_a_hexagon }
 import ../rules/patch { Patch }
-import ../rules/run { Move, send }
+import ../rules/run { Move, Run, is_run, send }
 import ../rules/star { beads, is_star, thread }
 import ../rules/tile { Tile }
 import ../rules/vector { Vector, center, project }
@@ -15,14 +15,35 @@ pub fn Stage.middle(self) -> Vector { @outline[0].toward(@outline[3], 0.5) }
 // `stop` has the ends of the edge where the run comes to rest.
 pub data Ripple { stages: List<Stage>, after: List<Tile>, stop: List<Vector>, is_jammed: Bool }
 
+// Whether these stages are the run's first flips, each with the tiles as the run found them.
+spec fn follows(stages: [Stage], run: Run) -> Bool {
+  every i, stage in stages {
+    run.flips.get(i) == stage.trio and i < run.trail.size and stage.tiles == run.trail[i].tiles
+  }
+}
+
+spec fn Ripple.shows(self, run: Run) -> Bool {
+  @stages.size == run.flips.size and follows(@stages, run) and @is_jammed == (run.jam is not none)
+}
+
 pub fn ripple_of(patch: Patch, move: Move) -> Ripple? {
+  claim (result is not none) == is_inside_a_hexagon(patch.tiles, move)
+  claim if result is some(ripple) {
+    any run: Run {
+      is_run(patch.tiles, move, run, ripple.after) and ripple.shows(run)
+    }
+  }
+
   var after = copy patch
   run = try send(edit after, move)
 
   var replay = copy patch, stages = List<Stage>()
-  for trio in run.flips {
+  for done, trio in run.flips {
+    invariant stages.size == done and follows(stages, run) and replay.tiles == run.trail[done].tiles
+
     stages.push(Stage { tiles: replay.tiles, trio, outline: Pearl(replay.tiles, trio).outline })
     replay.flip(trio)
+    proof flips_one_way(run.trail[done].tiles, trio, replay.tiles, run.trail[done + 1].tiles)
   }
 
   stop = [run.front.start(after.tiles), run.front.end(after.tiles)].map(project)

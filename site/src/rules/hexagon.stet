@@ -96,5 +96,11 @@ pub spec fn is_flip(before: [Tile], trio: Trio, after: [Tile]) -> Bool {
     and has_slid(before, trio.first, trio.third, after[trio.first.tile])
     and has_slid(before, trio.second, trio.first, after[trio.second.tile])
     and has_slid(before, trio.third, trio.second, after[trio.third.tile])
+    and every id in 0..after.size { after[id].is_like(before[id]) }
     and every id in 0..after.size { trio.has(id) or after[id] == before[id] }
+}
+
+pub proof fn flips_one_way(before: [Tile], trio: Trio, one: [Tile], other: [Tile]) {
+  require is_flip(before, trio, one) and is_flip(before, trio, other)
+  claim one == other
 }
