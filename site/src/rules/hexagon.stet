@@ -25,6 +25,8 @@ pub fn Side.end(self, tiles: [Tile]) -> read Point {
 
 // Whether these are the two banks of one edge.
 pub fn touches(tiles: [Tile], one: Side, other: Side) -> Bool {
+  require one.tile < tiles.size and other.tile < tiles.size
+
   one.start(tiles) == other.end(tiles) and one.end(tiles) == other.start(tiles)
 }
 
@@ -47,6 +49,11 @@ spec fn Trio.has_spoke(self, side: Side) -> Bool {
 
 // The same three tiles, starting from the second.
 pub spec fn Trio.turned(self) -> Trio { Trio { first: @second, second: @third, third: @first } }
+
+// The same three tiles, round the hub that a flip gives them.
+pub spec fn Trio.flipped(self) -> Trio {
+  Trio { first: @first.opposite(), second: @second.opposite(), third: @third.opposite() }
+}
 
 // Three diamonds form a hexagon when they close up round one corner, with room for no other.
 pub fn is_hexagon(tiles: [Tile], trio: Trio) -> Bool {

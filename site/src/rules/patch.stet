@@ -1,6 +1,7 @@
 // A patch of tiles, and the flip, which is the only way to change one.
 import ./hexagon { Trio, is_flip, is_hexagon }
 import ./lattice { Point }
+import ./links { breaks_no_ribbon, keeps_links }
 import ./posts { has_shared_post, is_single_file }
 import ./seams { bank, exposure, is_rearranged, keeps_outline, outline }
 import ./tile { Tile }
@@ -14,6 +15,8 @@ pub type Patch { pub readonly tiles: List<Tile>, as_laid: Frozen<List<Tile>> }
   claim every edge: (Point, Point) { exposure(@tiles, edge) == exposure(@as_laid, edge) }
   // No two tiles are at one place on a ribbon, so a side has at most one tile against it.
   claim is_single_file(@tiles)
+  // Tiles that were laid on one unbroken ribbon are on it still.
+  claim breaks_no_ribbon(@tiles, @as_laid)
 
 pub fn Patch.new(tiles: List<Tile>) -> Patch {
   require not has_shared_post(tiles)
@@ -39,4 +42,5 @@ pub fn Patch.flip(edit self, trio: Trio) {
   @tiles[trio.second.tile] = second
   @tiles[trio.third.tile] = third
   proof keeps_single_file(old @tiles, trio, @tiles)
+  proof keeps_links(old @tiles, trio, @tiles)
 }

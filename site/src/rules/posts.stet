@@ -166,7 +166,7 @@ pub proof fn shares_hexagons(tiles: [Tile], one: Side, other: Side) {
   }
 }
 
-proof fn faces_inside(tiles: [Tile], trio: Trio, one: Side, other: Side) {
+pub proof fn faces_inside(tiles: [Tile], trio: Trio, one: Side, other: Side) {
   require is_single_file(tiles) and is_hexagon(tiles, trio)
   require one.tile < tiles.size and other.tile < tiles.size and touches(tiles, one, other)
   claim if trio.has_inside(one) { trio.has_inside(other) }

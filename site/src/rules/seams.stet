@@ -1,6 +1,7 @@
 // What it means to open no crack, and the proof that a flip doesn't. None of this is ever run.
 import ./hexagon { Side, Trio, has_slid, is_hexagon }
 import ./lattice { Point, are_parallel }
+import ./links { breaks_no_ribbon }
 import ./tile { Index, Tile }
 
 // The tiles on an edge's left, less those on its right. That's 0 where two tiles meet, and 1 or -1
@@ -9,11 +10,13 @@ pub spec fn exposure(tiles: [Tile], edge: (Point, Point)) -> Int {
   tiles.sum(tile => bank(tile, edge))
 }
 
-// Whether these are the same diamonds as before, with the same border and no new crack.
+// Whether these are the same diamonds as before, with the same border and ribbons, and no new
+// crack.
 pub spec fn is_rearranged(tiles: [Tile], before: [Tile]) -> Bool {
   tiles.size == before.size
     and every id in 0..tiles.size { tiles[id].is_like(before[id]) }
     and every edge: (Point, Point) { exposure(tiles, edge) == exposure(before, edge) }
+    and breaks_no_ribbon(tiles, before)
 }
 
 // The exposure of an edge if there were no tiles but these three.
@@ -52,14 +55,7 @@ proof fn from_any_corner(tile: Tile, start: Index, edge: (Point, Point)) {
 }
 
 // The first tile of a hexagon lands with three of its corners on the old outline.
-pub proof fn lands_on_outline(
-  tiles: [Tile],
-  own: Side,
-  next: Side,
-  last: Side,
-  moved: Tile,
-  edge: (Point, Point),
-) {
+pub proof fn lands_on_outline(tiles: [Tile], own: Side, next: Side, last: Side, moved: Tile) {
   require is_hexagon(tiles, Trio { first: own, second: next, third: last })
   require has_slid(tiles, own, last, moved)
   claim moved.corner(own.index, 0) == tiles[last.tile].corner(last.index, 1)
@@ -72,6 +68,7 @@ pub proof fn lands_on_outline(
     moved.corner(own.index, 2),
   )
 
+  edge = (own.start(tiles), own.end(tiles))
   from_any_corner(tiles[next.tile], next.index, edge)
   from_any_corner(tiles[last.tile], last.index, edge)
   from_any_corner(moved, own.index, edge)
@@ -91,9 +88,9 @@ pub proof fn keeps_outline(
   require has_slid(tiles, trio.third, trio.second, third)
   claim bank(first, edge) + bank(second, edge) + bank(third, edge) == outline(tiles, trio, edge)
 
-  lands_on_outline(tiles, trio.first, trio.second, trio.third, first, edge)
-  lands_on_outline(tiles, trio.second, trio.third, trio.first, second, edge)
-  lands_on_outline(tiles, trio.third, trio.first, trio.second, third, edge)
+  lands_on_outline(tiles, trio.first, trio.second, trio.third, first)
+  lands_on_outline(tiles, trio.second, trio.third, trio.first, second)
+  lands_on_outline(tiles, trio.third, trio.first, trio.second, third)
   from_any_corner(tiles[trio.first.tile], trio.first.index, edge)
   from_any_corner(tiles[trio.second.tile], trio.second.index, edge)
   from_any_corner(tiles[trio.third.tile], trio.third.index, edge)

@@ -35,7 +35,7 @@ proof fn first_tile_trades(before: [Tile], trio: Trio, after: [Tile], side: Side
   claim post(after, side) == post(before, side).advanced(if trio.has_inside(side) { 1 } else { -1 })
 
   (own, next, last) = (trio.first, trio.second, trio.third)
-  lands_on_outline(before, own, next, last, after[own.tile], (own.start(before), own.end(before)))
+  lands_on_outline(before, own, next, last, after[own.tile])
   prove post(after, own) == post(before, last.previous().opposite())
   prove post(after, own.previous()) == post(before, next.opposite())
   crosses_seam(before, own, last.previous())

@@ -1,0 +1,159 @@
+// What it means for a ribbon to be unbroken, and the proof that no flip breaks one. None of this is
+// ever run.
+import ./hexagon { Side, Trio, is_flip, is_hexagon, touches }
+import ./posts { Post, crosses_seam, crosses_tile, faces_inside, is_single_file, post }
+import ./seams { lands_on_outline }
+import ./tile { Tile }
+import ./trades { partner, trades_posts }
+
+// Whether a ribbon passes from one tile into another at this post.
+pub spec fn is_seam(tiles: [Tile], place: Post) -> Bool {
+  opaque
+  any exit: Side {
+    any entry: Side {
+      exit.tile < tiles.size
+        and entry.tile < tiles.size
+        and touches(tiles, exit, entry)
+        and post(tiles, exit) == place
+    }
+  }
+}
+
+// Whether these sides are on one ribbon, with no gap in it between them.
+pub spec fn are_linked(tiles: [Tile], one: Side, other: Side) -> Bool {
+  opaque
+  if one.tile >= tiles.size or other.tile >= tiles.size { return false }
+  (start, end) = (post(tiles, one), post(tiles, other))
+  start.ribbon == end.ribbon
+    and every distance in min(start.distance, end.distance)..max(start.distance, end.distance) {
+      is_seam(tiles, Post { ribbon: start.ribbon, distance })
+    }
+}
+
+pub spec fn breaks_no_ribbon(tiles: [Tile], before: [Tile]) -> Bool {
+  every one: Side {
+    every other: Side {
+      if are_linked(before, one, other) { are_linked(tiles, one, other) }
+    }
+  }
+}
+
+pub proof fn keeps_links(before: [Tile], trio: Trio, after: [Tile]) {
+  require is_flip(before, trio, after) and is_single_file(before)
+  claim breaks_no_ribbon(after, before)
+
+  prove every one: Side {
+    every other: Side {
+      if are_linked(before, one, other) { are_linked(after, one, other) }
+    }
+  } by {
+    keeps_link(before, trio, after, one, other)
+  }
+}
+
+// Every seam stays where it was, and a side only ever moves across one.
+proof fn keeps_link(before: [Tile], trio: Trio, after: [Tile], one: Side, other: Side) {
+  require is_flip(before, trio, after) and is_single_file(before) and are_linked(before, one, other)
+  claim are_linked(after, one, other)
+
+  unfold are_linked(before, one, other)
+  unfold are_linked(after, one, other)
+  keeps_seams(before, trio, after)
+  moves_across_seam(before, trio, after, one)
+  moves_across_seam(before, trio, after, other)
+}
+
+proof fn moves_across_seam(before: [Tile], trio: Trio, after: [Tile], side: Side) {
+  require is_flip(before, trio, after) and side.tile < before.size
+
+  (was, now) = (post(before, side), post(after, side))
+  claim now == was
+    or (now == was.advanced(1) and is_seam(before, was))
+    or (now == was.advanced(-1) and is_seam(before, now))
+
+  trades_posts(before, trio, after, side)
+  if trio.has_inside(side) {
+    inside_is_seam(before, trio, side)
+  } else if trio.has(side.tile) {
+    inside_is_seam(before, trio, side.opposite())
+    crosses_tile(before, side)
+  }
+}
+
+proof fn inside_is_seam(tiles: [Tile], trio: Trio, side: Side) {
+  require is_hexagon(tiles, trio) and trio.has_inside(side)
+  claim is_seam(tiles, post(tiles, side)) and is_seam(tiles, post(tiles, side).reversed())
+
+  makes_seam(tiles, trio.first.previous(), trio.second)
+  makes_seam(tiles, trio.second.previous(), trio.third)
+  makes_seam(tiles, trio.third.previous(), trio.first)
+}
+
+pub proof fn makes_seam(tiles: [Tile], exit: Side, entry: Side) {
+  require exit.tile < tiles.size and entry.tile < tiles.size and touches(tiles, exit, entry)
+  claim is_seam(tiles, post(tiles, exit)) and is_seam(tiles, post(tiles, entry))
+  claim post(tiles, entry) == post(tiles, exit).reversed()
+
+  crosses_seam(tiles, exit, entry)
+}
+
+proof fn keeps_seams(before: [Tile], trio: Trio, after: [Tile]) {
+  require is_flip(before, trio, after) and is_single_file(before)
+  claim every place: Post {
+    if is_seam(before, place) { is_seam(after, place) }
+  }
+
+  prove every exit: Side {
+    every entry: Side {
+      if exit.tile < before.size and entry.tile < before.size and touches(before, exit, entry) {
+        is_seam(after, post(before, exit))
+      }
+    }
+  } by {
+    keeps_seam(before, trio, after, exit, entry)
+  }
+}
+
+proof fn keeps_seam(before: [Tile], trio: Trio, after: [Tile], exit: Side, entry: Side) {
+  require is_flip(before, trio, after) and is_single_file(before)
+  require exit.tile < before.size and entry.tile < before.size and touches(before, exit, entry)
+  claim is_seam(after, post(before, exit))
+
+  trades_posts(before, trio, after, exit)
+  if trio.has_inside(exit) {
+    trades_posts(before, trio, after, partner(trio, exit))
+    leaves_hexagon(before, trio, after)
+    unfold partner(trio, exit)
+    inside_is_seam(after, trio.flipped(), partner(trio, exit))
+  } else {
+    faces_inside(before, trio, entry, exit)
+    keeps_outer_edge(before, trio, after, exit)
+    keeps_outer_edge(before, trio, after, entry)
+    makes_seam(after, partner(trio, exit), partner(trio, entry))
+  }
+}
+
+proof fn leaves_hexagon(before: [Tile], trio: Trio, after: [Tile]) {
+  require is_flip(before, trio, after)
+  claim is_hexagon(after, trio.flipped())
+
+  Trio { first, second, third } = trio
+  lands_on_outline(before, first, second, third, after[first.tile])
+  lands_on_outline(before, second, third, first, after[second.tile])
+  lands_on_outline(before, third, first, second, after[third.tile])
+}
+
+proof fn keeps_outer_edge(before: [Tile], trio: Trio, after: [Tile], side: Side) {
+  require is_flip(before, trio, after) and side.tile < before.size and not trio.has_inside(side)
+
+  heir = partner(trio, side)
+  claim heir.tile < after.size
+    and heir.start(after) == side.start(before)
+    and heir.end(after) == side.end(before)
+
+  unfold partner(trio, side)
+  Trio { first, second, third } = trio
+  lands_on_outline(before, first, second, third, after[first.tile])
+  lands_on_outline(before, second, third, first, after[second.tile])
+  lands_on_outline(before, third, first, second, after[third.tile])
+}
