@@ -2,7 +2,7 @@
 import ../rules/hexagon { Trio, flips_one_way, is_inside_a_hexagon }
 import ../rules/patch { Patch }
 import ../rules/run { Move, Run, is_run, send }
-import ../rules/star { beads, is_star, thread }
+import ../rules/star { beads, is_star, is_threaded, keeps_thread, thread }
 import ../rules/tile { Tile }
 import ../rules/vector { Vector, center, project }
 import ./targets { Pearl }
@@ -34,15 +34,25 @@ pub fn ripple_of(patch: Patch, move: Move) -> Ripple? {
     }
   }
 
+  // The page draws the thread at every stage.
+  claim if result is some(ripple) and is_threaded(patch.tiles) {
+    is_threaded(ripple.after) and every stage in ripple.stages { is_threaded(stage.tiles) }
+  }
+
   var after = copy patch
   run = try send(edit after, move)
+  proof keeps_thread(after.tiles, patch.tiles)
 
   var replay = copy patch, stages = List<Stage>()
   for done, trio in run.flips {
     invariant stages.size == done and follows(stages, run) and replay.tiles == run.trail[done].tiles
+    invariant if is_threaded(patch.tiles) {
+      is_threaded(replay.tiles) and every stage in stages { is_threaded(stage.tiles) }
+    }
 
     stages.push(Stage { tiles: replay.tiles, trio, outline: Pearl(replay.tiles, trio).outline })
     replay.flip(trio)
+    proof keeps_thread(replay.tiles, run.trail[done].tiles)
     proof flips_one_way(run.trail[done].tiles, trio, replay.tiles, run.trail[done + 1].tiles)
   }
 

@@ -3,11 +3,14 @@ import ./hexagon { is_inside_a_hexagon }
 import ./patch { Patch }
 import ./run { Move, Run, is_run, send }
 import ./seams { is_rearranged }
-import ./star { is_star }
+import ./star { has_thread, is_star, is_threaded, keeps_thread }
 
 pub type Game { pub readonly patch: Patch, pub readonly moves: List<Move> }
+  // Whatever is played, there are five gold diamonds and a thread to draw between them.
+  claim is_threaded(@patch.tiles)
 
 pub fn Game.new(patch: Patch) -> Game {
+  require has_thread(patch)
   claim result.patch == patch and result.moves.is_empty()
 
   Game { patch, moves: [] }
@@ -27,6 +30,7 @@ pub fn Game.play(edit self, move: Move) -> Bool {
   claim is_rearranged(@patch.tiles, old @patch.tiles)
 
   if @is_won() or send(edit @patch, move) is none { return false }
+  proof keeps_thread(@patch.tiles, old @patch.tiles)
   @moves.push(move)
   true
 }

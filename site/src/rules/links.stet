@@ -1,6 +1,7 @@
 // What it means for a ribbon to be unbroken, and the proof that no flip breaks one. None of this is
 // ever run.
 import ./hexagon { Side, Trio, is_flip, is_hexagon, touches }
+import ./neighbors { is_on_border, is_ribbon }
 import ./posts { Post, crosses_seam, crosses_tile, faces_inside, is_single_file, post }
 import ./seams { lands_on_outline }
 import ./tile { Tile }
@@ -30,12 +31,93 @@ pub spec fn are_linked(tiles: [Tile], one: Side, other: Side) -> Bool {
     }
 }
 
+// Whether the ribbon that leaves by `start` comes to `side`.
+pub spec fn reaches(tiles: [Tile], start: Side, side: Side) -> Bool {
+  require start.tile < tiles.size and side.tile < tiles.size
+
+  are_linked(tiles, start, side) and post(tiles, start).distance <= post(tiles, side).distance
+}
+
 pub spec fn breaks_no_ribbon(tiles: [Tile], before: [Tile]) -> Bool {
   every one: Side {
     every other: Side {
       if are_linked(before, one, other) { are_linked(tiles, one, other) }
     }
   }
+}
+
+// Following a ribbon finds just the sides ahead that are linked to its start.
+pub proof fn finds_links(tiles: [Tile], start: Side, exits: [Side], side: Side) {
+  require is_single_file(tiles) and is_ribbon(tiles, start, exits) and side.tile < tiles.size
+  claim exits.has(side) == reaches(tiles, start, side)
+
+  ahead = post(tiles, side).distance - post(tiles, start).distance
+  unfold are_linked(tiles, start, side)
+  (first, last) = (post(tiles, start), post(tiles, exits[exits.size - 1]))
+  border_is_no_seam(tiles, exits[exits.size - 1])
+  prove not is_seam(tiles, Post { ribbon: first.ribbon, distance: last.distance })
+  prove every distance in first.distance..last.distance {
+    is_seam(tiles, Post { ribbon: first.ribbon, distance })
+  } by {
+    makes_seam(
+      tiles,
+      exits[distance - first.distance],
+      exits[distance - first.distance + 1].opposite(),
+    )
+  }
+
+  if 0 <= ahead < exits.size and post(tiles, side).ribbon == first.ribbon {
+    prove exits[ahead] == side
+  }
+}
+
+// A ribbon that's unbroken one way is unbroken the other way too.
+pub proof fn turns_round(tiles: [Tile], one: Side, other: Side) {
+  require one.tile < tiles.size and other.tile < tiles.size
+  claim are_linked(tiles, one, other)
+    == (reaches(tiles, one, other) or reaches(tiles, one.opposite(), other.opposite()))
+
+  crosses_tile(tiles, one)
+  crosses_tile(tiles, other)
+  if are_linked(tiles, one, other) { links_back(tiles, one, other) }
+  if are_linked(tiles, one.opposite(), other.opposite()) {
+    links_back(tiles, one.opposite(), other.opposite())
+  }
+}
+
+proof fn links_back(tiles: [Tile], one: Side, other: Side) {
+  require are_linked(tiles, one, other)
+  claim are_linked(tiles, one.opposite(), other.opposite())
+
+  unfold are_linked(tiles, one, other)
+  unfold are_linked(tiles, one.opposite(), other.opposite())
+  crosses_tile(tiles, one)
+  crosses_tile(tiles, other)
+  (start, end) = (post(tiles, one.opposite()), post(tiles, other.opposite()))
+  prove every distance in min(start.distance, end.distance)..max(start.distance, end.distance) {
+    is_seam(tiles, Post { ribbon: start.ribbon, distance })
+  } by {
+    seam_goes_both_ways(tiles, Post { ribbon: post(tiles, one).ribbon, distance: -distance })
+  }
+}
+
+proof fn seam_goes_both_ways(tiles: [Tile], place: Post) {
+  claim if is_seam(tiles, place) { is_seam(tiles, place.reversed()) }
+
+  prove every exit: Side {
+    every entry: Side {
+      if exit.tile < tiles.size and entry.tile < tiles.size and touches(tiles, exit, entry) {
+        is_seam(tiles, post(tiles, exit).reversed())
+      }
+    }
+  } by {
+    makes_seam(tiles, exit, entry)
+  }
+}
+
+proof fn border_is_no_seam(tiles: [Tile], side: Side) {
+  require is_single_file(tiles) and side.tile < tiles.size and is_on_border(tiles, side)
+  claim not is_seam(tiles, post(tiles, side))
 }
 
 pub proof fn keeps_links(before: [Tile], trio: Trio, after: [Tile]) {

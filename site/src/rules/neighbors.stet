@@ -1,5 +1,6 @@
 // Finding the tiles and the hexagons beside a tile.
 import ./hexagon { Side, Trio, is_hexagon, is_inside_a_hexagon, touches }
+import ./posts { crosses_seam, farthest, post }
 import ./tile { Tile }
 
 // The sides that lie against this one. In a tiling there's one, or none at the border.
@@ -96,9 +97,33 @@ pub fn sides(tiles: [Tile]) -> List<Side> {
   List.filled_by(tiles.size * 4, n => Side { tile: n / 4, index: n % 4 })
 }
 
+spec fn is_path(tiles: [Tile], start: Side, exits: [Side]) -> Bool {
+  start.tile < tiles.size
+    and exits.first() == start
+    and every i, exit in exits {
+      exit.tile < tiles.size and post(tiles, exit) == post(tiles, start).advanced(i)
+    }
+    and every i in 1..exits.size { touches(tiles, exits[i - 1], exits[i].opposite()) }
+}
+
+pub spec fn is_ribbon(tiles: [Tile], start: Side, exits: [Side]) -> Bool {
+  is_path(tiles, start, exits) and is_on_border(tiles, exits[exits.size - 1])
+}
+
 // Follows a ribbon to the border, and gives the side by which it leaves each tile, from `start` on.
 pub fn ribbon_from(tiles: [Tile], start: Side) -> List<Side> {
+  require start.tile < tiles.size
+  claim is_ribbon(tiles, start, result)
+  claim terminates
+
   var exits: List<Side> = [start]
-  while across(tiles, exits[exits.size - 1]) is some(entry) { exits.push(entry.opposite()) }
+  while across(tiles, exits[exits.size - 1]) is some(entry) {
+    decreases farthest(tiles, tiles.size) - post(tiles, exits[exits.size - 1]).distance
+    invariant is_path(tiles, start, exits)
+
+    proof crosses_seam(tiles, exits[exits.size - 1], entry)
+    exits.push(entry.opposite())
+  }
+
   exits
 }

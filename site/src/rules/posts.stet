@@ -3,7 +3,7 @@
 import ./hexagon { Side, Trio, is_flip, is_hexagon, is_inside_a_hexagon, touches }
 import ./lattice { Family, Point }
 import ./neighbors { sides }
-import ./tile { Index, Tile }
+import ./tile { Tile, second_family }
 
 // A line of the grid, followed one way. Each side that it leaves a tile by is a step of this
 // family, from one value of that coordinate to the next.
@@ -130,6 +130,18 @@ pub proof fn crosses_tile(tiles: [Tile], side: Side) {
   claim post(tiles, side.opposite()) == post(tiles, side).reversed().advanced(1)
 
   cases side.index, tiles[side.tile].family, tiles[side.tile].shape
+}
+
+// A tile's own two families name the ribbons that cross it.
+pub proof fn names_ribbon(tiles: [Tile], side: Side) {
+  require side.tile < tiles.size
+
+  (tile, ribbon) = (tiles[side.tile], post(tiles, side).ribbon)
+  claim ribbon.family
+    == if side.index % 2 == 0 { tile.family } else { second_family(tile.family, tile.shape) }
+  claim ribbon.to - ribbon.from == if side.index < 2 { 1 } else { -1 }
+
+  cases side.index, tile.family, tile.shape
 }
 
 pub proof fn crosses_seam(tiles: [Tile], exit: Side, entry: Side) {

@@ -29,3 +29,14 @@ test "the star forms just when the last bead has gone" {
 
   expect stars > 0
 }
+
+test "a patch has no thread if it lacks a gold diamond, or a tile between two of them" {
+  whole = Pentagrid { offsets: [60, 60, 60, 60, 60] }.patch(4.0)
+  needed = thread(whole.tiles).map(side => side.tile)
+  expect has_thread(whole) and needed.size == 15 and not has_thread(Patch([]))
+  for id in 0..whole.tiles.size {
+    var tiles = copy whole.tiles
+    _ = tiles.remove(id)
+    expect has_thread(Patch(tiles)) == not needed.has(id)
+  }
+}
