@@ -71,6 +71,13 @@ pub proof fn finds_links(tiles: [Tile], start: Side, exits: [Side], side: Side) 
   }
 }
 
+pub proof fn finds_neighbor(tiles: [Tile], start: Side, exits: [Side], side: Side) {
+  require is_single_file(tiles) and is_ribbon(tiles, start, exits) and side.tile < tiles.size
+  claim (exits.get(1) == side) == touches(tiles, start, side.opposite())
+
+  if touches(tiles, start, side.opposite()) { crosses_seam(tiles, start, side.opposite()) }
+}
+
 // A ribbon that's unbroken one way is unbroken the other way too.
 pub proof fn turns_round(tiles: [Tile], one: Side, other: Side) {
   require one.tile < tiles.size and other.tile < tiles.size

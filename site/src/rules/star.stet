@@ -1,10 +1,10 @@
 // The goal. Five lines of the grid make a pentagon, and the diamonds at its corners are gold. The
 // ribbons between them close into a loop, the thread, and they're a star when that's drawn tight.
 import ./hexagon { Side, touches }
-import ./links { are_linked, finds_links, reaches, turns_round }
+import ./links { are_linked, finds_links, finds_neighbor, reaches, turns_round }
 import ./neighbors { is_ribbon, ribbon_from }
 import ./patch { Patch }
-import ./posts { is_single_file, names_ribbon, post }
+import ./posts { crosses_seam, crosses_tile, is_single_file, names_ribbon, post }
 import ./seams { is_rearranged }
 import ./tile { Index, Tile }
 
@@ -63,9 +63,50 @@ pub fn has_thread(patch: Patch) -> Bool {
     and golds.all(gold => strand(tiles, gold) is not none)
 }
 
+spec fn is_bare(exits: [Side]) -> Bool {
+  every exit in exits { is_gold(exit.tile) }
+}
+
+// Whether this gold diamond has a whole side against the next one, either way round.
+spec fn is_against_next(tiles: [Tile], gold: Gold) -> Bool {
+  opaque
+  inward = Side { tile: gold, index: 3 }
+  arrives_at_once(tiles, inward) or arrives_at_once(tiles, inward.opposite())
+}
+
+spec fn arrives_at_once(tiles: [Tile], start: Side) -> Bool {
+  tiles.size >= gold_count
+    and is_gold(start.tile)
+    and touches(tiles, start, arrival(start).opposite())
+}
+
+// A loop of five can only close if every pair has traded places, or none has.
+proof fn closes_up(tiles: [Tile]) {
+  require has_gold(tiles)
+  claim is_star(tiles) == every gold in 0..gold_count { is_against_next(tiles, gold) }
+
+  unfold is_against_next(tiles, 0)
+  unfold is_against_next(tiles, 1)
+  unfold is_against_next(tiles, 2)
+  unfold is_against_next(tiles, 3)
+  unfold is_against_next(tiles, 4)
+}
+
 // The side by which the thread leaves each tile that it passes through, in order.
 pub fn thread(tiles: [Tile]) -> List<Side> {
-  golds.flat_map(gold => strand(tiles, gold) else panic("a game's tiles are always threaded"))
+  claim if is_threaded(tiles) { is_bare(result) == is_star(tiles) }
+
+  var exits = List<Side>()
+  for gold in 0..gold_count {
+    invariant if is_threaded(tiles) {
+      is_bare(exits) == every done in 0..gold { is_against_next(tiles, done) }
+    }
+
+    exits.append(strand(tiles, gold) else panic("a game's tiles are always threaded"))
+  }
+
+  proof if is_threaded(tiles) { closes_up(tiles) }
+  exits
 }
 
 // The thread from one gold diamond up to the next. It leaves by the far side if they've traded
@@ -76,11 +117,22 @@ fn strand(tiles: [Tile], gold: Gold) -> List<Side>? {
     (result is not none) == is_tied(tiles, gold)
   }
 
+  claim if has_gold(tiles) and is_single_file(tiles) and result is some(exits) {
+    is_bare(exits) == is_against_next(tiles, gold)
+  }
+
   claim never panics
   claim terminates
 
   inward = Side { tile: gold, index: 3 }
-  proof if has_gold(tiles) { turns_round(tiles, inward, arrival(inward)) }
+  proof if has_gold(tiles) {
+    turns_round(tiles, inward, arrival(inward))
+    unfold is_against_next(tiles, gold)
+    if arrives_at_once(tiles, inward.opposite()) {
+      crosses_seam(tiles, arrival(inward), inward.opposite())
+    }
+  }
+
   strand_from(tiles, inward) else strand_from(tiles, inward.opposite())
 }
 
@@ -95,10 +147,15 @@ fn strand_from(tiles: [Tile], start: Side) -> List<Side>? {
     (result is not none) == reaches(tiles, start, arrival(start))
   }
 
+  claim if has_gold(tiles) and is_single_file(tiles) {
+    (result is some(exits) and is_bare(exits)) == arrives_at_once(tiles, start)
+  }
+
   ribbon = ribbon_from(tiles, start)
   proof if has_gold(tiles) and is_single_file(tiles) {
     finds_links(tiles, start, ribbon, arrival(start))
     meets_gold_once(tiles, start, ribbon)
+    finds_neighbor(tiles, start, ribbon, arrival(start))
   }
 
   end = try ribbon.find_where(side => side.tile == next_gold(start.tile))
@@ -126,5 +183,8 @@ pub proof fn keeps_thread(tiles: [Tile], before: [Tile]) {
 
 // The other diamonds on the thread, which keep the gold ones apart.
 pub fn beads(tiles: [Tile]) -> List<Size> {
+  // When the last bead has gone they're a star, and not before.
+  claim if is_threaded(tiles) { result.is_empty() == is_star(tiles) }
+
   thread(tiles).map(side => side.tile).filter(tile => not is_gold(tile))
 }
