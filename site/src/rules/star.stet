@@ -186,5 +186,22 @@ pub fn beads(tiles: [Tile]) -> List<Size> {
   // When the last bead has gone they're a star, and not before.
   claim if is_threaded(tiles) { result.is_empty() == is_star(tiles) }
 
-  thread(tiles).map(side => side.tile).filter(tile => not is_gold(tile))
+  beads_on(thread(tiles))
+}
+
+// A twisted thread crosses itself, and the tile where it does so still has just one bead.
+pub fn beads_on(exits: [Side]) -> List<Size> {
+  claim every tile: Size {
+    result.has(tile) == (not is_gold(tile) and any exit in exits { exit.tile == tile })
+  }
+
+  claim every later, tile in result { not result[..later].has(tile) }
+  claim result.is_empty() == is_bare(exits)
+
+  var found = List<Size>()
+  for exit in exits {
+    if not is_gold(exit.tile) and not found.has(exit.tile) { found.push(exit.tile) }
+  }
+
+  found
 }

@@ -2,16 +2,16 @@
 import ../picture/svg
 import ../rules/lattice { Point }
 import ../rules/neighbors { across, sides }
-import ../rules/star { gold_count, is_gold, thread }
+import ../rules/star { beads_on, gold_count, thread }
 import ../rules/tile { Tile }
 import ../rules/vector { Vector, project }
 import ../state/motion
 import ./diamond { Diamond }
 
 pub view Mosaic() {
-  live threaded = thread(motion.tiles).map(side => side.tile)
-  live beads = @threaded.filter(id => not is_gold(id)).map(id => motion.place(id))
-  live thread_path = svg.smooth_loop(@threaded.map(id => motion.place(id)))
+  live threaded = thread(motion.tiles)
+  live beads = beads_on(@threaded).map(id => motion.place(id))
+  live thread_path = svg.smooth_loop(@threaded.map(side => motion.place(side.tile)))
 
   <g class="mosaic">
     if motion.stage is some(stage) { <polygon class="bed" points={svg.points(stage.outline)}/> }

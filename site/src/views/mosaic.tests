@@ -91,3 +91,13 @@ test "the dotted star's points are where the gold diamonds end up" {
     expect outline[2 * gold + 1].distance(place(tab, "[data-tile='{gold}']").times(2.0)) < 0.01
   }
 }
+
+test "a tile where the thread crosses itself has one bead, in the picture and in the score" {
+  tab = open_tab("/?puzzle=3")
+  tab.store(:local, "progress", `{"attempts":[[3,{"moves":[{"tile":0,"index":0}]}]]}`)
+  tab.reload()
+
+  // The thread bends at five gold diamonds and five other tiles, and at one of those twice.
+  expect attribute(tab, ".thread", "d").bytes.count(byte => byte == 'Q') == 11
+  expect tab.count(css(".bead")) == 5 and text(tab, "#runs, #beads") == "1|5"
+}
