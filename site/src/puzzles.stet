@@ -2,6 +2,7 @@
 import random
 import ./rules/patch { Patch }
 import ./rules/pentagrid { Pentagrid }
+import ./rules/star { has_thread }
 import ./solver/search { find_route }
 
 // Par is the length of the route that a search of this width finds, so hints can always match it.
@@ -38,12 +39,17 @@ pub fn Puzzle.new(number: Number) -> Puzzle {
 
 // Some patches have no room for a star, so this draws grids until the search solves one.
 fn wild(number: Number) -> Puzzle {
+  // No number gives a patch that a game would refuse, or a par that the hints can't make.
+  claim has_thread(result.patch())
+  claim find_route(result.patch(), search_width)?.size == result.par
+
   var rng = random.new(number)
   spread = rng.between(3, 5)
   radius = F64(spread) + 1.6
   loop {
     grid = draw_grid(edit rng, spread) else continue
     patch = grid.patch(radius)
+    if not has_thread(patch) { continue }
 
     // The narrowest search is much the quickest to give up.
     if find_route(patch, 1) is none { continue }

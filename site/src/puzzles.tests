@@ -8,7 +8,7 @@ fn expect_sound(puzzle: Puzzle) {
     expect patch.tiles[gold].shape == :fat and patch.tiles[gold].family == gold
   }
 
-  expect not beads(patch.tiles).is_empty()
+  expect has_thread(patch) and not beads(patch.tiles).is_empty()
   expect find_route(patch, search_width)?.size == puzzle.par
 }
 

@@ -14,6 +14,8 @@ data Choice { parent: Size, move: Slot, gain: Int }
 
 // `width` is how many positions to keep. A route is replayed on the real tiles before it's given.
 pub fn find_route(patch: Patch, width: Size) -> List<Move>? {
+  claim if result is some(route) { makes_star(patch, route) }
+
   route = try search(patch, width)
   if makes_star(patch, route) { route } else { none }
 }
