@@ -30,3 +30,35 @@ test "par can sometimes be beaten, as the help says" {
   set_time_limit(120s)
   expect Puzzle(12).par == 16 and find_route(Puzzle(12).patch(), 200)?.size == 15
 }
+
+fn fingerprint(number: Number) -> Int {
+  var sum = 0
+  for tile in Puzzle(number).patch().tiles {
+    for p in tile.corners {
+      for steps in [p.a, p.b, p.c, p.d, p.e] { sum = (sum * 31 + steps).floor_mod(999_983) }
+    }
+  }
+
+  sum
+}
+
+// Saved games name tiles by their place in the list, and links name puzzles by number. If one of
+// these changes, so does the meaning of what people have saved and shared.
+test fingerprint {
+  1       => 776_499
+  2       => 496_284
+  3       => 543_578
+  4       => 795_461
+  5       => 760_978
+  6       => 548_290
+  7       => 669_867
+  8       => 837_351
+  9       => 633_590
+  10      => 671_630
+  11      => 960_642
+  12      => 743_554
+  13      => 729_292
+  14      => 644_496
+  1234    => 13_519
+  999_999 => 822_629
+}
