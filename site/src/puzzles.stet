@@ -2,7 +2,7 @@
 import random
 import ./rules/patch { Patch }
 import ./rules/pentagrid { Pentagrid }
-import ./rules/star { has_thread }
+import ./rules/thread { has_thread }
 import ./solver/search { find_route }
 
 // Par is the length of the route that a search of this width finds, so hints can always match it.

@@ -1,5 +1,5 @@
-import ./rules/star { beads }
 import ./rules/survey { has_one_border, has_overlap }
+import ./rules/thread { beads }
 
 fn expect_sound(puzzle: Puzzle) {
   patch = puzzle.patch()

@@ -2,7 +2,8 @@
 import ../rules/hexagon { Trio, flips_one_way, is_inside_a_hexagon }
 import ../rules/patch { Patch }
 import ../rules/run { Move, Run, is_run, send }
-import ../rules/star { beads, is_star, is_threaded, keeps_thread, thread }
+import ../rules/star { is_star }
+import ../rules/thread { beads, is_threaded, keeps_thread, thread }
 import ../rules/tile { Tile }
 import ../rules/vector { Vector, center, project }
 import ./targets { Pearl }

@@ -3,7 +3,8 @@ import ./hexagon { is_inside_a_hexagon }
 import ./patch { Patch }
 import ./run { Move, Run, is_run, send }
 import ./seams { is_rearranged }
-import ./star { has_thread, is_star, is_threaded, keeps_thread }
+import ./star { is_star }
+import ./thread { has_thread, is_threaded, keeps_thread }
 
 pub type Game { pub readonly patch: Patch, pub readonly moves: List<Move> }
   // Whatever is played, there are five gold diamonds and a thread to draw between them.

@@ -2,7 +2,8 @@
 import ../picture/svg
 import ../rules/lattice { Point }
 import ../rules/neighbors { across, sides }
-import ../rules/star { beads_on, gold_count, thread }
+import ../rules/star { gold_count }
+import ../rules/thread { beads_on, thread }
 import ../rules/tile { Tile }
 import ../rules/vector { Vector, project }
 import ../state/motion

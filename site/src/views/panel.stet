@@ -1,7 +1,7 @@
 // The score, the advice and the buttons beside the board.
 import icons { Icon }
 import ../rules/game { rating }
-import ../rules/star { beads }
+import ../rules/thread { beads }
 import ../state/aim
 import ../state/hints
 import ../state/motion
