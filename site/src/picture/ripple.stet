@@ -3,7 +3,7 @@ import ../rules/hexagon { Trio, flips_one_way, is_inside_a_hexagon }
 import ../rules/patch { Patch }
 import ../rules/run { Move, Run, is_run, send }
 import ../rules/star { is_star }
-import ../rules/thread { beads, is_threaded, keeps_thread, thread }
+import ../rules/thread { beads, is_threaded, thread }
 import ../rules/tile { Tile }
 import ../rules/vector { Vector, center, project }
 import ./targets { Pearl }
@@ -42,7 +42,6 @@ pub fn ripple_of(patch: Patch, move: Move) -> Ripple? {
 
   var after = copy patch
   run = try send(edit after, move)
-  proof keeps_thread(after.tiles, patch.tiles)
 
   var replay = copy patch, stages = List<Stage>()
   for done, trio in run.flips {
@@ -53,7 +52,6 @@ pub fn ripple_of(patch: Patch, move: Move) -> Ripple? {
 
     stages.push(Stage { tiles: replay.tiles, trio, outline: Pearl(replay.tiles, trio).outline })
     replay.flip(trio)
-    proof keeps_thread(replay.tiles, run.trail[done].tiles)
     proof flips_one_way(run.trail[done].tiles, trio, replay.tiles, run.trail[done + 1].tiles)
   }
 

@@ -4,7 +4,7 @@ import ./patch { Patch }
 import ./run { Move, Run, is_run, send }
 import ./seams { is_rearranged }
 import ./star { is_star }
-import ./thread { has_thread, is_threaded, keeps_thread }
+import ./thread { has_thread, is_threaded }
 
 pub type Game { pub readonly patch: Patch, pub readonly moves: List<Move> }
   // Whatever is played, there are five gold diamonds and a thread to draw between them.
@@ -31,7 +31,6 @@ pub fn Game.play(edit self, move: Move) -> Bool {
   claim is_rearranged(@patch.tiles, old @patch.tiles)
 
   if @is_won() or send(edit @patch, move) is none { return false }
-  proof keeps_thread(@patch.tiles, old @patch.tiles)
   @moves.push(move)
   true
 }

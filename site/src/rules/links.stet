@@ -52,10 +52,8 @@ pub proof fn finds_links(tiles: [Tile], start: Side, exits: [Side], side: Side) 
   claim exits.has(side) == reaches(tiles, start, side)
 
   ahead = post(tiles, side).distance - post(tiles, start).distance
-  unfold are_linked(tiles, start, side)
   (first, last) = (post(tiles, start), post(tiles, exits[exits.size - 1]))
   border_is_no_seam(tiles, exits[exits.size - 1])
-  prove not is_seam(tiles, Post { ribbon: first.ribbon, distance: last.distance })
   prove every distance in first.distance..last.distance {
     is_seam(tiles, Post { ribbon: first.ribbon, distance })
   } by {
@@ -87,17 +85,12 @@ pub proof fn turns_round(tiles: [Tile], one: Side, other: Side) {
   crosses_tile(tiles, one)
   crosses_tile(tiles, other)
   if are_linked(tiles, one, other) { links_back(tiles, one, other) }
-  if are_linked(tiles, one.opposite(), other.opposite()) {
-    links_back(tiles, one.opposite(), other.opposite())
-  }
 }
 
 proof fn links_back(tiles: [Tile], one: Side, other: Side) {
   require are_linked(tiles, one, other)
   claim are_linked(tiles, one.opposite(), other.opposite())
 
-  unfold are_linked(tiles, one, other)
-  unfold are_linked(tiles, one.opposite(), other.opposite())
   crosses_tile(tiles, one)
   crosses_tile(tiles, other)
   (start, end) = (post(tiles, one.opposite()), post(tiles, other.opposite()))
@@ -145,9 +138,9 @@ proof fn keeps_link(before: [Tile], trio: Trio, after: [Tile], one: Side, other:
   require is_flip(before, trio, after) and is_single_file(before) and are_linked(before, one, other)
   claim are_linked(after, one, other)
 
-  unfold are_linked(before, one, other)
-  unfold are_linked(after, one, other)
   keeps_seams(before, trio, after)
+
+  // Either end may move.
   moves_across_seam(before, trio, after, one)
   moves_across_seam(before, trio, after, other)
 }
@@ -161,6 +154,8 @@ proof fn moves_across_seam(before: [Tile], trio: Trio, after: [Tile], side: Side
     or (now == was.advanced(-1) and is_seam(before, now))
 
   trades_posts(before, trio, after, side)
+
+  // An inner side moves ahead over its own seam, and an outer one back over the seam behind it.
   if trio.has_inside(side) {
     inside_is_seam(before, trio, side)
   } else if trio.has(side.tile) {
@@ -212,10 +207,11 @@ proof fn keeps_seam(before: [Tile], trio: Trio, after: [Tile], exit: Side, entry
   if trio.has_inside(exit) {
     trades_posts(before, trio, after, partner(trio, exit))
     leaves_hexagon(before, trio, after)
-    unfold partner(trio, exit)
     inside_is_seam(after, trio.flipped(), partner(trio, exit))
   } else {
     faces_inside(before, trio, entry, exit)
+
+    // Both banks of the edge still have a tile.
     keeps_outer_edge(before, trio, after, exit)
     keeps_outer_edge(before, trio, after, entry)
     makes_seam(after, partner(trio, exit), partner(trio, entry))
@@ -240,7 +236,6 @@ proof fn keeps_outer_edge(before: [Tile], trio: Trio, after: [Tile], side: Side)
     and heir.start(after) == side.start(before)
     and heir.end(after) == side.end(before)
 
-  unfold partner(trio, side)
   Trio { first, second, third } = trio
   lands_on_outline(before, first, second, third, after[first.tile])
   lands_on_outline(before, second, third, first, after[second.tile])

@@ -1,6 +1,6 @@
 // Where a side lies among the ribbons. Its coordinates say which ribbon crosses it and how far
 // along, so claims can speak of a ribbon without following it from tile to tile, as the code does.
-import ./hexagon { Side, Trio, is_flip, is_hexagon, is_inside_a_hexagon, touches }
+import ./hexagon { Side, Trio, is_hexagon, is_inside_a_hexagon, touches }
 import ./lattice { Family, Point }
 import ./neighbors { sides }
 import ./tile { Tile, second_family }
@@ -140,8 +140,6 @@ pub proof fn names_ribbon(tiles: [Tile], side: Side) {
   claim ribbon.family
     == if side.index % 2 == 0 { tile.family } else { second_family(tile.family, tile.shape) }
   claim ribbon.to - ribbon.from == if side.index < 2 { 1 } else { -1 }
-
-  cases side.index, tile.family, tile.shape
 }
 
 pub proof fn crosses_seam(tiles: [Tile], exit: Side, entry: Side) {
@@ -149,7 +147,6 @@ pub proof fn crosses_seam(tiles: [Tile], exit: Side, entry: Side) {
   claim post(tiles, entry) == post(tiles, exit).reversed()
   claim post(tiles, entry.opposite()) == post(tiles, exit).advanced(1)
 
-  crosses_tile(tiles, exit)
   crosses_tile(tiles, entry)
 }
 
@@ -158,10 +155,6 @@ pub proof fn faces_one(tiles: [Tile], side: Side, one: Side, other: Side) {
   require is_single_file(tiles)
   require side.tile < tiles.size and one.tile < tiles.size and other.tile < tiles.size
   claim if touches(tiles, side, one) and touches(tiles, side, other) { one == other }
-
-  if touches(tiles, side, one) and touches(tiles, side, other) {
-    prove post(tiles, one) == post(tiles, other)
-  }
 }
 
 // If one bank of an edge is inside a hexagon, so is the other.
@@ -174,7 +167,6 @@ pub proof fn shares_hexagons(tiles: [Tile], one: Side, other: Side) {
     if is_hexagon(tiles, trio) { trio.has_inside(one) == trio.has_inside(other) }
   } by {
     faces_inside(tiles, trio, one, other)
-    faces_inside(tiles, trio, other, one)
   }
 }
 

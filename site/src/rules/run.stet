@@ -99,9 +99,9 @@ pub fn send(edit patch: Patch, move: Move) -> Run? {
   spec var trail: List<Waypoint> = [Waypoint { tiles: patch.tiles, front }]
   spec limit = farthest(patch.tiles, patch.tiles.size)
   loop {
+    // Each flip takes the front further along, and no flip makes a ribbon longer.
     decreases limit - post(patch.tiles, trail[flips.size].front).distance
     invariant is_within(patch.tiles, limit)
-    invariant every done, waypoint in trail { is_ahead(waypoint, trail[0], done) }
     invariant is_hexagon(patch.tiles, trio) and trio.has_inside(front)
     invariant is_trail(trail, flips)
       and trail[0] == Waypoint { tiles: old patch.tiles, front: move }

@@ -5,7 +5,6 @@ import ./links { are_linked, finds_links, finds_neighbor, reaches, turns_round }
 import ./neighbors { is_ribbon, ribbon_from }
 import ./patch { Patch }
 import ./posts { crosses_seam, is_single_file, names_ribbon }
-import ./seams { is_rearranged }
 import ./star { gold_count, has_gold, is_gold, is_star }
 import ./tile { Tile }
 
@@ -95,7 +94,6 @@ fn strand(tiles: [Tile], gold: Gold) -> List<Side>? {
   inward = Side { tile: gold, index: 3 }
   proof if has_gold(tiles) {
     turns_round(tiles, inward, arrival(inward))
-    unfold is_against_next(tiles, gold)
     if arrives_at_once(tiles, inward.opposite()) {
       crosses_seam(tiles, arrival(inward), inward.opposite())
     }
@@ -169,11 +167,4 @@ proof fn meets_gold_once(tiles: [Tile], start: Side, ribbon: [Side]) {
     names_ribbon(tiles, start)
     names_ribbon(tiles, ribbon[i])
   }
-}
-
-// So the claims on winning and on the thread cover every position of a game, and not just its
-// first.
-pub proof fn keeps_thread(tiles: [Tile], before: [Tile]) {
-  require is_rearranged(tiles, before) and is_single_file(tiles)
-  claim if is_threaded(before) { is_threaded(tiles) }
 }

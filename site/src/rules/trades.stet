@@ -1,6 +1,6 @@
 // What a flip does to the ribbons: on each of three, two tiles trade places. None of this is ever
 // run.
-import ./hexagon { Side, Trio, has_slid, is_flip, is_hexagon }
+import ./hexagon { Side, Trio, is_flip, is_hexagon }
 import ./posts { crosses_seam, crosses_tile, is_single_file, is_within, post }
 import ./seams { lands_on_outline }
 import ./tile { Tile }
@@ -54,7 +54,6 @@ pub proof fn trades_posts(before: [Tile], trio: Trio, after: [Tile], side: Side)
     .advanced(if trio.has_inside(side) { 1 } else if trio.has(side.tile) { -1 } else { 0 })
 
   partners_pair_off(before, trio, side)
-  unfold partner(trio, side)
   Trio { first, second, third } = trio
   if side.tile == first.tile { first_tile_trades(before, trio, after, side) }
   if side.tile == second.tile { first_tile_trades(before, trio.turned(), after, side) }
