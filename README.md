@@ -32,32 +32,64 @@ ferries the run's front tile onward. With only that nearer kind, nine runs in te
 were a single flip.
 
 ## What's proved
-These hold for every call that returns. The claims are in site/src/rules/.
+These hold for every call that returns. They're about values, so each stops short of the page: what
+it passes in, and what it draws, are only tested.
+
+**Tiles and flips** (rules/tile, patch)
 - Every tile is an exact diamond of its own shape.
-- No flip or move adds, removes or reshapes a tile.
+- No flip or move adds, removes, turns or reshapes a tile.
 - No flip or move opens a crack or shifts the border. For every edge, the number of tiles on its
   left less the number on its right stays as it was.
+- No flip or move breaks a ribbon, or puts two tiles on the same side of one edge.
 - A flip moves each of its three tiles by one edge, and no other tile.
+
+**Runs** (rules/run, game and picture/ripple)
+- A run keeps to the move's own ribbon, skips no tile, never turns back, and ends.
+- Of two hexagons, the nearer flips first.
 - A run stops only at the border, or against a tile that's in no hexagon.
-- A move is accepted just when it starts in a hexagon and the game isn't won. It then counts as one
-  run, and otherwise changes nothing.
-- Given five fat gold diamonds, one of each direction, the game is won just when their tips meet.
+- The patch after a run is what the flips that it lists make of the patch before.
+- A move is accepted just when it starts in a hexagon and the game isn't won. Its whole run is then
+  made, and counts as one. Otherwise nothing changes.
+- The stages of a preview or an animation are such a run's flips, in order.
+
+**The star** (rules/star, thread, game and picture/ripple)
+- Every position of a game, and every stage of a run from it, has five fat gold diamonds, one of
+  each direction. The thread from each of them to the next is always found.
+- The game is won just when their tips meet, which is just when the last bead has gone.
+- Each tile on the thread that isn't gold has one bead, even where the thread crosses itself. Which
+  tiles the thread lists is only tested, beyond whether there are any.
+
+**Saving** (state/saved)
+- A save never raises or loses a best score. The score changes only for a first or a better win, and
+  is then that game's count of runs.
+- A save keeps the game's moves, and leaves every other puzzle's moves and score alone.
+
+## What's checked as it runs
+The proofs carry the first two from there to every later position. Failing either is a panic.
+- No two tiles of a new patch are at the same place on a ribbon.
+- A new game's patch has its five gold diamonds and an unbroken thread.
+- A route that the search finds is replayed on the real tiles. A hint says so if there's none.
+- A wild patch is offered only if it has that thread and such a route, whose length is its par.
 
 ## What's only tested
 - That the definition of a hexagon, which the code and the claims share, finds the inner corners
-  where just three tiles meet.
-- That a new patch is a Penrose tiling with no gap or overlap, and has those five gold diamonds.
-  Floats choose its tiles, though no flip uses one.
-- That a run keeps to its ribbon, skips no tile and ends, and that tiles don't overlap after it.
-- That each chosen puzzle, and a sample of wild ones, can be done in par. The search isn't proved.
-  Each route that it finds is checked by replaying it, and a hint says so if it finds none.
-- The page itself: the drawing, previews, scores, gestures, keys, hints and saving. No test listens
-  to the chimes.
+  where just three tiles meet, and that each of those gets a pearl.
+- That a new patch is a Penrose tiling with no gap or overlap. Floats choose its tiles, though no
+  flip uses one.
+- That tiles don't overlap on the screen after a run.
+- That the beads are the tiles that lie between the gold diamonds, in all 62 tilings of a decagon
+  and through random games.
+- That each chosen puzzle, and a sample of wild ones, passes the checks above and can be done in
+  par. The search isn't proved, and nor is it proved that every number finds a wild patch.
+- That the chosen puzzles, and four wild ones, keep the tiles that saved games and links rely on.
+- The page itself: the drawing, previews, scores and stars, gestures, keys, undo, hints and the
+  browser's storage. No test listens to the chimes.
 
 ## The code
 | In site/src/ | What it has |
 |-|-|
-| rules/ | Exact tiles, flips, runs, the five families of lines and the star. It has no vars or views |
+| rules/ | Exact tiles, flips, runs, the five families of lines, the star and its thread. It has no vars or views |
+| rules/seams, posts, trades, links | The words that the claims use for cracks and ribbons, and the proofs about them |
 | solver/ | The search behind par and the hints |
 | puzzles.stet | The chosen puzzles and the wild ones |
 | picture/ | Where pearls, arrows and previews go |
