@@ -1,5 +1,5 @@
 import test_tabs { BrowserTab, css, open_tab, wait }
-import ../player { drag, harmful_arrow, point, text, west_pearl }
+import ../player { click, drag, harmful_arrow, point, text, tip_pearl, west_pearl }
 import ../rules/vector { Vector }
 
 with test_tabs
@@ -58,4 +58,13 @@ test "the rest of a long route is dropped once the player strays from it" {
   expect tab.attribute("Hint", "aria-busy") == "true"
   wait(100ms)
   expect tab.is_visible("Play it")
+}
+
+test "a hint is only shown, even if the player has already aimed that very run" {
+  tab = open_tab("/")
+  click(tab, tip_pearl)
+  tab.press_in(css("#board"), "right")
+  tab.click("Hint")
+  wait(100ms)
+  expect text(tab, "#runs") == "0" and tab.is_visible("Play it")
 }
