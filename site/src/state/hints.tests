@@ -68,3 +68,26 @@ test "a hint is only shown, even if the player has already aimed that very run" 
   wait(100ms)
   expect text(tab, "#runs") == "0" and tab.is_visible("Play it")
 }
+
+test "whichever arrow is aimed, a hint takes one press to show and another to play" {
+  set_time_limit(120s)
+  (number, turns) = (each(1, 2, 3), each(0..6))
+  tab = open_tab("/?puzzle={number}")
+
+  // This leaves the keys at the pearl that the hint will choose, and the page with no route for it.
+  tab.press_in(css("#board"), "h")
+  wait(100ms)
+  tab.press("escape")
+  tab.click(css("#puzzle-{number % 3 + 1}"))
+  tab.press("h")
+  wait(100ms)
+  tab.click(css("#puzzle-{number}"))
+
+  for key in ["enter", "enter"] { tab.press_in(css("#board"), key) }
+  for _ in 0..turns { tab.press("right") }
+  for (label, runs) in [("Hint", "0"), ("Play it", "1")] {
+    tab.click(label)
+    wait(100ms)
+    expect text(tab, "#runs") == runs
+  }
+}
