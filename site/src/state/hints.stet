@@ -29,6 +29,11 @@ fn planned_move() -> Move? {
 pub action ask() {
   skip if running
 
+  // This goes by what the button said when it was pressed, and not by what a search finds later.
+  if @is_shown {
+    return play.send(@next_move else panic("a hint that's shown has a move"))
+  }
+
   if @next_move is none {
     // The page gets a moment to show that it's busy.
     await sleep(50ms)
@@ -37,8 +42,7 @@ pub action ask() {
     @plan = Plan { puzzle: play.puzzle.number, moves: play.game.moves + route }
   }
 
-  move = @next_move else panic("the plan starts from this position")
-  if @is_shown { play.send(move) } else { aim.pin(move) }
+  aim.pin(@next_move else panic("the plan starts from this position"))
 }
 
 fn admit_defeat() {
