@@ -2,6 +2,9 @@ import test_tabs { css, open_tab, wait }
 import ../picture/svg
 import ../player { place, text, tip_pearl }
 import ../puzzles { Puzzle }
+import ../rules/run { Move, send }
+
+const headings = [Vector { x: 1.0 }, Vector { x: -1.0 }, Vector { y: 1.0 }, Vector { y: -1.0 }]
 
 test "the first puzzle can be won by keys alone" with test_tabs {
   tab = open_tab("/")
@@ -35,7 +38,7 @@ test "every pearl of a new puzzle can be walked to" {
   all = targets.pearls(Puzzle(each(1..=12)).patch().tiles)
   var reached: List<Pearl> = [all[0]], at = 0
   while at < reached.size {
-    for heading in [Vector { x: 1.0 }, Vector { x: -1.0 }, Vector { y: 1.0 }, Vector { y: -1.0 }] {
+    for heading in headings {
       next = pearl_beyond(all, reached[at].place, heading) else continue
       if not reached.has(next) { reached.push(next) }
     }
@@ -44,4 +47,12 @@ test "every pearl of a new puzzle can be walked to" {
   }
 
   expect reached.size == all.size
+}
+
+test "a pearl that's crowded by others in mid-game can be walked to" {
+  var patch = Puzzle(5).patch()
+  for (tile, index) in [(29, 1), (45, 3), (17, 3)] { _ = send(edit patch, Move { tile, index }) }
+  all = targets.pearls(patch.tiles)
+  crowded = targets.pearl_near(all, Vector { x: 3.441, y: 2.118 }) else panic("there's no pearl")
+  expect all.any(from => headings.any(heading => pearl_beyond(all, from.place, heading) == crowded))
 }
