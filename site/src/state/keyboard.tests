@@ -1,8 +1,9 @@
+import random
 import test_tabs { css, open_tab, wait }
 import ../picture/svg
 import ../player { place, text, tip_pearl }
 import ../puzzles { Puzzle }
-import ../rules/run { Move, send }
+import ../rules/run { Move, moves_from, send }
 
 const headings = [Vector { x: 1.0 }, Vector { x: -1.0 }, Vector { y: 1.0 }, Vector { y: -1.0 }]
 
@@ -34,19 +35,40 @@ test "the keys go round all six arrows, and Escape lets go" with test_tabs {
   expect text(tab, "#runs") == "0"
 }
 
-test "every pearl of a new puzzle can be walked to" {
-  all = targets.pearls(Puzzle(each(1..=12)).patch().tiles)
-  var reached: List<Pearl> = [all[0]], at = 0
-  while at < reached.size {
-    for heading in headings {
-      next = pearl_beyond(all, reached[at].place, heading) else continue
-      if not reached.has(next) { reached.push(next) }
+// Whether the arrow keys lead from each pearl to every other.
+fn is_walkable(all: [Pearl]) -> Bool {
+  steps =
+    all.map(from => headings.filter_map(way => all.find(try pearl_beyond(all, from.place, way))))
+  for start in 0..all.size {
+    var reached: List<Int> = [start], at = 0
+    while at < reached.size {
+      for next in steps[reached[at]] {
+        if not reached.has(next) { reached.push(next) }
+      }
+
+      at += 1
     }
 
-    at += 1
+    if reached.size < all.size { return false }
   }
 
-  expect reached.size == all.size
+  true
+}
+
+test "every pearl of a new puzzle can be walked to" {
+  expect is_walkable(targets.pearls(Puzzle(each(1..=12)).patch().tiles))
+}
+
+test "every pearl can be walked to from every other, all through a game" (seed: u16) {
+  set_time_limit(120s)
+  var rng = random.new(seed)
+  var patch = Puzzle(rng.between(1, 6)).patch()
+  for _ in 0..100 {
+    all = targets.pearls(patch.tiles)
+    expect is_walkable(all)
+    move = rng.choice(all.flat_map(pearl => moves_from(pearl.trio))) else panic("there's no pearl")
+    _ = send(edit patch, move)
+  }
 }
 
 test "a pearl that's crowded by others in mid-game can be walked to" {
