@@ -28,10 +28,16 @@ pub fn pearl_near(all: [Pearl], place: Vector) -> Pearl? {
   if nearest.place.distance(place) <= pearl_reach { nearest } else { none }
 }
 
-// The pearl that a step from `place` leads to. One that's off to the side counts as farther away.
+// The pearl that a step from `place` leads to: the nearest by city blocks, within 45° of the heading
+// if there's one there. That's always nearer to any other pearl in the same quarter, so steps toward
+// a pearl are sure to arrive.
 pub fn pearl_beyond(all: [Pearl], place: Vector, heading: Vector) -> Pearl? {
   ahead = all.filter(pearl => pearl.place.minus(place).dot(heading) > 0.1)
-  ahead.min_by(pearl => pearl.place.distance(place) + pearl.place.minus(place).cross(heading).abs())
+  ahead.min_by(pearl => {
+    offset = pearl.place.minus(place)
+    (onward, aside) = (offset.dot(heading), offset.cross(heading).abs())
+    (aside > onward, onward + aside)
+  })
 }
 
 pub data Arrow { move: Move, place: Vector, heading: Vector, flip_count: Size }

@@ -10,7 +10,10 @@ const headings = [Vector { x: 1.0 }, Vector { x: -1.0 }, Vector { y: 1.0 }, Vect
 test "the first puzzle can be won by keys alone" with test_tabs {
   tab = open_tab("/")
   tab.focus(css("#board"))
-  for key in ["enter", "down", "right", "up", "up", "left", "down", "enter"] { tab.press(key) }
+  for key in ["enter", "down", "right", "up", "up", "left", "down", "right", "down", "enter"] {
+    tab.press(key)
+  }
+
   expect svg.pair(place(tab, ".hub")) == svg.pair(tip_pearl)
   tab.press("enter")
   wait(1s)
