@@ -1,6 +1,7 @@
 // The puzzle that's open, and the game on it.
 import router
 import extra/undo
+import widgets/toasts
 import ../picture/ripple { ripple_of }
 import ../puzzles { Number, Puzzle, last_number }
 import ../rules/game { Game }
@@ -12,6 +13,9 @@ import ./progress
 pub var puzzle = Puzzle(1)
 pub var game = Game(Puzzle(1).patch())
 pub var history = undo.History<Game>.new()
+
+// The open puzzle's saved moves, as this tab last read or wrote them.
+var seen_moves: List<Move> = []
 
 pub live tiles = @game.patch.tiles
 pub live runs = @game.moves.size
@@ -26,26 +30,34 @@ task open_first { open(linked_number() else progress.last_opened()) }
 
 fn linked_number() -> Number? { Number.of(try router.query("puzzle")?.to_int()) }
 
-// Takes a puzzle up where it was left, with its runs ready to undo.
 pub fn open(number: Number) {
   @puzzle = Puzzle(number)
-  @game = Game(@puzzle.patch())
-  @history.clear()
-  for move in progress.moves(number) {
-    if not record(move) { break }
-  }
-
+  resume()
   after_change()
   router.replace("?puzzle={number}")
+}
+
+// Takes the puzzle up where it was left, with its runs ready to undo.
+fn resume() {
+  settle()
+  @seen_moves = progress.moves(@puzzle.number)
+  @game = Game(@puzzle.patch())
+  @history.clear()
+  for move in copy @seen_moves {
+    if not record(move) { break }
+  }
+}
+
+// Each puzzle has one game, so a tab follows what the others play.
+pub fn catch_up() {
+  if progress.moves(@puzzle.number) != @seen_moves { resume() }
 }
 
 pub fn open_next() { open(@puzzle.number % last_number + 1) }
 
 pub fn send(move: Move) {
   ripple = ripple_of(@game.patch, move) else return
-  if not record(move) { return }
-  after_change()
-  motion.show(ripple)
+  if record(move) and after_change() { motion.show(ripple) }
 }
 
 fn record(move: Move) -> Bool {
@@ -71,8 +83,21 @@ pub fn start_over() {
   after_change()
 }
 
-fn after_change() {
+// Saves the game. If this tab had missed another's runs, it takes those up instead and returns
+// false.
+fn after_change() -> ignorable Bool {
+  settle()
+  if progress.save(@puzzle.number, @seen_moves, @game) {
+    @seen_moves = @game.moves
+    return true
+  }
+
+  resume()
+  toasts.show("This puzzle was played in another tab. Here's where it was left.")
+  false
+}
+
+fn settle() {
   aim.clear()
   motion.stop()
-  progress.save(@puzzle.number, @game)
 }

@@ -1,4 +1,5 @@
 import json
+import random
 import test_tabs { BrowserTab, css, open_tab }
 import ../player { text }
 import ./saved { Saved }
@@ -18,10 +19,42 @@ test "a tab that was left open doesn't erase the runs that were made in another"
   expect text(older, "#runs") == "4"
 }
 
-type Deed = run | undo | restart | reopen
+test "a tab that missed a save says so in place of its run, and can then play on" {
+  tab = open_tab("/?puzzle=5")
+  saved = `{"attempts":[[5,{"moves":[{"tile":29,"index":1},{"tile":45,"index":3}]}]]}`
+  tab.store(:local, "progress", saved, is_heard: false)
+  send_a_run(tab)
+  expect text(tab, "#runs") == "2" and tab.count(css(".splash")) == 0
+  expect tab.is_visible("This puzzle was played in another tab. Here's where it was left.")
+  send_a_run(tab)
+  expect text(tab, "#runs") == "3" and tab.count(css(".splash")) == 1
+}
 
-// A browser doesn't tell a frozen tab what the others have saved.
-data Turn { is_left: Bool, deed: Deed, is_heard: Bool }
+test "another tab's work on a different puzzle leaves Redo and the aim alone" {
+  (tab, other) = (open_tab("/?puzzle=5"), open_tab("/?puzzle=6"))
+  send_a_run(tab)
+  for key in ["ctrl+z", "enter", "enter"] { tab.press(key) }
+  send_a_run(other)
+  expect tab.is_enabled("Redo") and tab.count(css(".is-aimed")) == 1
+}
+
+test "a game goes on when nothing more can be saved" {
+  tab = open_tab("/?puzzle=5")
+  send_a_run(tab)
+  tab.set_storage_full(true)
+  for _ in 0..3 { send_a_run(tab) }
+  tab.press("ctrl+z")
+  expect text(tab, "#runs") == "3"
+}
+
+test "a game goes on when another tab saves moves that the rules refuse" {
+  tab = open_tab("/?puzzle=5")
+  tab.store(:local, "progress", `{"attempts":[[5,{"moves":[{"tile":900,"index":1}]}]]}`)
+  send_a_run(tab)
+  expect text(tab, "#runs") == "1"
+}
+
+type Deed = run | undo | restart | reopen
 
 fn saved_moves(tab: BrowserTab) -> List<Move> {
   json.decode<Saved>(tab.stored(:local, "progress") else panic("nothing was saved")).moves(5)
@@ -45,29 +78,27 @@ fn is_result(deed: Deed, before: [Move], after: [Move]) -> Bool {
   }
 }
 
-test "two tabs play one game, and neither changes runs that it hasn't shown" (turns: [Turn; 8]) {
-  set_time_limit(180s)
+test "two tabs play one game, and neither changes runs that it hasn't shown" {
+  set_time_limit(120s)
+  var rng = random.new(each(0..4))
 
-  // Each has a browser of its own, so that the test can choose which saves the other hears of.
+  // Each has a browser of its own, so that the test can choose which saves the other hears of. A
+  // frozen tab hears of none.
   tabs = [open_tab("/?puzzle=5", browser: "left"), open_tab("/?puzzle=5", browser: "right")]
   var is_behind = [false, false]
-  for turn in turns {
-    (own, other) = if turn.is_left { (0, 1) } else { (1, 0) }
-    (before, shown) = (saved_moves(tabs[own]), text(tabs[own], "#runs"))
-    carry_out(tabs[own], turn.deed)
-    after = saved_moves(tabs[own])
+  for _ in 0..60 {
+    own = rng.below(2)
+    (tab, deed, is_heard) = (tabs[own], Deed.all[rng.below(Deed.all.size)], rng.below(2) == 0)
+    (before, shown) = (saved_moves(tab), text(tab, "#runs"))
+    carry_out(tab, deed)
+    after = saved_moves(tab)
     if is_behind[own] and after == before { continue }
-    expect shown == "{before.size}" and is_result(turn.deed, before, after)
-    expect text(tabs[own], "#runs") == "{after.size}"
+    expect shown == "{before.size}" and is_result(deed, before, after)
+    expect text(tab, "#runs") == "{after.size}"
     if after == before { continue }
 
-    tabs[other].store(
-      :local,
-      "progress",
-      tabs[own].stored(:local, "progress"),
-      is_heard: turn.is_heard,
-    )
+    tabs[1 - own].store(:local, "progress", tab.stored(:local, "progress"), is_heard: is_heard)
     is_behind[own] = false
-    is_behind[other] = not turn.is_heard
+    is_behind[1 - own] = not is_heard
   }
 }

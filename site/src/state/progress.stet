@@ -3,12 +3,16 @@ import storage
 import ../puzzles { Number }
 import ../rules/game { Game }
 import ../rules/run { Move }
+import ./play
 import ./saved { Saved }
 
-live slot = storage.slot("progress", Saved())
+live slot = storage.slot("progress", Saved(), on.outside_change: play.catch_up())
 
 pub fn last_opened() -> Number { @slot.value.last_opened }
 pub fn moves(number: Number) -> List<Move> { @slot.value.moves(number) }
 pub fn fewest_runs(number: Number) -> Int? { @slot.value.fewest_runs(number) }
 
-pub fn save(number: Number, game: Game) { @slot.change(it => it.note(number, game)) }
+// Returns false, and keeps the saved moves, unless they're the ones in `seen`.
+pub fn save(number: Number, seen: [Move], game: Game) -> Bool {
+  @slot.change(it => it.note(number, seen, game))
+}

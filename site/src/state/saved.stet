@@ -25,11 +25,17 @@ pub fn Saved.new() -> Saved { Saved {} }
 pub fn Saved.moves(self, number: Number) -> List<Move> { @attempts.get(number)?.moves else [] }
 pub fn Saved.fewest_runs(self, number: Number) -> Int? { @attempts.get(number)?.fewest_runs }
 
-pub fn Saved.note(edit self, number: Number, game: Game) {
+// `seen` is what the caller last knew of this puzzle's saved moves. Returns false if they've changed
+// since, as when another tab has played.
+pub fn Saved.note(edit self, number: Number, seen: [Move], game: Game) -> Bool {
   spec best = old @fewest_runs(number)
   spec is_record = game.is_won() and not (best is some(fewest) and fewest <= game.moves.size)
   claim @fewest_runs(number) == if is_record { some(game.moves.size) } else { best }
-  claim @last_opened == number and @moves(number) == game.moves
+  claim @last_opened == number
+
+  // Nobody replaces runs that they haven't seen.
+  claim result == (seen == old @moves(number))
+  claim @moves(number) == if result { game.moves } else { old @moves(number) }
 
   // Saving one puzzle leaves the others alone.
   claim every other: Int {
@@ -38,7 +44,9 @@ pub fn Saved.note(edit self, number: Number, game: Game) {
 
   @last_opened = number
   edit latest = @attempts.get_or_insert(number, Attempt {})
-  latest.moves = game.moves
+  is_current = seen == latest.moves
+  if is_current { latest.moves = game.moves }
   runs = game.moves.size
   if game.is_won() { latest.fewest_runs = min(runs, latest.fewest_runs else runs) }
+  is_current
 }

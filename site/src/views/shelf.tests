@@ -55,6 +55,7 @@ test "a worse win in a tab that was already open doesn't raise the best score" {
   set_time_limit(120s)
   (first, second) = (open_tab("/?puzzle=1"), open_tab("/?puzzle=1"))
   drag(first, tip_pearl, winning_arrow)
+  second.click("Restart")
   win_in_two(second)
   first.reload()
   expect text(first, ".scores dd") == "2|1|1|0" and text(second, ".scores dd") == "2|1|1|0"
