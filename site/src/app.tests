@@ -30,3 +30,9 @@ test "pressing things at random breaks nothing" with test_tabs {
   set_time_limit(180s)
   open_tab("/").run_random_steps(40)
 }
+
+test "the whole board shows on a small phone that's held sideways" with test_tabs {
+  tab = open_tab("/")
+  tab.resize(667, 375)
+  expect tab.bounding_box(css("#board")).height <= 375.0
+}
