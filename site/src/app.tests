@@ -36,3 +36,17 @@ test "the whole board shows on a small phone that's held sideways" with test_tab
   tab.resize(667, 375)
   expect tab.bounding_box(css("#board")).height <= 375.0
 }
+
+// The pointer's place in the picture is only right if the board is square.
+test "the board is square and no larger than the window, whatever its shape" with test_tabs {
+  set_time_limit(120s)
+  tab = open_tab("/")
+  for width in [320, 480, 568, 640, 703, 704, 844, 1024, 1920] {
+    for height in [320, 390, 600, 844, 1366] {
+      tab.resize(width, height)
+      box = tab.bounding_box(css("#board"))
+      expect (box.width - box.height).abs() < 1.0 and 280.0 <= box.width <= F64(min(width, height))
+      expect not tab.overflows_horizontally(css("html"))
+    }
+  }
+}
