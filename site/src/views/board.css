@@ -1,6 +1,7 @@
 #board {
   display: block;
-  width: 100%;
+  width: min(100%, 100svh);
+  margin-inline: auto;
   overflow: visible;
   touch-action: pinch-zoom;
   user-select: none;
