@@ -3,7 +3,7 @@ import ./hexagon { is_inside_a_hexagon }
 import ./patch { Patch }
 import ./run { Move, Run, is_run, send }
 import ./seams { is_rearranged }
-import ./star { is_star }
+import ./star { is_star, tips_meet }
 import ./thread { has_thread, is_threaded }
 
 pub type Game { pub readonly patch: Patch, pub readonly moves: List<Move> }
@@ -17,7 +17,12 @@ pub fn Game.new(patch: Patch) -> Game {
   Game { patch, moves: [] }
 }
 
-pub fn Game.is_won(self) -> Bool { is_star(@patch.tiles) }
+pub fn Game.is_won(self) -> Bool {
+  // Nothing but the star ends a game or earns a score, and the star always does.
+  claim result == (tips_meet(@patch.tiles, 0) or tips_meet(@patch.tiles, 2))
+
+  is_star(@patch.tiles)
+}
 
 // Returns false if the move starts in no hexagon, or the game is over.
 pub fn Game.play(edit self, move: Move) -> Bool {

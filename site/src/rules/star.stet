@@ -27,6 +27,6 @@ pub spec fn has_gold(tiles: [Tile]) -> Bool {
     and every id in 0..gold_count { tiles[id].shape == :fat and tiles[id].family == id }
 }
 
-spec fn tips_meet(tiles: [Tile], tip: Index) -> Bool {
+pub spec fn tips_meet(tiles: [Tile], tip: Index) -> Bool {
   every id in 0..gold_count { tiles[id].corners[tip] == tiles[0].corners[tip] }
 }
