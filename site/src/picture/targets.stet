@@ -28,9 +28,9 @@ pub fn pearl_near(all: [Pearl], place: Vector) -> Pearl? {
   if nearest.place.distance(place) <= pearl_reach { nearest } else { none }
 }
 
-// The pearl that a step from `place` leads to: the nearest by city blocks, within 45° of the heading
-// if there's one there. That's always nearer to any other pearl in the same quarter, so steps toward
-// a pearl are sure to arrive.
+// The pearl that a step from `place` leads to: the nearest by city blocks, within 45° of the
+// heading if there's one there. That's always nearer to any other pearl in the same quarter, so
+// steps toward a pearl are sure to arrive.
 pub fn pearl_beyond(all: [Pearl], place: Vector, heading: Vector) -> Pearl? {
   ahead = all.filter(pearl => pearl.place.minus(place).dot(heading) > 0.1)
   ahead.min_by(pearl => {
@@ -59,7 +59,7 @@ fn arrow_for(patch: Patch, move: Move) -> Arrow {
 }
 
 fn count_flips(take patch: Patch, move: Move) -> Size {
-  send(edit patch, move).map(run => run.flips.size) else 0
+  send(edit patch, move)?.flips.size else panic("an arrow starts in a hexagon")
 }
 
 pub fn arrow_near(all: [Arrow], place: Vector, reach: F64) -> Arrow? {
