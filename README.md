@@ -10,6 +10,20 @@ five gold diamonds together into a star, in as few runs as you can.
 
 It's written in Stet, whose pages are experimental. It has only been tried in Chromium.
 
+## Questions for the owner
+1. **Should Back return to the last puzzle?** A wild patch has no place on the shelf, and opening
+   another puzzle replaces the address. Its runs are still saved, but only someone who noted its
+   number can get back to them. Each puzzle could be a step in the browser's history instead, or
+   the shelf could list unfinished wild ones.
+2. **Should Restart be undoable for longer?** The runs that it clears, and any waiting for Redo, go
+   for good at a reload, a press of any puzzle's button (even the open one's), or another tab's run
+   on that puzzle. They could be saved too, or Restart could ask first.
+3. **Should the hints know the upside-down star?** It wins, but the dotted outline and the search
+   aim only for the upright one. Puzzle 3 allows it in eight runs, and one run short of it the hint
+   offers a route of four. The search could try for both, or only the upright star could count.
+4. **Should every wild number give a different patch?** Some repeat, such as 19 and 49. Changing
+   that would change what saved games and shared links mean.
+
 ## How to play
 - A white pearl marks each hexagon. Press one and pick an arrow, or drag from it. An aimed arrow
   shows what will flip, where the run will stop and where the gold will land.
@@ -20,6 +34,8 @@ It's written in Stet, whose pages are experimental. It has only been tried in Ch
   sometimes be beaten. It earns three stars, and half as many runs again, rounded up, earns two.
 - After twelve chosen puzzles come wild ones, which grow from their numbers, so the address can be
   shared. The browser keeps your runs and your best score on each.
+- A puzzle has one game, however many tabs show it. A tab that has missed another's runs takes them
+  up at its next change, in place of that change, and says so.
 
 ## The rules that it keeps
 1. A tile's corners are exact: five whole numbers each. Flipping never opens a crack.
@@ -62,7 +78,9 @@ it passes in, and what it draws, are only tested.
 **Saving** (state/saved)
 - A save never raises or loses a best score. The score changes only for a first or a better win, and
   is then that game's count of runs.
-- A save keeps the game's moves, and leaves every other puzzle's moves and score alone.
+- A save keeps the game's moves just when the ones that it replaces are those that the tab says it
+  last saw. Otherwise they stay as they were. That a tab says so truly is only tested.
+- A save leaves every other puzzle's moves and score alone.
 
 ## What's checked as it runs
 The proofs carry the first two from there to every later position. Failing either is a panic.
@@ -82,6 +100,9 @@ The proofs carry the first two from there to every later position. Failing eithe
 - That each chosen puzzle, and a sample of wild ones, passes the checks above and can be done in
   par. The search isn't proved, and nor is it proved that every number finds a wild patch.
 - That the chosen puzzles, and four wild ones, keep the tiles that saved games and links rely on.
+- That the arrow keys lead from every pearl to every other, and that each arrow shows its own run's
+  length and direction, through random games.
+- That a hint sends no run until it has been shown, and that two tabs follow each other's runs.
 - The page itself: the drawing, previews, scores and stars, gestures, keys, undo, hints and the
   browser's storage. No test listens to the chimes.
 
