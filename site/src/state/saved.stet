@@ -25,8 +25,8 @@ pub fn Saved.new() -> Saved { Saved {} }
 pub fn Saved.moves(self, number: Number) -> List<Move> { @attempts.get(number)?.moves else [] }
 pub fn Saved.fewest_runs(self, number: Number) -> Int? { @attempts.get(number)?.fewest_runs }
 
-// `seen` is what the caller last knew of this puzzle's saved moves. Returns false if they've changed
-// since, as when another tab has played.
+// `seen` is what the caller last knew of this puzzle's saved moves. Returns false if they've
+// changed since, as when another tab has played.
 pub fn Saved.note(edit self, number: Number, seen: [Move], game: Game) -> Bool {
   spec best = old @fewest_runs(number)
   spec is_record = game.is_won() and not (best is some(fewest) and fewest <= game.moves.size)
