@@ -47,3 +47,12 @@ pub fn drag(tab: BrowserTab, from: Vector, to: Vector) {
   tab.pointer_up()
   wait(3s)
 }
+
+// Sends the first run of the pearl that's nearest to where the keys last were.
+pub fn send_a_run(tab: BrowserTab) {
+  for key in ["enter", "enter", "enter"] { tab.press_in(css("#board"), key) }
+}
+
+pub fn drawn_tiles(tab: BrowserTab) -> List<Vector> {
+  List.filled_by(tab.count(css(".tile")), id => place(tab, "[data-tile='{id}']"))
+}

@@ -1,14 +1,10 @@
 import json
 import random
-import test_tabs { BrowserTab, css, open_tab }
-import ../player { text }
+import test_tabs { BrowserTab, css, open_tab, wait }
+import ../player { drawn_tiles, send_a_run, text }
 import ./saved { Saved }
 
 with test_tabs
-
-fn send_a_run(tab: BrowserTab) {
-  for key in ["enter", "enter", "enter"] { tab.press_in(css("#board"), key) }
-}
 
 test "a tab that was left open doesn't erase the runs that were made in another" {
   (older, newer) = (open_tab("/?puzzle=7"), open_tab("/?puzzle=7"))
@@ -101,4 +97,17 @@ test "two tabs play one game, and neither changes runs that it hasn't shown" {
     is_behind[own] = false
     is_behind[1 - own] = not is_heard
   }
+}
+
+test "a Restart can still be undone after a press of the open puzzle's button" {
+  tab = open_tab("/?puzzle=7")
+  for _ in 0..2 { send_a_run(tab) }
+  wait(5s)
+  before = drawn_tiles(tab)
+  tab.click("Restart")
+  expect drawn_tiles(tab) != before
+  tab.click(css("#puzzle-7"))
+  expect tab.is_enabled("Undo")
+  tab.click("Undo")
+  expect text(tab, "#runs") == "2" and drawn_tiles(tab) == before
 }
