@@ -111,3 +111,23 @@ test "a Restart can still be undone after a press of the open puzzle's button" {
   tab.click("Undo")
   expect text(tab, "#runs") == "2" and drawn_tiles(tab) == before
 }
+
+fn appearance(tab: BrowserTab) -> (Text, Int, Text?) {
+  (tab.screen(), tab.count(css(".arrow")), tab.stored(:local, "progress"))
+}
+
+test "a game goes just the same if the open puzzle's button is pressed at every turn" {
+  set_time_limit(120s)
+  var rng = random.new(each(0..3))
+  (plain, pressed) = (open_tab("/?puzzle=5"), open_tab("/?puzzle=5", browser: "other"))
+  for _ in 0..30 {
+    // These aim, send, undo, redo and restart.
+    keys = ["enter enter", "enter enter enter", "ctrl+z", "ctrl+shift+z", "r"][rng.below(5)]
+    for key in keys.split(' ') {
+      for tab in [plain, pressed] { tab.press_in(css("#board"), key) }
+    }
+
+    pressed.click(css("#puzzle-5"))
+    expect appearance(pressed) == appearance(plain)
+  }
+}
