@@ -15,13 +15,10 @@ It's written in Stet, whose pages are experimental. It has only been tried in Ch
    another puzzle replaces the address. Its runs are still saved, but only someone who noted its
    number can get back to them. Each puzzle could be a step in the browser's history instead, or
    the shelf could list unfinished wild ones.
-2. **Should Restart be undoable for longer?** The runs that it clears, and any waiting for Redo, go
-   for good at a reload, a press of any puzzle's button (even the open one's), or another tab's run
-   on that puzzle. They could be saved too, or Restart could ask first.
-3. **Should the hints know the upside-down star?** It wins, but the dotted outline and the search
+2. **Should the hints know the upside-down star?** It wins, but the dotted outline and the search
    aim only for the upright one. Puzzle 3 allows it in eight runs, and one run short of it the hint
    offers a route of four. The search could try for both, or only the upright star could count.
-4. **Should every wild number give a different patch?** Some repeat, such as 19 and 49. Changing
+3. **Should every wild number give a different patch?** Some repeat, such as 19 and 49. Changing
    that would change what saved games and shared links mean.
 
 ## How to play
@@ -32,6 +29,9 @@ It's written in Stet, whose pages are experimental. It has only been tried in Ch
 - With the mosaic focused, the arrow keys, Enter and Escape do the same. `?` lists the other keys.
 - Undo and hints cost nothing. Par is the shortest route that the page's own search finds, and can
   sometimes be beaten. It earns three stars, and half as many runs again, rounded up, earns two.
+- Restart can be undone too. Redo, and the chance to undo a Restart, end at a reload, on opening a
+  different puzzle, or when another tab changes this one. Pressing the open puzzle's own button
+  changes nothing.
 - After twelve chosen puzzles come wild ones, which grow from their numbers, so the address can be
   shared. The browser keeps your runs and your best score on each.
 - A puzzle has one game, however many tabs show it. A tab that has missed another's runs takes them

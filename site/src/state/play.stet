@@ -26,11 +26,15 @@ pub live shows_star = @is_won and not motion.is_moving
 // Half the picture's width in tile edges, which leaves room for arrows beyond the border.
 pub live extent = @puzzle.radius + 1.5
 
-task open_first { open(linked_number() else progress.last_opened()) }
+task open_first { load(linked_number() else progress.last_opened()) }
 
 fn linked_number() -> Number? { Number.of(try router.query("puzzle")?.to_int()) }
 
 pub fn open(number: Number) {
+  if number != @puzzle.number { load(number) }
+}
+
+fn load(number: Number) {
   @puzzle = Puzzle(number)
   resume()
   after_change()

@@ -61,7 +61,7 @@ fn carry_out(tab: BrowserTab, deed: Deed) {
     :run => send_a_run(tab)
     :undo => tab.press("ctrl+z")
     :restart => tab.press("r")
-    :reopen => tab.click(css("#puzzle-5"))
+    :reopen => for number in [1, 5] { tab.click(css("#puzzle-{number}")) }
   }
 }
 
