@@ -131,3 +131,11 @@ test "a game goes just the same if the open puzzle's button is pressed at every 
     expect appearance(pressed) == appearance(plain)
   }
 }
+
+test "opening a puzzle leaves its saved runs alone, even those that it can't replay" {
+  tab = open_tab("/?puzzle=1")
+  saved = `{"attempts":[[5,{"moves":[{"tile":900,"index":1},{"tile":29,"index":1}]}]]}`
+  tab.store(:local, "progress", saved)
+  tab.click(css("#puzzle-5"))
+  expect text(tab, "#runs") == "0" and saved_moves(tab).size == 2
+}
