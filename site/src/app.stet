@@ -3,10 +3,14 @@ import widgets/tooltips
 import ./state/commands
 import ./views/help { Help }
 import ./state/play
+import ./state/saved
 import ./views/board { Board }
 import ./views/panel { Controls, Scores, Status }
 import ./views/shelf { Shelf }
 import ./views/toolbar { Toolbar }
+
+// Only playing saves a game, and moving between puzzles never does.
+claim never uses saved.Saved.note except [play.send, play.undo_run, play.redo_run, play.start_over]
 
 view Page() {
   <main class="dark" on.keydown={commands.press(event)}>
