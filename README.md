@@ -81,6 +81,8 @@ it passes in, and what it draws, are only tested.
 - A save keeps the game's moves just when the ones that it replaces are those that the tab says it
   last saw. Otherwise they stay as they were. That a tab says so truly is only tested.
 - A save leaves every other puzzle's moves and score alone.
+- Only a run, Undo, Redo or Restart saves a game. Noting which puzzle is open changes no puzzle's
+  moves or score.
 
 ## What's checked as it runs
 The proofs carry the first two from there to every later position. Failing either is a panic.

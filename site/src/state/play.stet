@@ -36,8 +36,10 @@ pub fn open(number: Number) {
 
 fn load(number: Number) {
   @puzzle = Puzzle(number)
+
+  // This save also reads what other tabs have played, so it comes first.
+  progress.save_opened(number)
   resume()
-  after_change()
   router.replace("?puzzle={number}")
 }
 

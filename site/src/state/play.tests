@@ -139,3 +139,12 @@ test "opening a puzzle leaves its saved runs alone, even those that it can't rep
   tab.click(css("#puzzle-5"))
   expect text(tab, "#runs") == "0" and saved_moves(tab).size == 2
 }
+
+test "a puzzle opens with the runs that another tab saved, even if this one didn't hear of them" {
+  tab = open_tab("/?puzzle=1")
+  moves = `[{"tile":29,"index":1},{"tile":45,"index":3}]`
+  saved = `{"last_opened":5,"attempts":[[5,{"moves":MOVES}]]}`.replace("MOVES", moves)
+  tab.store(:local, "progress", saved, is_heard: false)
+  tab.click(css("#puzzle-5"))
+  expect text(tab, "#runs") == "2" and saved_moves(tab).size == 2
+}

@@ -25,6 +25,13 @@ pub fn Saved.new() -> Saved { Saved {} }
 pub fn Saved.moves(self, number: Number) -> List<Move> { @attempts.get(number)?.moves else [] }
 pub fn Saved.fewest_runs(self, number: Number) -> Int? { @attempts.get(number)?.fewest_runs }
 
+pub fn Saved.note_opened(edit self, number: Number) {
+  // Opening a puzzle changes no puzzle's runs or best score.
+  claim @last_opened == number and identical(@attempts, old @attempts)
+
+  @last_opened = number
+}
+
 // `seen` is what the caller last knew of this puzzle's saved moves. Returns false if they've
 // changed since, as when another tab has played.
 pub fn Saved.note(edit self, number: Number, seen: [Move], game: Game) -> Bool {

@@ -76,7 +76,7 @@ test "an address that names no puzzle opens the first" {
   expect text(tab, "#title") == "No. 1 First Light"
 }
 
-test "saved moves that the rules refuse are dropped" {
+test "saved moves that the rules refuse aren't played" {
   tab = open_tab("/")
   saved = `{"attempts":[[1,{"moves":[{"tile":900,"index":1}],"fewest_runs":4}]]}`
   tab.store(:local, "progress", saved)
