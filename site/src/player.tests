@@ -56,3 +56,13 @@ pub fn send_a_run(tab: BrowserTab) {
 pub fn drawn_tiles(tab: BrowserTab) -> List<Vector> {
   List.filled_by(tab.count(css(".tile")), id => place(tab, "[data-tile='{id}']"))
 }
+
+pub fn follow_hints(tab: BrowserTab) {
+  while tab.is_enabled("Hint") {
+    tab.click("Hint")
+    wait(100ms)
+    tab.click("Play it")
+  }
+
+  wait(3s)
+}

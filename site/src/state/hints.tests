@@ -1,18 +1,8 @@
-import test_tabs { BrowserTab, css, open_tab, wait }
-import ../player { click, drag, harmful_arrow, point, text, tip_pearl, west_pearl }
+import test_tabs { css, open_tab, wait }
+import ../player { click, drag, follow_hints, harmful_arrow, point, text, tip_pearl, west_pearl }
 import ../rules/vector { Vector }
 
 with test_tabs
-
-fn follow_hints(tab: BrowserTab) {
-  while tab.is_enabled("Hint") {
-    tab.click("Hint")
-    wait(100ms)
-    tab.click("Play it")
-  }
-
-  wait(3s)
-}
 
 test "following the hints makes par" {
   set_time_limit(120s)
