@@ -1,6 +1,10 @@
 // Moving between puzzles, and the browser's Back and Forward.
-import test_tabs { css, open_tab, wait }
+import json
+import random
+import test_tabs { BrowserTab, css, open_tab, wait }
 import ./player { drawn_tiles, follow_hints, send_a_run, text }
+import ./puzzles { Number }
+import ./state/saved { Saved }
 
 with test_tabs
 
@@ -33,4 +37,69 @@ test "Next puzzle is one step, and the open puzzle's button is none" {
   expect text(tab, "#status") == "A star in 1 run, right on par."
   tab.back()
   expect tab.address() == "/?puzzle=3"
+}
+
+type Deed = click | enter | lay_wild | back | forward | reload | run | undo | redo | restart
+
+fn saved_in(tab: BrowserTab) -> Saved {
+  json.decode<Saved>(tab.stored(:local, "progress") else panic("nothing was saved"))
+}
+
+fn number_shown(tab: BrowserTab) -> Number {
+  text(tab, "#title small").replace("No. ", "").to_int() else panic("that isn't a number")
+}
+
+test "each move to a different puzzle is one step, and no way of moving changes a saved game" {
+  set_time_limit(120s)
+  var rng = random.new(each(0..4))
+  tab = open_tab("/?puzzle=4")
+  tab.visit("/?puzzle=1")
+  follow_hints(tab)
+
+  // The browser's history as it should be, and the place in it.
+  var steps: List<Number> = [4, 1], at = 1
+  for _ in 0..40 {
+    (deed, before) = (Deed.all[rng.below(Deed.all.size)], saved_in(tab))
+    var opened: Number = rng.between(1, 3)
+    match deed {
+      :click => tab.click(css("#puzzle-{opened}"))
+      :enter => tab.press_in(css("#puzzle-{opened}"), "enter")
+      :lay_wild => {
+        tab.click("Lay a wild patch")
+        opened = number_shown(tab)
+      }
+      :back => if at > 1 {
+        tab.back()
+        at -= 1
+      }
+      :forward => if at + 1 < steps.size {
+        tab.forward()
+        at += 1
+      }
+      :reload => tab.reload()
+      :run => send_a_run(tab)
+      :undo => tab.press("ctrl+z")
+      :redo => tab.press("ctrl+shift+z")
+      :restart => tab.press("r")
+    }
+
+    if deed is :click | :enter | :lay_wild and opened != steps[at] {
+      at += 1
+      steps = steps[..at] + [opened]
+    }
+
+    after = saved_in(tab)
+    expect tab.address() == "/?puzzle={steps[at]}" and number_shown(tab) == steps[at]
+    expect text(tab, "#runs") == "{after.moves(steps[at]).size}"
+    for number in steps {
+      if number == steps[at] and deed is :run | :undo | :redo | :restart { continue }
+      expect after.moves(number) == before.moves(number)
+      expect after.fewest_runs(number) == before.fewest_runs(number)
+    }
+  }
+
+  for number in reverse steps[..at] {
+    tab.back()
+    expect number_shown(tab) == number
+  }
 }
