@@ -34,6 +34,9 @@ It's written in Stet, whose pages are experimental. It has only been tried in Ch
   changes nothing.
 - After twelve chosen puzzles come wild ones, which grow from their numbers, so the address can be
   shared. The browser keeps your runs and your best score on each.
+- The address names the puzzle on the board. Opening a different one is a step in the browser's
+  history, which Back and Forward follow, and nothing else adds a step. Moving between puzzles
+  never changes their saved runs or best scores.
 - A puzzle has one game, however many tabs show it. A tab that has missed another's runs takes them
   up at its next change, in place of that change, and says so.
 

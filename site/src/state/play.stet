@@ -26,12 +26,24 @@ pub live shows_star = @is_won and not motion.is_moving
 // Half the picture's width in tile edges, which leaves room for arrows beyond the border.
 pub live extent = @puzzle.radius + 1.5
 
-task open_first { load(linked_number() else progress.last_opened()) }
+live linked_number = number_in_address()
 
-fn linked_number() -> Number? { Number.of(try router.query("puzzle")?.to_int()) }
+fn number_in_address() -> Number? { Number.of(try router.query("puzzle")?.to_int()) }
+
+task open_first {
+  load(@linked_number else progress.last_opened())
+  router.replace("?puzzle={@puzzle.number}")
+}
+
+// From then on the board follows the address, whether a button, Back or Forward has changed it.
+task follow_address {
+  restart on @linked_number
+
+  if @linked_number is some(number) and number != @puzzle.number { load(number) }
+}
 
 pub fn open(number: Number) {
-  if number != @puzzle.number { load(number) }
+  if number != @puzzle.number { router.step("?puzzle={number}") }
 }
 
 fn load(number: Number) {
@@ -40,7 +52,6 @@ fn load(number: Number) {
   // This save also reads what other tabs have played, so it comes first.
   progress.save_opened(number)
   resume()
-  router.replace("?puzzle={number}")
 }
 
 // Takes the puzzle up where it was left, with its runs ready to undo.
