@@ -66,3 +66,6 @@ pub fn follow_hints(tab: BrowserTab) {
 
   wait(3s)
 }
+
+// The entries in the shelf's list of wild patches.
+pub fn listed(tab: BrowserTab) -> List<Text> { tab.texts(css("#wild-patches button")) }
