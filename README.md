@@ -11,14 +11,10 @@ five gold diamonds together into a star, in as few runs as you can.
 It's written in Stet, whose pages are experimental. It has only been tried in Chromium.
 
 ## Questions for the owner
-1. **Should Back return to the last puzzle?** A wild patch has no place on the shelf, and opening
-   another puzzle replaces the address. Its runs are still saved, but only someone who noted its
-   number can get back to them. Each puzzle could be a step in the browser's history instead, or
-   the shelf could list unfinished wild ones.
-2. **Should the hints know the upside-down star?** It wins, but the dotted outline and the search
+1. **Should the hints know the upside-down star?** It wins, but the dotted outline and the search
    aim only for the upright one. Puzzle 3 allows it in eight runs, and one run short of it the hint
    offers a route of four. The search could try for both, or only the upright star could count.
-3. **Should every wild number give a different patch?** Some repeat, such as 19 and 49. Changing
+2. **Should every wild number give a different patch?** Some repeat, such as 19 and 49. Changing
    that would change what saved games and shared links mean.
 
 ## How to play
@@ -34,6 +30,8 @@ It's written in Stet, whose pages are experimental. It has only been tried in Ch
   changes nothing.
 - After twelve chosen puzzles come wild ones, which grow from their numbers, so the address can be
   shared. The browser keeps your runs and your best score on each.
+- The shelf lists each wild patch that has a saved run or a best score, lowest number first. On a
+  wide screen the shelf scrolls to show them, and on a narrow one the list does.
 - The address names the puzzle on the board. Opening a different one is a step in the browser's
   history, which Back and Forward follow, and nothing else adds a step. Moving between puzzles
   never changes their saved runs or best scores.
@@ -86,6 +84,8 @@ it passes in, and what it draws, are only tested.
 - A save leaves every other puzzle's moves and score alone.
 - Only a run, Undo, Redo or Restart saves a game. Noting which puzzle is open changes no puzzle's
   moves or score.
+- The list of wild patches has just those with a saved run or a best score, once each and lowest
+  first. The figures that an entry shows are only tested.
 
 ## What's checked as it runs
 The proofs carry the first two from there to every later position. Failing either is a panic.
@@ -124,4 +124,6 @@ The proofs carry the first two from there to every later position. Failing eithe
 
 It uses Stet's look, icons, dialog, toasts, tooltips, shortcuts and extra/undo. It leaves out
 extra/zoomable, because that takes drags and the arrow keys for panning, and here they aim a run.
-The board allows the browser's own pinch zoom instead.
+The board allows the browser's own pinch zoom instead. It also leaves out extra/data_table. The
+wild patches are a list of buttons in one fixed order, with nothing to sort, filter or select, and
+a loop's `row_height` is enough to keep a long one quick.

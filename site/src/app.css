@@ -35,6 +35,17 @@ h2 small { margin-right: 0.25em; color: var(--mist); font-size: 0.75em }
   header { grid-row: 2 }
   h1 { font-size: 3rem }
   .play { grid-row: 3; padding-top: 1.1rem; border-top: 1px solid var(--hairline) }
-  .shelf { grid-row: 4 }
+
+  /* The list of wild patches scrolls with the shelf, in the spare row, and so moves nothing else. */
+  .shelf {
+    grid-area: 4 / 1 / -1;
+    display: grid;
+    grid-template: subgrid / 22rem;
+    margin-inline: -0.25rem -1rem;
+    padding-inline: 0.25rem 0;
+    overflow-y: auto;
+    scrollbar-width: thin;
+  }
+
   .table { grid-area: 1 / 2 / -1; position: sticky; top: 0; display: grid; align-items: center; height: 100dvh; margin: 0 }
 }

@@ -8,6 +8,8 @@ import ./saved { Saved }
 
 live slot = storage.slot("progress", Saved(), on.outside_change: play.catch_up())
 
+pub live played_wilds = @slot.value.played_wilds()
+
 pub fn last_opened() -> Number { @slot.value.last_opened }
 pub fn moves(number: Number) -> List<Move> { @slot.value.moves(number) }
 pub fn fewest_runs(number: Number) -> Int? { @slot.value.fewest_runs(number) }

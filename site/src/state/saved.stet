@@ -1,7 +1,7 @@
 // What the browser keeps between visits. A game is kept as its moves and replayed by the rules, so
 // that nothing in storage can put a broken patch on the table.
 import json { Json }
-import ../puzzles { Number }
+import ../puzzles { Chosen, Number }
 import ../rules/game { Game }
 import ../rules/run { Move }
 
@@ -24,6 +24,30 @@ pub fn Saved.new() -> Saved { Saved {} }
 
 pub fn Saved.moves(self, number: Number) -> List<Move> { @attempts.get(number)?.moves else [] }
 pub fn Saved.fewest_runs(self, number: Number) -> Int? { @attempts.get(number)?.fewest_runs }
+
+pub fn Saved.played_wilds(self) -> List<Number> {
+  // Every wild patch that has a run or a score can be found again, once, and lowest first.
+  claim every number: Number {
+    result.has(number)
+      == (number > Chosen.all.size
+        and (@moves(number).size > 0 or @fewest_runs(number) is not none))
+  }
+
+  claim every i in 1..result.size { result[i - 1] < result[i] }
+
+  var played = List<Number>()
+  for key, attempt in @attempts {
+    invariant every found in played { not _rest.has(found) }
+    invariant every i in 0..played.size {
+      every j in 0..i { played[j] != played[i] }
+    }
+
+    if attempt.moves.is_empty() and attempt.fewest_runs is none { continue }
+    if Number.of(key) is some(number) and number > Chosen.all.size { played.push(number) }
+  }
+
+  played.sorted()
+}
 
 pub fn Saved.note_opened(edit self, number: Number) {
   // Opening a puzzle changes no puzzle's runs or best score.

@@ -5,6 +5,7 @@ import ../rules/game { rating }
 import ../state/play
 import ../state/progress
 import ./panel { Stars }
+import ./wild_list { WildList }
 
 pub view Shelf() {
   <nav aria-label="Puzzles">
@@ -13,6 +14,7 @@ pub view Shelf() {
       <Icon name={icons.dices}/>"Lay a wild patch"
     </button>
   </nav>
+  if not progress.played_wilds.is_empty() { <WildList/> }
 }
 
 view Choice(number: Number, chosen: Chosen) {
