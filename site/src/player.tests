@@ -1,5 +1,7 @@
 // What the page tests use to read the picture and to point at it.
+import json
 import test_tabs { BrowserTab, css, wait }
+import ./rules/run { Move }
 import ./rules/vector { Vector }
 
 pub fn number(text: Str) -> F64 { text.to_float() else panic("that isn't a number") }
@@ -69,3 +71,13 @@ pub fn follow_hints(tab: BrowserTab) {
 
 // The entries in the shelf's list of wild patches.
 pub fn listed(tab: BrowserTab) -> List<Text> { tab.texts(css("#wild-patches button")) }
+
+// Saves a game, as another tab would.
+pub fn save_moves(tab: BrowserTab, puzzle: Int, moves: List<Move>) {
+  tab.store(:local, "progress", "\{\"attempts\":[[{puzzle},\{\"moves\":{json.encode(moves)}}]]}")
+}
+
+// In puzzle 3, these leave the star one run away, and upside down.
+pub fn nearly_upside_down() -> List<Move> {
+  [(42, 3), (49, 2), (13, 0), (13, 0), (43, 0), (52, 3), (20, 0)].map(((tile, index)) => Move { tile, index })
+}

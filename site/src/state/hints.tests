@@ -1,5 +1,8 @@
 import test_tabs { css, open_tab, wait }
-import ../player { click, drag, follow_hints, harmful_arrow, point, text, tip_pearl, west_pearl }
+import ../player {
+  click, drag, follow_hints, harmful_arrow, nearly_upside_down, point, save_moves, text, tip_pearl,
+  west_pearl,
+}
 import ../rules/vector { Vector }
 
 with test_tabs
@@ -80,4 +83,15 @@ test "whichever arrow is aimed, a hint takes one press to show and another to pl
     wait(100ms)
     expect text(tab, "#runs") == runs
   }
+}
+
+test "the hint is the run that makes the star upside down" {
+  tab = open_tab("/?puzzle=3")
+  save_moves(tab, 3, nearly_upside_down())
+  expect text(tab, "#runs, #beads") == "7|1"
+  tab.click("Hint")
+  wait(100ms)
+  tab.click("Play it")
+  wait(3s)
+  expect text(tab, "#status") == "A star in 8 runs, 6 over par." and text(tab, "#best") == "8"
 }
