@@ -1,8 +1,13 @@
+import random
 import test_tabs { css, open_tab, wait }
 import ../player {
   click, drag, follow_hints, harmful_arrow, nearly_upside_down, point, save_moves, text, tip_pearl,
   west_pearl,
 }
+import ../puzzles { Puzzle }
+import ../rules/game { Game }
+import ../rules/neighbors { hexagons }
+import ../rules/run { moves_from }
 import ../rules/vector { Vector }
 
 with test_tabs
@@ -94,4 +99,40 @@ test "the hint is the run that makes the star upside down" {
   tab.click("Play it")
   wait(3s)
   expect text(tab, "#status") == "A star in 8 runs, 6 over par." and text(tab, "#best") == "8"
+}
+
+// The game after each run that can be sent.
+fn sequels(game: Game) -> List<Game> {
+  hexagons(game.patch.tiles).flat_map(moves_from).map(move => {
+    var next = copy game
+    expect next.play(move)
+    next
+  })
+}
+
+test "wherever one run makes a star, the hint is such a run, whatever was hinted before" {
+  set_time_limit(120s)
+  var rng = random.new(each(0..3)), game = Game(Puzzle(3).patch())
+  upright = find_route(game.patch, search_width) else panic("no route was found")
+  for move in each(upright[..1].list(), nearly_upside_down()) { expect game.play(move) }
+  tab = open_tab("/?puzzle=3")
+  for _ in 0..6 {
+    // The player misses the win, and may ask for a hint before taking that run back.
+    misses = sequels(game).filter(next => not next.is_won())
+    save_moves(tab, 3, misses[rng.below(misses.size)].moves)
+    if rng.below(2) == 0 { tab.click("Hint") }
+    wait(100ms)
+    tab.click("Undo")
+
+    tab.click("Hint")
+    wait(100ms)
+    tab.click("Play it")
+    expect tab.is_disabled("Hint") and text(tab, "#runs") == "{game.moves.size + 1}"
+
+    // The next position is a run further on, and still one from a star.
+    loop {
+      game = copy misses[rng.below(misses.size)]
+      if sequels(game).any(next => next.is_won()) { break }
+    }
+  }
 }
