@@ -11,20 +11,19 @@ five gold diamonds together into a star, in as few runs as you can.
 It's written in Stet, whose pages are experimental. It has only been tried in Chromium.
 
 ## Questions for the owner
-1. **Should the hints know the upside-down star?** It wins, but the dotted outline and the search
-   aim only for the upright one. Puzzle 3 allows it in eight runs, and one run short of it the hint
-   offers a route of four. The search could try for both, or only the upright star could count.
-2. **Should every wild number give a different patch?** Some repeat, such as 19 and 49. Changing
+1. **Should every wild number give a different patch?** Some repeat, such as 19 and 49. Changing
    that would change what saved games and shared links mean.
 
 ## How to play
 - A white pearl marks each hexagon. Press one and pick an arrow, or drag from it. An aimed arrow
   shows what will flip, where the run will stop and where the gold will land.
 - A thread follows the ribbons between the gold diamonds, with a bead on each tile that keeps them
-  apart. When the last bead has gone, they're a star.
+  apart. When the last bead has gone, they're a star. It counts either way up.
 - With the mosaic focused, the arrow keys, Enter and Escape do the same. `?` lists the other keys.
 - Undo and hints cost nothing. Par is the shortest route that the page's own search finds, and can
   sometimes be beaten. It earns three stars, and half as many runs again, rounded up, earns two.
+- Whenever one run makes a star, either way up, the hint is such a run. From farther off, hints aim
+  for the upright star.
 - Restart can be undone too. Redo, and the chance to undo a Restart, end at a reload, on opening a
   different puzzle, or when another tab changes this one. Pressing the open puzzle's own button
   changes nothing.
@@ -75,6 +74,10 @@ it passes in, and what it draws, are only tested.
 - The game is won just when their tips meet, which is just when the last bead has gone.
 - Each tile on the thread that isn't gold has one bead, even where the thread crosses itself. Which
   tiles the thread lists is only tested, beyond whether there are any.
+
+**Hints** (state/plan)
+- If any one run would win the game, the run that's chosen as the hint wins it, whatever was hinted
+  before.
 
 **Saving** (state/saved)
 - A save never raises or loses a best score. The score changes only for a first or a better win, and

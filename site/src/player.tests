@@ -79,5 +79,8 @@ pub fn save_moves(tab: BrowserTab, puzzle: Int, moves: List<Move>) {
 
 // In puzzle 3, these leave the star one run away, and upside down.
 pub fn nearly_upside_down() -> List<Move> {
-  [(42, 3), (49, 2), (13, 0), (13, 0), (43, 0), (52, 3), (20, 0)].map(((tile, index)) => Move { tile, index })
+  [(42, 3), (49, 2), (13, 0), (13, 0), (43, 0), (52, 3), (20, 0)].map(((tile, index)) => Move {
+    tile,
+    index,
+  })
 }

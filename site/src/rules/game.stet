@@ -5,6 +5,7 @@ import ./run { Move, Run, is_run, send }
 import ./seams { is_rearranged }
 import ./star { is_star, tips_meet }
 import ./thread { has_thread, is_threaded }
+import ./tile { Tile }
 
 pub type Game { pub readonly patch: Patch, pub readonly moves: List<Move> }
   // Whatever is played, there are five gold diamonds and a thread to draw between them.
@@ -38,6 +39,22 @@ pub fn Game.play(edit self, move: Move) -> Bool {
   if @is_won() or send(edit @patch, move) is none { return false }
   @moves.push(move)
   true
+}
+
+pub fn Game.is_won_by(self, move: Move) -> Bool {
+  claim if result { move.tile < @patch.tiles.size }
+  claim if @is_won() or not is_inside_a_hexagon(@patch.tiles, move) {
+    not result
+  } else {
+    any run: Run {
+      any after: List<Tile> {
+        is_run(@patch.tiles, move, run, after) and result == is_star(after)
+      }
+    }
+  }
+
+  var trial = copy self
+  trial.play(move) and trial.is_won()
 }
 
 // Par earns three stars, and up to half as many runs again earns two.

@@ -1,29 +1,18 @@
 // Hints, from wherever the player has got to.
 import widgets/toasts
-import ../puzzles { Number, search_width }
+import ../rules/game { Game }
 import ../rules/run { Move }
-import ../solver/search { find_route }
 import ./aim
+import ./plan { Plan, choose_hint }
 import ./play
 
-// A whole route from a puzzle's start. It's kept while the player follows it, since a fresh search
-// at each step could change its mind for ever.
-data Plan { puzzle: Number, moves: List<Move> }
+// A hint holds only in the game that it was chosen for.
+data Hint { game: Game, move: Move }
 
-var plan: Plan? = none
+var kept_plan: Plan? = none
+var hint: Hint? = none
 
-live next_move = planned_move()
-pub live is_shown = @next_move is not none and aim.aimed?.move == @next_move
-
-fn planned_move() -> Move? {
-  known = try @plan
-  move = try known.moves.get(play.runs)
-  if known.puzzle == play.puzzle.number and known.moves[..play.runs] == play.game.moves {
-    move
-  } else {
-    none
-  }
-}
+pub live is_shown = @hint is some(hint) and aim.aimed?.move == hint.move and hint.game == play.game
 
 // The first call aims the next run, and the second sends it.
 pub action ask() {
@@ -31,18 +20,15 @@ pub action ask() {
 
   // This goes by what the button said when it was pressed, and not by what a search finds later.
   if @is_shown {
-    return play.send(@next_move else panic("a hint that's shown has a move"))
+    return play.send(@hint?.move else panic("a hint that's shown has a move"))
   }
 
-  if @next_move is none {
-    // The page gets a moment to show that it's busy.
-    await sleep(50ms)
-    if play.is_won { return }
-    route = find_route(play.game.patch, search_width) else return admit_defeat()
-    @plan = Plan { puzzle: play.puzzle.number, moves: play.game.moves + route }
-  }
-
-  aim.pin(@next_move else panic("the plan starts from this position"))
+  // Before a search, the page gets a moment to show that it's busy.
+  if @kept_plan?.next_move(play.puzzle, play.game) is none { await sleep(50ms) }
+  if play.is_won { return }
+  move = choose_hint(edit @kept_plan, play.puzzle, play.game) else return admit_defeat()
+  @hint = Hint { game: play.game, move }
+  aim.pin(move)
 }
 
 fn admit_defeat() {

@@ -4,11 +4,11 @@ import ../player {
   click, drag, follow_hints, harmful_arrow, nearly_upside_down, point, save_moves, text, tip_pearl,
   west_pearl,
 }
-import ../puzzles { Puzzle }
-import ../rules/game { Game }
+import ../puzzles { Puzzle, search_width }
 import ../rules/neighbors { hexagons }
 import ../rules/run { moves_from }
 import ../rules/vector { Vector }
+import ../solver/search { find_route }
 
 with test_tabs
 
