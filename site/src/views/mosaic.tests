@@ -1,7 +1,7 @@
 import test_tabs { BrowserTab, css, open_tab, wait }
 import ../player {
-  attribute, click, drag, harmful_arrow, number, parse_pair, place, text, tip_pearl, west_pearl,
-  winning_arrow,
+  attribute, click, drag, follow_hints, harmful_arrow, nearly_upside_down, number, parse_pair,
+  place, save_moves, text, tip_pearl, west_pearl, winning_arrow,
 }
 
 with test_tabs
@@ -100,4 +100,16 @@ test "a tile where the thread crosses itself has one bead, in the picture and in
   // The thread bends at five gold diamonds and five other tiles, and at one of those twice.
   expect attribute(tab, ".thread", "d").bytes.count(byte => byte == 'Q') == 11
   expect tab.count(css(".bead")) == 5 and text(tab, "#runs, #beads") == "1|5"
+}
+
+test "the dotted outline goes once the star is made, either way up, and comes back on Undo" {
+  tab = open_tab("/?puzzle=3")
+  save_moves(tab, 3, each(nearly_upside_down(), []))
+  expect tab.count(css(".home")) == 1
+  follow_hints(tab)
+  expect tab.count(css(".home")) == 0
+  tab.reload()
+  expect tab.count(css(".home")) == 0
+  tab.click("Undo")
+  expect tab.count(css(".home")) == 1
 }
