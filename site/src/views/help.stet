@@ -58,7 +58,7 @@ view Goal() {
     </svg>
     <h3>"Make the star"</h3>
     <p>
-      "A thread joins the gold diamonds. Flip other tiles out of its loop until it has no beads left, and they'll meet in the middle."
+      "A thread joins the gold diamonds. Flip other tiles out of its loop until it has no beads left, and they'll meet in the middle. A star counts either way up."
     </p>
     <p>
       "A run counts once however long it is. Par earns three stars, and can sometimes be beaten."

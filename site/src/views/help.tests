@@ -31,3 +31,9 @@ test "the shortcuts do what the help says, but not while it's open" {
   tab.press("b")
   expect tab.count(css(".ribbon")) > 0
 }
+
+test "the help says that a star counts either way up" {
+  tab = open_tab("/")
+  tab.click("How to play")
+  expect tab.has_text(css(".lessons"), "A star counts either way up.")
+}

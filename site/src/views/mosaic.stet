@@ -7,6 +7,7 @@ import ../rules/thread { beads_on, thread }
 import ../rules/tile { Tile }
 import ../rules/vector { Vector, project }
 import ../state/motion
+import ../state/play
 import ./diamond { Diamond }
 
 pub view Mosaic() {
@@ -18,7 +19,9 @@ pub view Mosaic() {
     if motion.stage is some(stage) { <polygon class="bed" points={svg.points(stage.outline)}/> }
     <Layer from={gold_count} to={motion.tiles.size}/>
     <path class="thread-shadow" d={@thread_path}/>
-    <polygon class="home" points={svg.points(star_outline())} transform="scale(0.95)"/>
+    if not play.shows_star {
+      <polygon class="home" points={svg.points(star_outline())} transform="scale(0.95)"/>
+    }
     <path class="thread" d={@thread_path}/>
     for i, bead in @beads key i { <circle class="bead" cx={bead.x} cy={bead.y} r="0.085"/> }
     <Layer from={0} to={gold_count}/>
