@@ -19,6 +19,27 @@ test "following the hints makes par" {
   expect text(tab, "#status") == "A star in 5 runs, right on par."
 }
 
+test "following the hints makes par even if the page is reloaded on the way" {
+  set_time_limit(120s)
+  tab = open_tab("/?puzzle=23")
+  tab.click("Hint")
+  wait(100ms)
+  tab.click("Play it")
+  tab.reload()
+  follow_hints(tab)
+  expect text(tab, "#status") == "A star in 11 runs, right on par."
+}
+
+test "after a Restart, the hints don't repeat the player's own runs" {
+  tab = open_tab("/?puzzle=3")
+  save_moves(tab, 3, [Move { tile: 0, index: 0 }])
+  tab.click("Hint")
+  wait(100ms)
+  tab.click("Restart")
+  follow_hints(tab)
+  expect text(tab, "#status") == "A star in 2 runs, right on par."
+}
+
 test "hints find a new way when the player strays from the last one" {
   tab = open_tab("/")
   tab.click("Hint")
