@@ -23,7 +23,8 @@ It's written in Stet, whose pages are experimental. It has only been tried in Ch
 - Undo and hints cost nothing. Par is the shortest route that the page's own search finds, and can
   sometimes be beaten. It earns three stars, and half as many runs again, rounded up, earns two.
 - Whenever one run makes a star, either way up, the hint is such a run. From farther off, hints aim
-  for the upright star.
+  for the upright star. Following them from the start never takes more than par, even with a reload
+  or another puzzle on the way.
 - Restart can be undone too. Redo, and the chance to undo a Restart, end at a reload, on opening a
   different puzzle, or when another tab changes this one. Pressing the open puzzle's own button
   changes nothing.
