@@ -10,18 +10,14 @@ five gold diamonds together into a star, in as few runs as you can.
 
 It's written in Stet, whose pages are experimental. It has only been tried in Chromium.
 
-## Questions for the owner
-1. **Should every wild number give a different patch?** Some repeat, such as 19 and 49. Changing
-   that would change what saved games and shared links mean.
-
 ## How to play
 - A white pearl marks each hexagon. Press one and pick an arrow, or drag from it. An aimed arrow
   shows what will flip, where the run will stop and where the gold will land.
 - A thread follows the ribbons between the gold diamonds, with a bead on each tile that keeps them
   apart. When the last bead has gone, they're a star. It counts either way up.
 - With the mosaic focused, the arrow keys, Enter and Escape do the same. `?` lists the other keys.
-- Undo and hints cost nothing. Par is the shortest route that the page's own search finds, and can
-  sometimes be beaten. It earns three stars, and half as many runs again, rounded up, earns two.
+- Undo and hints cost nothing. Par is the length of the route that the page's own search finds, and
+  can sometimes be beaten. It earns three stars, and half as many runs again, rounded up, earns two.
 - Whenever one run makes a star, either way up, the hint is such a run. From farther off, hints aim
   for the upright star. Following them from the start never takes more than par, even with a reload
   or another puzzle on the way.
@@ -29,7 +25,8 @@ It's written in Stet, whose pages are experimental. It has only been tried in Ch
   different puzzle, or when another tab changes this one. Pressing the open puzzle's own button
   changes nothing.
 - After twelve chosen puzzles come wild ones, which grow from their numbers, so the address can be
-  shared. The browser keeps your runs and your best score on each.
+  shared. Two numbers may give the same patch, as 19 and 49 do. The browser keeps your runs and your
+  best score on each.
 - The shelf lists each wild patch that has a saved run or a best score, lowest number first. On a
   wide screen the shelf scrolls to show them, and on a narrow one the list does.
 - The address names the puzzle on the board. Opening a different one is a step in the browser's
@@ -42,11 +39,9 @@ It's written in Stet, whose pages are experimental. It has only been tried in Ch
 1. A tile's corners are exact: five whole numbers each. Flipping never opens a crack.
 2. The patch's border and its count of fat and thin diamonds never change.
 3. A run stops where the next three tiles don't form a hexagon.
-
-The brief doesn't say which tiles are "the next three". Here they're the ribbon's next diamond and
-any two tiles that close a hexagon with it. If there are two such hexagons, the nearer flips, which
-ferries the run's front tile onward. With only that nearer kind, nine runs in ten on a trial patch
-were a single flip.
+4. The next three tiles are the ribbon's next diamond and any two tiles that close a hexagon with
+   it. If there are two such hexagons, the nearer flips, which ferries the run's front tile onward.
+5. Every number keeps its tiles and its par, since saved games and links rely on them.
 
 ## What's proved
 These hold for every call that returns. They're about values, so each stops short of the page: what
@@ -80,7 +75,7 @@ it passes in, and what it draws, are only tested.
 - If any one run would win the game, the run that's chosen as the hint wins it, whatever was hinted
   before.
 
-**Saving** (state/saved)
+**Saving** (state/saved and app)
 - A save never raises or loses a best score. The score changes only for a first or a better win, and
   is then that game's count of runs.
 - A save keeps the game's moves just when the ones that it replaces are those that the tab says it
@@ -112,6 +107,11 @@ The proofs carry the first two from there to every later position. Failing eithe
 - That the arrow keys lead from every pearl to every other, and that each arrow shows its own run's
   length and direction, through random games.
 - That a hint sends no run until it has been shown, and that two tabs follow each other's runs.
+- That the hints make par from the start, whatever happens between them, on a sample of puzzles.
+- That the address, the board and the browser's history agree, through random walks between puzzles,
+  and that pressing the open puzzle's button changes nothing.
+- That the list of wild patches stays current, moves nothing else, and can be used to its end by
+  pointer and by keyboard.
 - The page itself: the drawing, previews, scores and stars, gestures, keys, undo, hints and the
   browser's storage. No test listens to the chimes.
 
@@ -123,7 +123,7 @@ The proofs carry the first two from there to every later position. Failing eithe
 | solver/ | The search behind par and the hints |
 | puzzles.stet | The chosen puzzles and the wild ones |
 | picture/ | Where pearls, arrows and previews go |
-| state/ | The open game, the gesture, the animation and what's saved |
+| state/ | The open game, the gesture, the animation, the choice of hint and what's saved |
 | views/ | The markup, each file with its own styles |
 
 It uses Stet's look, icons, dialog, toasts, tooltips, shortcuts and extra/undo. It leaves out
