@@ -16,7 +16,7 @@ It's written in Stet, whose pages are experimental. It has only been tried in Ch
 - A thread follows the ribbons between the gold diamonds, with a bead on each tile that keeps them
   apart. When the last bead has gone, they're a star. It counts either way up.
 - With the mosaic focused, the arrow keys, Enter and Escape do the same. `?` lists the other keys.
-- Undo and hints cost nothing. Par is the length of the route that the page's own search finds, and
+- Undo and hints cost no runs. Par is the length of the route that the page's own search finds, and
   can sometimes be beaten. It earns three stars, and half as many runs again, rounded up, earns two.
 - Whenever one run makes a star, either way up, the hint is such a run. From farther off, hints aim
   for the upright star. Following them from the start never takes more than par, even with a reload
@@ -33,7 +33,32 @@ It's written in Stet, whose pages are experimental. It has only been tried in Ch
   history, which Back and Forward follow, and nothing else adds a step. Moving between puzzles
   never changes their saved runs or best scores.
 - A puzzle has one game, however many tabs show it. A tab that has missed another's runs takes them
-  up at its next change, in place of that change, and says so.
+  up at its next change, in place of that change, and says so. The same goes for a missed Restart,
+  and asking for a hint or the guide counts as a change.
+
+### Knots and the guide
+- Three ribbons that all cross each other do so at three tiles, near or far apart. Those tiles are a
+  knot if the ribbons, as they lie, leave no room for some corner of the dotted, upright star.
+- Guide, or `g`, switches the guide on or off. In a won game it can only be switched off.
+- While it's on, the page shows Knots, which counts along as a run plays, and an aimed run says how
+  many it leaves. A pearl is lit just when its hexagon is a knot, and the others still work. If none
+  is lit, the advice says that another run must open one up.
+- A won game shows 0 knots, whichever way up its star stands. So the run that makes an upside-down
+  star ends with a drop to 0, which is the one exception to rule 6.
+- The guide stays on through runs, Undo and Redo, even the Redo of a Restart. It goes off at a
+  Restart in any tab, at a reload, and on opening a different puzzle.
+
+### Helped games, and Unaided
+- A game is marked as helped from the moment that a hint or the guide is shown in it. The mark is
+  saved at once and shared by all tabs. It changes no run or score, ends no tab's Redo, and doesn't
+  put a wild patch on the list.
+- Only Restart clears the mark, and it works in a helped game with no runs. Undo and Redo never
+  clear it, and undoing a Restart brings it back.
+- Best and the stars go by any win. Unaided is the fewest runs of a win that wasn't helped, and a
+  chosen puzzle's button has a badge once there is one. Restarting and replaying what you've learned
+  counts as unaided.
+- A save from before there were marks keeps its runs and Best, and has no Unaided. If its game has
+  runs, it counts as helped.
 
 ## The rules that it keeps
 1. A tile's corners are exact: five whole numbers each. Flipping never opens a crack.
@@ -42,6 +67,10 @@ It's written in Stet, whose pages are experimental. It has only been tried in Ch
 4. The next three tiles are the ribbon's next diamond and any two tiles that close a hexagon with
    it. If there are two such hexagons, the nearer flips, which ferries the run's front tile onward.
 5. Every number keeps its tiles and its par, since saved games and links rely on them.
+6. A flip changes the knots by one at most, flipping a lit hexagon removes one, and an unwon game
+   always has some.
+7. No win counts as unaided if that game was helped, whatever came between.
+8. Unaided is never lost, never rises, and is never below Best.
 
 ## What's proved
 These hold for every call that returns. They're about values, so each stops short of the page: what
