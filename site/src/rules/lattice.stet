@@ -14,6 +14,8 @@ pub table step(family: Family) -> Point {
   else => Point { e: 1 }
 }
 
+pub fn Point.steps_of(self, family: Family) -> Int { [@a, @b, @c, @d, @e][family] }
+
 pub fn Point.plus(self, other: Point) -> Point {
   Point { a: @a + other.a, b: @b + other.b, c: @c + other.c, d: @d + other.d, e: @e + other.e }
 }

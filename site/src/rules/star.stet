@@ -1,9 +1,14 @@
 // The goal. Five lines of the grid make a pentagon, and the diamonds at its corners are gold.
 import ./hexagon { Side, touches }
+import ./lattice { Point }
 import ./tile { Index, Tile }
 
 // The gold diamonds are the first tiles of a patch.
 pub const gold_count = 5
+
+// The corners of the five gold diamonds when they make the upright star.
+pub const star_corners: List<Point> =
+  [0, 1, 2, 3, 4].flat_map(family => Tile(Point {}, family, :fat).corners)
 
 pub fn is_gold(tile: Int) -> Bool { tile < gold_count }
 

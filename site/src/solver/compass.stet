@@ -3,6 +3,7 @@
 // can be no star until that flip is made.
 import ../rules/lattice { Point }
 import ../rules/neighbors { sides }
+import ../rules/star { star_corners }
 import ../rules/tile { Tile }
 import ./weave { Spokes, reversed }
 
@@ -11,9 +12,8 @@ import ./weave { Spokes, reversed }
 pub type Compass { ahead: List<u32> }
 
 pub fn Compass.new(tiles: [Tile]) -> Compass {
-  goals = [0, 1, 2, 3, 4].flat_map(family => Tile(Point {}, family, :fat).corners)
   Compass {
-    ahead: sides(tiles).map(side => goals_ahead(side.start(tiles), side.end(tiles), goals)),
+    ahead: sides(tiles).map(side => goals_ahead(side.start(tiles), side.end(tiles), star_corners)),
   }
 }
 
