@@ -5,12 +5,13 @@ import ./views/help { Help }
 import ./state/play
 import ./state/saved
 import ./views/board { Board }
-import ./views/panel { Controls, Scores, Status }
+import ./views/panel { Aid, Controls, Scores, Status }
 import ./views/shelf { Shelf }
 import ./views/toolbar { Toolbar }
 
 // Only playing saves a game, and moving between puzzles never does.
-claim never uses saved.Saved.note except [play.send, play.undo_run, play.redo_run, play.start_over]
+claim never uses saved.Saved.note except [play.send, play.undo_run, play.redo_run]
+claim never uses saved.Saved.restart except [play.start_over]
 
 view Page() {
   <main class="dark" on.keydown={commands.press(event)}>
@@ -24,6 +25,7 @@ view Page() {
       <Scores/>
       <Status/>
       <Controls/>
+      <Aid/>
     </section>
     <div class="shelf"><Shelf/></div>
     if commands.shows_help { <Help/> }

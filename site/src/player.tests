@@ -59,14 +59,27 @@ pub fn drawn_tiles(tab: BrowserTab) -> List<Vector> {
   List.filled_by(tab.count(css(".tile")), id => place(tab, "[data-tile='{id}']"))
 }
 
+pub fn show_hint(tab: BrowserTab) {
+  tab.click("Hint")
+  wait(100ms)
+}
+
 pub fn follow_hints(tab: BrowserTab) {
   while tab.is_enabled("Hint") {
-    tab.click("Hint")
-    wait(100ms)
+    show_hint(tab)
     tab.click("Play it")
   }
 
   wait(3s)
+}
+
+// What the page says of the mark.
+pub fn is_helped(tab: BrowserTab) -> Bool {
+  match text(tab, "#mark") {
+    "Helped until you restart." => true
+    "Hint and Guide mark a game as helped." => false
+    else => panic("the page says neither")
+  }
 }
 
 // The entries in the shelf's list of wild patches.

@@ -12,7 +12,9 @@ data Hint { game: Game, move: Move }
 var kept_plan: Plan? = none
 var hint: Hint? = none
 
-pub live is_shown = @hint is some(hint) and aim.aimed?.move == hint.move and hint.game == play.game
+// A hint from before a Restart mustn't give itself away in a game that isn't helped.
+pub live is_shown =
+  play.is_helped and @hint is some(hint) and aim.aimed?.move == hint.move and hint.game == play.game
 
 // The first call aims the next run, and the second sends it.
 pub action ask() {
@@ -24,9 +26,16 @@ pub action ask() {
   }
 
   // Before a search, the page gets a moment to show that it's busy.
+  asked_on = play.puzzle.number
   if @kept_plan?.next_move(play.puzzle, play.game) is none { await sleep(50ms) }
-  if play.is_won { return }
+
+  // If another puzzle was opened meanwhile, its game mustn't be marked for this.
+  if play.is_won or play.puzzle.number != asked_on { return }
   move = choose_hint(edit @kept_plan, play.puzzle, play.game) else return admit_defeat()
+  if play.mark_helped() { show(move) }
+}
+
+fn show(move: Move) {
   @hint = Hint { game: play.game, move }
   aim.pin(move)
 }

@@ -9,17 +9,26 @@ import ../rules/run { Move }
 import ./aim
 import ./motion
 import ./progress
+import ./saved { Standing }
+
+// A step keeps the mark, so that undoing a Restart brings it back.
+pub data Step { game: Game, is_helped: Bool }
 
 pub var puzzle = Puzzle(1)
 pub var game = Game(Puzzle(1).patch())
-pub var history = undo.History<Game>.new()
+pub var history = undo.History<Step>.new()
 
-// The open puzzle's saved moves, as this tab last read or wrote them.
-var seen_moves: List<Move> = []
+// The open puzzle's saved game, as this tab last read or wrote it.
+var seen = Standing {}
+
+// Whether this tab has marked the game. An older copy of the page drops the mark when it saves.
+var has_marked = false
 
 pub live tiles = @game.patch.tiles
 pub live runs = @game.moves.size
 pub live is_won = @game.is_won()
+pub live is_helped = @has_marked or progress.is_helped(@puzzle.number)
+pub live can_start_over = @runs > 0 or @is_helped
 pub live is_first_run = @puzzle.number == 1 and @runs == 0
 pub live shows_star = @is_won and not motion.is_moving
 
@@ -48,6 +57,7 @@ pub fn open(number: Number) {
 
 fn load(number: Number) {
   @puzzle = Puzzle(number)
+  forget_help()
 
   // This save also reads what other tabs have played, so it comes first.
   progress.save_opened(number)
@@ -57,17 +67,19 @@ fn load(number: Number) {
 // Takes the puzzle up where it was left, with its runs ready to undo.
 fn resume() {
   settle()
-  @seen_moves = progress.moves(@puzzle.number)
+  latest = progress.standing(@puzzle.number)
+  if latest.restarts != @seen.restarts { forget_help() }
+  @seen = latest
   @game = Game(@puzzle.patch())
   @history.clear()
-  for move in copy @seen_moves {
+  for move in latest.moves {
     if not record(move) { break }
   }
 }
 
 // Each puzzle has one game, so a tab follows what the others play.
 pub fn catch_up() {
-  if progress.moves(@puzzle.number) != @seen_moves { resume() }
+  if progress.standing(@puzzle.number) != @seen { resume() }
 }
 
 pub fn open_next() { open(@puzzle.number % last_number + 1) }
@@ -80,38 +92,67 @@ pub fn send(move: Move) {
 fn record(move: Move) -> Bool {
   before = @game
   if not @game.play(move) { return false }
-  @history.record(before)
+  @history.record(Step { game: before, is_helped: @is_helped })
   true
 }
 
 pub fn undo_run() {
-  if @history.undo(edit @game) { after_change() }
+  var step = Step { game: @game, is_helped: @is_helped }
+  if @history.undo(edit step) { return_to(step) }
 }
 
 pub fn redo_run() {
-  if @history.redo(edit @game) { after_change() }
+  var step = Step { game: @game, is_helped: @is_helped }
+  if @history.redo(edit step) { return_to(step) }
+}
+
+fn return_to(step: Step) {
+  @game = step.game
+  if step.is_helped { @has_marked = true }
+  after_change()
 }
 
 // Starting over is a step too, so that it can be undone.
 pub fn start_over() {
-  if @runs == 0 { return }
-  @history.record(@game)
+  if not @can_start_over { return }
+  :made(was_helped) = progress.save_restart(@puzzle.number, @seen) else return give_way()
+  @history.record(Step { game: @game, is_helped: was_helped or @has_marked })
   @game = Game(@puzzle.patch())
-  after_change()
+  @seen = progress.standing(@puzzle.number)
+  forget_help()
+  settle()
 }
 
-// Saves the game. If this tab had missed another's runs, it takes those up instead and returns
-// false.
-fn after_change() -> ignorable Bool {
-  settle()
-  if progress.save(@puzzle.number, @seen_moves, @game) {
-    @seen_moves = @game.moves
+// Marks the game as helped. No help may be shown unless this returns true.
+pub fn mark_helped() -> Bool {
+  if progress.save_help(@puzzle.number, @seen) {
+    @has_marked = true
     return true
   }
 
+  give_way()
+  false
+}
+
+// A different game is on the board now.
+fn forget_help() { @has_marked = false }
+
+// Saves the game, and returns false if it had to give way instead.
+fn after_change() -> ignorable Bool {
+  settle()
+  if progress.save(@puzzle.number, @seen, @game, @is_helped) {
+    @seen.moves = @game.moves
+    return true
+  }
+
+  give_way()
+  false
+}
+
+// This tab has missed another's runs or Restart, and takes those up in place of its own change.
+fn give_way() {
   resume()
   toasts.show("This puzzle was played in another tab. Here's where it was left.")
-  false
 }
 
 fn settle() {

@@ -5,7 +5,22 @@ import ../puzzles { Chosen, Number }
 import ../rules/game { Game }
 import ../rules/run { Move }
 
-data Attempt { moves: List<Move> = [], fewest_runs: Int? = none }
+data Attempt {
+  moves: List<Move> = [],
+  fewest_runs: Int? = none,
+
+  // This is none in a save from before help was marked.
+  is_helped: Bool? = none,
+  restarts: Int = 0,
+}
+
+// Nobody knows how an old game's runs were found.
+fn Attempt.counts_as_helped(self) -> Bool { @is_helped else (not @moves.is_empty()) }
+
+// How far a puzzle has got. A Restart may leave the moves as they were, so it's counted too.
+pub data Standing { moves: List<Move> = [], restarts: Int = 0 }
+
+pub type Restart = refused | made(was_helped: Bool)
 
 pub type Saved { pub readonly last_opened: Number = 1, attempts: Map<Int, Attempt> = Map() }
   // A best score is never lost, and never rises.
@@ -16,6 +31,12 @@ pub type Saved { pub readonly last_opened: Number = 1, attempts: Map<Int, Attemp
       }
     }
   }
+  // Only a Restart clears the mark of a helped game.
+  claim every method except [restart] {
+    every puzzle: Number {
+      if old @is_helped(puzzle) { @is_helped(puzzle) }
+    }
+  }
 
 Attempt is Json
 pub Saved is Json
@@ -24,6 +45,15 @@ pub fn Saved.new() -> Saved { Saved {} }
 
 pub fn Saved.moves(self, number: Number) -> List<Move> { @attempts.get(number)?.moves else [] }
 pub fn Saved.fewest_runs(self, number: Number) -> Int? { @attempts.get(number)?.fewest_runs }
+pub fn Saved.restarts(self, number: Number) -> Int { @attempts.get(number)?.restarts else 0 }
+
+pub fn Saved.standing(self, number: Number) -> Standing {
+  Standing { moves: @moves(number), restarts: @restarts(number) }
+}
+
+pub fn Saved.is_helped(self, number: Number) -> Bool {
+  @attempts.get(number)?.counts_as_helped() else false
+}
 
 pub fn Saved.played_wilds(self) -> List<Number> {
   // Every wild patch that has a run or a score can be found again, once, and lowest first.
@@ -56,17 +86,19 @@ pub fn Saved.note_opened(edit self, number: Number) {
   @last_opened = number
 }
 
-// `seen` is what the caller last knew of this puzzle's saved moves. Returns false if they've
-// changed since, as when another tab has played.
-pub fn Saved.note(edit self, number: Number, seen: [Move], game: Game) -> Bool {
+// `seen` is what the caller last knew of this puzzle. Returns false if that has changed since, as
+// when another tab has played. `is_helped` can set the mark, and can't clear it.
+pub fn Saved.note(edit self, number: Number, seen: Standing, game: Game, is_helped: Bool) -> Bool {
   spec best = old @fewest_runs(number)
   spec is_record = game.is_won() and not (best is some(fewest) and fewest <= game.moves.size)
   claim @fewest_runs(number) == if is_record { some(game.moves.size) } else { best }
   claim @last_opened == number
 
   // Nobody replaces runs that they haven't seen.
-  claim result == (seen == old @moves(number))
+  claim result == (seen == old @standing(number))
   claim @moves(number) == if result { game.moves } else { old @moves(number) }
+  claim @is_helped(number) == (old @is_helped(number) or (result and is_helped))
+  claim @restarts(number) == old @restarts(number)
 
   // Saving one puzzle leaves the others alone.
   claim every other: Int {
@@ -74,10 +106,59 @@ pub fn Saved.note(edit self, number: Number, seen: [Move], game: Game) -> Bool {
   }
 
   @last_opened = number
+  is_current = seen == @standing(number)
   edit latest = @attempts.get_or_insert(number, Attempt {})
-  is_current = seen == latest.moves
-  if is_current { latest.moves = game.moves }
+  if is_current {
+    latest.is_helped = is_helped or latest.counts_as_helped()
+    latest.moves = game.moves
+  }
+
   runs = game.moves.size
   if game.is_won() { latest.fewest_runs = min(runs, latest.fewest_runs else runs) }
   is_current
+}
+
+// Returns false, and marks nothing, unless the saved game is the one in `seen`.
+pub fn Saved.note_help(edit self, number: Number, seen: Standing) -> Bool {
+  claim result == (seen == old @standing(number))
+  claim if result { @is_helped(number) } else { identical(self, old self) }
+
+  // The mark changes no run or score, and no other puzzle.
+  claim @standing(number) == old @standing(number)
+  claim @fewest_runs(number) == old @fewest_runs(number)
+  claim every other: Int {
+    other == number or @attempts.get(other) == old @attempts.get(other)
+  }
+
+  if seen != @standing(number) { return false }
+  @attempts.get_or_insert(number, Attempt {}).is_helped = true
+  true
+}
+
+// It's refused unless the saved game is the one in `seen`.
+pub fn Saved.restart(edit self, number: Number, seen: Standing) -> Restart {
+  claim (result is :made(_)) == (seen == old @standing(number))
+  claim match result {
+    :refused => identical(self, old self)
+    :made(was_helped) => was_helped == old @is_helped(number)
+      and not @is_helped(number)
+      and @moves(number).is_empty()
+      and @restarts(number) == seen.restarts + 1
+      and @last_opened == number
+  }
+
+  // It changes no score, and no other puzzle.
+  claim @fewest_runs(number) == old @fewest_runs(number)
+  claim every other: Int {
+    other == number or @attempts.get(other) == old @attempts.get(other)
+  }
+
+  if seen != @standing(number) { return :refused }
+  @last_opened = number
+  was_helped = @is_helped(number)
+  edit latest = @attempts.get_or_insert(number, Attempt {})
+  latest.moves = []
+  latest.is_helped = false
+  latest.restarts += 1
+  :made(was_helped)
 }

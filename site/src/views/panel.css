@@ -30,3 +30,9 @@
 
 .controls { display: grid; grid-auto-flow: column; grid-auto-columns: 1fr; gap: 0.4rem }
 .controls button { min-height: 2.6rem; padding-inline: 0; gap: 0.3rem }
+
+/* This has a steady height too. */
+.aid { display: flex; align-items: center; justify-content: space-between; height: 1.5rem; margin-block: -0.45rem }
+.aid p { margin: 0; white-space: nowrap }
+#mark { color: var(--mist); font-size: 0.8rem }
+#mark b { padding: 0.1rem 0.5rem; border-radius: 1rem; background: var(--mist); color: var(--night) }

@@ -87,7 +87,7 @@ pub view Controls() {
     <button disabled={not play.history.can_redo()} on.click={play.redo_run()}>
       <Icon name={icons.redo_2}/>"Redo"
     </button>
-    <button disabled={play.runs == 0} on.click={play.start_over()}>
+    <button disabled={not play.can_start_over} on.click={play.start_over()}>
       <Icon name={icons.rotate_ccw}/>"Restart"
     </button>
     <button disabled={play.is_won} aria-busy={hints.ask.running} on.click={hints.ask()}>
@@ -97,5 +97,17 @@ pub view Controls() {
         <Icon name={icons.lightbulb}/>"Hint"
       }
     </button>
+  </div>
+}
+
+pub view Aid() {
+  <div class="aid">
+    <p id="mark" aria-live="polite">
+      if play.is_helped {
+        <b>"Helped"</b>" until you restart."
+      } else {
+        "Hint and Guide mark a game as helped."
+      }
+    </p>
   </div>
 }
