@@ -1,10 +1,12 @@
-// The mark on a game that has been helped.
+// The mark on a game that has been helped, and the score for doing without.
 import test_tabs { BrowserTab, css, open_tab, wait }
 import ./player {
-  click, is_helped, listed, point, save_moves, send_a_run, show_hint, text, tip_pearl,
-  winning_arrow,
+  click, follow_hints, is_helped, listed, point, save_moves, send_a_run, send_by_hand, show_hint,
+  text, tip_pearl, winning_arrow,
 }
+import ./puzzles { Puzzle, search_width }
 import ./rules/run { Move }
+import ./solver/search { find_route }
 
 with test_tabs
 
@@ -159,4 +161,61 @@ test "a tab keeps its mark when an older copy of the page saves without it" {
   tab.click("Play it")
   tab.reload()
   expect text(tab, "#runs") == "1" and is_helped(tab)
+}
+
+test "Best goes by any win, and Unaided only by those that weren't helped" {
+  set_time_limit(120s)
+  tab = open_tab("/?puzzle=2")
+  expect text(tab, "#best, #unaided") == "–|–" and tab.count(css(".medal")) == 0
+  send_by_hand(tab, [(7, 0), (0, 3), (3, 0)])
+  expect text(tab, "#status") == "A star in 3 runs, 1 over par. Unaided."
+  expect tab.count(css("#puzzle-2 .medal")) == 1 and tab.count(css(".medal")) == 1
+  tab.click("Restart")
+  follow_hints(tab)
+  expect text(tab, "#best, #unaided") == "2|3"
+  tab.reload()
+  expect text(tab, "#best, #unaided") == "2|3"
+  tab.click("Restart")
+  send_by_hand(tab, [(0, 3), (3, 0)])
+  expect text(tab, "#best, #unaided") == "2|2"
+}
+
+test "a hint that wasn't played counts after a reload, another puzzle, Undo and Redo" {
+  set_time_limit(120s)
+  tab = open_tab("/?puzzle=1")
+  show_hint(tab)
+  tab.reload()
+  tab.click(css("#puzzle-2"))
+  tab.back()
+  send_by_hand(tab, [(3, 0)])
+  expect text(tab, "#status") == "A star in 1 run, right on par. With help."
+  for label in ["Undo", "Redo", "Restart", "Undo"] {
+    tab.click(label)
+    expect text(tab, "#best, #unaided") == "1|–" and tab.count(css(".medal")) == 0
+  }
+}
+
+test "a win isn't unaided in a tab that missed its game's hint, even if a Restart followed" {
+  set_time_limit(120s)
+  tab = open_tab("/?puzzle=1")
+  unheard(tab, other => show_hint(other))
+  if each(false, true) { unheard(tab, other => other.click("Restart")) }
+  send_by_hand(tab, [(3, 0)])
+  expect text(tab, "#best, #unaided") == "1|–"
+}
+
+test "the hint's key doesn't mark a game that's won" {
+  tab = open_tab("/?puzzle=1")
+  send_by_hand(tab, [(3, 0)])
+  tab.press("h")
+  wait(100ms)
+  expect text(tab, "#status") == "A star in 1 run, right on par. Unaided."
+}
+
+test "a wild patch's entry shows Unaided" {
+  set_time_limit(120s)
+  route = find_route(Puzzle(1234).patch(), search_width) else panic("no route was found")
+  tab = open_tab("/?puzzle=1234")
+  send_by_hand(tab, route.map(move => (move.tile, Int(move.index))))
+  expect listed(tab) == ["Wild patch 1234 5 runs best 5 unaided 5"]
 }

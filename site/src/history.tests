@@ -34,7 +34,7 @@ test "Next puzzle is one step, and the open puzzle's button is none" {
   for _ in 0..2 { tab.click(css("#puzzle-2")) }
   tab.back()
   expect text(tab, "#title, #best") == "No. 1 First Light|1"
-  expect text(tab, "#status") == "A star in 1 run, right on par."
+  expect text(tab, "#status") == "A star in 1 run, right on par. With help."
   tab.back()
   expect tab.address() == "/?puzzle=3"
 }
@@ -95,6 +95,8 @@ test "each move to a different puzzle is one step, and no way of moving changes 
       if number == steps[at] and deed is :run | :undo | :redo | :restart { continue }
       expect after.moves(number) == before.moves(number)
       expect after.fewest_runs(number) == before.fewest_runs(number)
+      expect after.fewest_unaided(number) == before.fewest_unaided(number)
+      expect after.is_helped(number) == before.is_helped(number)
     }
   }
 

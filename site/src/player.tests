@@ -1,8 +1,12 @@
 // What the page tests use to read the picture and to point at it.
 import json
 import test_tabs { BrowserTab, css, wait }
-import ./rules/run { Move }
+import ./picture/targets { arrows, pearls }
+import ./puzzles { Puzzle }
+import ./rules/game { Game }
+import ./rules/run { Move, moves_from }
 import ./rules/vector { Vector }
+import ./state/saved { Saved }
 
 pub fn number(text: Str) -> F64 { text.to_float() else panic("that isn't a number") }
 
@@ -53,6 +57,30 @@ pub fn drag(tab: BrowserTab, from: Vector, to: Vector) {
 // Sends the first run of the pearl that's nearest to where the keys last were.
 pub fn send_a_run(tab: BrowserTab) {
   for key in ["enter", "enter", "enter"] { tab.press_in(css("#board"), key) }
+}
+
+// Presses the pearl that this move starts from, and points at its arrow.
+pub fn aim_by_hand(tab: BrowserTab, tile: Size, index: Int) {
+  saved = json.decode<Saved>(tab.stored(:local, "progress") else panic("nothing was saved"))
+  shown = text(tab, "#title small").replace("No. ", "").to_int() else panic("that isn't a number")
+  var game = Game(Puzzle(shown).patch())
+  for move in saved.moves(shown) { expect game.play(move) }
+  move = Move { tile, index }
+  pearl = pearls(game.patch.tiles).first_where(pearl => moves_from(pearl.trio).has(move))
+    else panic("the move starts at no pearl")
+  arrow = arrows(game.patch, pearl).first_where(arrow => arrow.move == move)
+    else panic("the move has no arrow")
+  click(tab, pearl.place)
+  point(tab, arrow.place)
+}
+
+pub fn send_by_hand(tab: BrowserTab, moves: [(Size, Int)]) {
+  for (tile, index) in moves {
+    aim_by_hand(tab, tile, index)
+    tab.pointer_down()
+    tab.pointer_up()
+    wait(3s)
+  }
 }
 
 pub fn drawn_tiles(tab: BrowserTab) -> List<Vector> {

@@ -16,7 +16,7 @@ test "following the hints makes par" {
   set_time_limit(120s)
   tab = open_tab("/?puzzle=4")
   follow_hints(tab)
-  expect text(tab, "#status") == "A star in 5 runs, right on par."
+  expect text(tab, "#status") == "A star in 5 runs, right on par. With help."
 }
 
 test "following the hints makes par even if the page is reloaded on the way" {
@@ -27,7 +27,7 @@ test "following the hints makes par even if the page is reloaded on the way" {
   tab.click("Play it")
   tab.reload()
   follow_hints(tab)
-  expect text(tab, "#status") == "A star in 11 runs, right on par."
+  expect text(tab, "#status") == "A star in 11 runs, right on par. With help."
 }
 
 test "after a Restart, the hints don't repeat the player's own runs" {
@@ -37,7 +37,7 @@ test "after a Restart, the hints don't repeat the player's own runs" {
   wait(100ms)
   tab.click("Restart")
   follow_hints(tab)
-  expect text(tab, "#status") == "A star in 2 runs, right on par."
+  expect text(tab, "#status") == "A star in 2 runs, right on par. With help."
 }
 
 test "hints find a new way when the player strays from the last one" {
@@ -64,7 +64,7 @@ test "one puzzle's hint is never given for another" {
   wait(100ms)
   tab.click(css("#puzzle-2"))
   follow_hints(tab)
-  expect text(tab, "#status") == "A star in 2 runs, right on par."
+  expect text(tab, "#status") == "A star in 2 runs, right on par. With help."
 }
 
 test "the rest of a long route is dropped once the player strays from it" {
@@ -119,7 +119,8 @@ test "the hint is the run that makes the star upside down" {
   wait(100ms)
   tab.click("Play it")
   wait(3s)
-  expect text(tab, "#status") == "A star in 8 runs, 6 over par." and text(tab, "#best") == "8"
+  expect text(tab, "#status") == "A star in 8 runs, 6 over par. With help."
+    and text(tab, "#best") == "8"
 }
 
 // The game after each run that can be sent.

@@ -17,7 +17,7 @@ test "the first puzzle can be won by keys alone" with test_tabs {
   expect svg.pair(place(tab, ".hub")) == svg.pair(tip_pearl)
   tab.press("enter")
   wait(1s)
-  expect text(tab, "#status") == "A star in 1 run, right on par."
+  expect text(tab, "#status") == "A star in 1 run, right on par. Unaided."
   tab.press("enter")
   expect text(tab, "#title") == "No. 2 Two Strays" and tab.is_focused(css("#board"))
 }

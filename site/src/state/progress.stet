@@ -15,6 +15,7 @@ pub fn moves(number: Number) -> List<Move> { @slot.value.moves(number) }
 pub fn standing(number: Number) -> Standing { @slot.value.standing(number) }
 pub fn is_helped(number: Number) -> Bool { @slot.value.is_helped(number) }
 pub fn fewest_runs(number: Number) -> Int? { @slot.value.fewest_runs(number) }
+pub fn fewest_unaided(number: Number) -> Int? { @slot.value.fewest_unaided(number) }
 
 pub fn save_opened(number: Number) { @slot.change(it => it.note_opened(number)) }
 

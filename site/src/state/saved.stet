@@ -8,6 +8,7 @@ import ../rules/run { Move }
 data Attempt {
   moves: List<Move> = [],
   fewest_runs: Int? = none,
+  fewest_unaided: Int? = none,
 
   // This is none in a save from before help was marked.
   is_helped: Bool? = none,
@@ -31,6 +32,27 @@ pub type Saved { pub readonly last_opened: Number = 1, attempts: Map<Int, Attemp
       }
     }
   }
+  // Nor is Unaided lost, and nor does it rise or get below the best score.
+  claim every method {
+    every puzzle: Number {
+      if old @fewest_unaided(puzzle) is some(best) {
+        @fewest_unaided(puzzle) is some(now) and now <= best
+      }
+    }
+  }
+  claim every _, attempt in @attempts {
+    if attempt.fewest_unaided is some(unaided) {
+      attempt.fewest_runs is some(best) and best <= unaided
+    }
+  }
+  // While a game is marked as helped, nothing gives its puzzle a new Unaided.
+  claim every method {
+    every puzzle: Number {
+      if old @is_helped(puzzle) or @is_helped(puzzle) {
+        @fewest_unaided(puzzle) == old @fewest_unaided(puzzle)
+      }
+    }
+  }
   // Only a Restart clears the mark of a helped game.
   claim every method except [restart] {
     every puzzle: Number {
@@ -45,6 +67,7 @@ pub fn Saved.new() -> Saved { Saved {} }
 
 pub fn Saved.moves(self, number: Number) -> List<Move> { @attempts.get(number)?.moves else [] }
 pub fn Saved.fewest_runs(self, number: Number) -> Int? { @attempts.get(number)?.fewest_runs }
+pub fn Saved.fewest_unaided(self, number: Number) -> Int? { @attempts.get(number)?.fewest_unaided }
 pub fn Saved.restarts(self, number: Number) -> Int { @attempts.get(number)?.restarts else 0 }
 
 pub fn Saved.standing(self, number: Number) -> Standing {
@@ -94,6 +117,14 @@ pub fn Saved.note(edit self, number: Number, seen: Standing, game: Game, is_help
   claim @fewest_runs(number) == if is_record { some(game.moves.size) } else { best }
   claim @last_opened == number
 
+  // If the caller has missed a Restart, that may have cleared a mark on its game.
+  spec is_alone =
+    not is_helped and not old @is_helped(number) and seen.restarts == old @restarts(number)
+  spec unaided = old @fewest_unaided(number)
+  spec is_unaided_record =
+    game.is_won() and is_alone and not (unaided is some(fewest) and fewest <= game.moves.size)
+  claim @fewest_unaided(number) == if is_unaided_record { some(game.moves.size) } else { unaided }
+
   // Nobody replaces runs that they haven't seen.
   claim result == (seen == old @standing(number))
   claim @moves(number) == if result { game.moves } else { old @moves(number) }
@@ -108,13 +139,20 @@ pub fn Saved.note(edit self, number: Number, seen: Standing, game: Game, is_help
   @last_opened = number
   is_current = seen == @standing(number)
   edit latest = @attempts.get_or_insert(number, Attempt {})
+  had_help = is_helped or latest.counts_as_helped()
   if is_current {
-    latest.is_helped = is_helped or latest.counts_as_helped()
+    latest.is_helped = had_help
     latest.moves = game.moves
   }
 
   runs = game.moves.size
-  if game.is_won() { latest.fewest_runs = min(runs, latest.fewest_runs else runs) }
+  if game.is_won() {
+    latest.fewest_runs = min(runs, latest.fewest_runs else runs)
+    if not had_help and seen.restarts == latest.restarts {
+      latest.fewest_unaided = min(runs, latest.fewest_unaided else runs)
+    }
+  }
+
   is_current
 }
 
@@ -126,6 +164,7 @@ pub fn Saved.note_help(edit self, number: Number, seen: Standing) -> Bool {
   // The mark changes no run or score, and no other puzzle.
   claim @standing(number) == old @standing(number)
   claim @fewest_runs(number) == old @fewest_runs(number)
+  claim @fewest_unaided(number) == old @fewest_unaided(number)
   claim every other: Int {
     other == number or @attempts.get(other) == old @attempts.get(other)
   }
@@ -149,6 +188,7 @@ pub fn Saved.restart(edit self, number: Number, seen: Standing) -> Restart {
 
   // It changes no score, and no other puzzle.
   claim @fewest_runs(number) == old @fewest_runs(number)
+  claim @fewest_unaided(number) == old @fewest_unaided(number)
   claim every other: Int {
     other == number or @attempts.get(other) == old @attempts.get(other)
   }

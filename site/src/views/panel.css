@@ -1,4 +1,4 @@
-.scores { display: grid; grid-template-columns: repeat(4, 1fr); gap: 0; margin: 0; text-align: center }
+.scores { display: grid; grid-template-columns: repeat(5, 1fr); gap: 0; margin: 0; text-align: center }
 .scores div + div { border-left: 1px solid var(--hairline) }
 .scores dt { color: var(--mist); font-size: 0.72rem; letter-spacing: 0.1em; text-transform: uppercase }
 .scores dd { margin: 0; font: 2.1rem/1.2 var(--font-heading); font-variant-numeric: lining-nums }

@@ -9,20 +9,19 @@ import ../state/play
 import ../state/progress
 
 pub view Scores() {
-  live best = progress.fewest_runs(play.puzzle.number)
-
   <dl class="scores">
     <div><dt>"Runs"</dt><dd id="runs">"{play.runs}"</dd></div>
     <div><dt>"Par"</dt><dd id="par">"{play.puzzle.par}"</dd></div>
+    <div><dt>"Best"</dt><dd id="best">{score(progress.fewest_runs(play.puzzle.number))}</dd></div>
     <div>
-      <dt>"Best"</dt>
-      <dd id="best">
-        if @best is some(runs) { "{runs}" } else { "–" }
-      </dd>
+      <dt>"Unaided"</dt>
+      <dd id="unaided">{score(progress.fewest_unaided(play.puzzle.number))}</dd>
     </div>
     <div><dt>"Beads"</dt><dd id="beads">"{beads(motion.tiles).size}"</dd></div>
   </dl>
 }
+
+fn score(runs: Int?) -> Text { runs.map(count => "{count}") else "–" }
 
 pub view Status() {
   <div class="advice" class.is-won={play.shows_star}>
@@ -42,7 +41,11 @@ fn go_on() {
 }
 
 fn advice() -> Text {
-  if play.shows_star { return verdict(play.runs, play.puzzle.par) }
+  if play.shows_star {
+    credit = if play.is_helped { "With help." } else { "Unaided." }
+    return "{verdict(play.runs, play.puzzle.par)} {credit}"
+  }
+
   if aim.preview is some(ripple) { return ripple.summary() }
   if aim.chosen is not none {
     return "Now pick an arrow. Its number is how many flips will run along that ribbon."

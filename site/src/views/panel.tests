@@ -45,6 +45,6 @@ test "the star is announced once its tiles have arrived" {
   expect tab.count(css(".radiance")) == 0
   wait(1s)
   expect tab.count(css(".radiance")) == 1 and scores(tab) == "1|1|0"
-  expect text(tab, "#status") == "A star in 1 run, right on par."
+  expect text(tab, "#status") == "A star in 1 run, right on par. Unaided."
   expect attribute(tab, ".advice .stars", "aria-label") == "3 of 3 stars"
 }

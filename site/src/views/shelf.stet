@@ -19,17 +19,19 @@ pub view Shelf() {
 
 view Choice(number: Number, chosen: Chosen) {
   live stars = progress.fewest_runs(number).map(runs => rating(runs, chosen.par)) else 0
+  live has_badge = progress.fewest_unaided(number) is not none
 
   <button
     id="puzzle-{number}"
     class="choice"
-    aria-label="{number}. {chosen.title}, {@stars} of 3 stars"
+    aria-label="{number}. {chosen.title}, {@stars} of 3 stars{if @has_badge { ", won unaided" } else { "" }}"
     aria-current={play.puzzle.number == number}
     data-tip="{chosen.title}, par {chosen.par}"
     on.click={play.open(number)}
   >
     <b>"{number}"</b>
     <Stars count={@stars}/>
+    if @has_badge { <span class="medal"><Icon name={icons.award}/></span> }
   </button>
 }
 

@@ -23,8 +23,8 @@ test "the best score can fall but never rises, and the shelf shows its stars" {
   win_in_two(tab)
   expect text(tab, "#best") == "1" and tab.count(css(".advice .is-lit")) == 2
   tab.click("Next puzzle")
-  expect text(tab, "#title") == "No. 2 Two Strays" and text(tab, ".scores dd") == "0|2|–|4"
-  expect attribute(tab, "#puzzle-1", "aria-label") == "1. First Light, 3 of 3 stars"
+  expect text(tab, "#title") == "No. 2 Two Strays" and text(tab, ".scores dd") == "0|2|–|–|4"
+  expect attribute(tab, "#puzzle-1", "aria-label") == "1. First Light, 3 of 3 stars, won unaided"
 }
 
 test "a game that's left in mid-run is there to come back to, even after a reload" {
@@ -33,13 +33,13 @@ test "a game that's left in mid-run is there to come back to, even after a reloa
   click(tab, harmful_arrow)
   tab.click(css("#puzzle-8"))
   wait(2s)
-  expect text(tab, ".scores dd") == "0|10|–|10" and tab.is_disabled("Undo")
+  expect text(tab, ".scores dd") == "0|10|–|–|10" and tab.is_disabled("Undo")
   expect text(open_tab("/"), "#title") == "No. 8 Compass Rose"
   tab.reload()
   tab.click(css("#puzzle-1"))
-  expect text(tab, ".scores dd") == "1|1|–|6"
+  expect text(tab, ".scores dd") == "1|1|–|–|6"
   tab.click("Undo")
-  expect text(tab, ".scores dd") == "0|1|–|2"
+  expect text(tab, ".scores dd") == "0|1|–|–|2"
 }
 
 test "two tabs keep each other's progress" {
@@ -48,7 +48,7 @@ test "two tabs keep each other's progress" {
   second.click(css("#puzzle-3"))
   expect second.count(css("#puzzle-1 .is-lit")) == 3
   first.reload()
-  expect text(first, ".scores dd") == "1|1|1|0"
+  expect text(first, ".scores dd") == "1|1|1|1|0"
 }
 
 test "a worse win in a tab that was already open doesn't raise the best score" {
@@ -58,7 +58,7 @@ test "a worse win in a tab that was already open doesn't raise the best score" {
   second.click("Restart")
   win_in_two(second)
   first.reload()
-  expect text(first, ".scores dd") == "2|1|1|0" and text(second, ".scores dd") == "2|1|1|0"
+  expect text(first, ".scores dd") == "2|1|1|1|0" and text(second, ".scores dd") == "2|1|1|1|0"
 }
 
 test "a wild patch's address gives a friend the same patch" {
@@ -81,5 +81,5 @@ test "saved moves that the rules refuse aren't played" {
   saved = `{"attempts":[[1,{"moves":[{"tile":900,"index":1}],"fewest_runs":4}]]}`
   tab.store(:local, "progress", saved)
   tab.reload()
-  expect text(tab, ".scores dd") == "0|1|4|2"
+  expect text(tab, ".scores dd") == "0|1|4|–|2"
 }

@@ -19,5 +19,5 @@ test "the page is silent until asked, and a run plays through with sound" {
   expect tab.attribute("Sound", "aria-pressed") == "false"
   tab.click("Sound")
   drag(tab, tip_pearl, winning_arrow)
-  expect text(tab, "#status") == "A star in 1 run, right on par."
+  expect text(tab, "#status") == "A star in 1 run, right on par. Unaided."
 }

@@ -18,6 +18,9 @@ view Entry(number: Number) {
   >
     <span>"Wild patch " <b>"{number}"</b></span>
     <small>{progress.moves(number).size.with_noun("run", "runs")}</small>
-    if progress.fewest_runs(number) is some(best) { <small>"best {best}"</small> }
+    <div class="records">
+      if progress.fewest_runs(number) is some(best) { <small>"best {best}"</small> }
+      if progress.fewest_unaided(number) is some(runs) { <small>"unaided {runs}"</small> }
+    </div>
   </button>
 }
