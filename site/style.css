@@ -12,6 +12,7 @@
   --pearl: #f7f3e8;
   --mist: #a3b0d0;
   --coral: #ff7a66;
+  --rose: #ff8fe0;
   --glass: #ffffff0a;
   --hairline: #ffffff1f;
   background: var(--night);

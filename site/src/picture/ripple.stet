@@ -1,5 +1,6 @@
 // A run laid out flip by flip, to preview it and to play it on the screen.
 import ../rules/hexagon { Trio, flips_one_way, is_inside_a_hexagon }
+import ../rules/knots { count_knots }
 import ../rules/patch { Patch }
 import ../rules/run { Move, Run, is_run, send }
 import ../rules/star { is_star }
@@ -59,16 +60,30 @@ pub fn ripple_of(patch: Patch, move: Move) -> Ripple? {
   Ripple { stages, after: after.tiles, stop, is_jammed: run.jam is not none }
 }
 
-pub fn Ripple.summary(self) -> Text {
+pub fn Ripple.summary(self, tells_knots: Bool) -> Text {
   ending = if @is_jammed { "jams" } else { "meets the border" }
-  "{@stages.size.with_noun("flip", "flips")}, then it {ending}. {@effect()}"
+  "{@stages.size.with_noun("flip", "flips")}, then it {ending}. {@effect(tells_knots)}"
 }
 
-fn Ripple.effect(self) -> Text {
+fn Ripple.effect(self, tells_knots: Bool = false) -> Text {
   if is_star(@after) { return "That makes the star!" }
+  if tells_knots { return @effect_on_knots() }
   change = beads(@after).size - beads(@stages[0].tiles).size
   if change == 0 { return "The thread {@change_in_slack()}." }
   "The thread {if change < 0 { "sheds" } else { "gains" }} {change.abs().with_noun("bead", "beads")}."
+}
+
+fn Ripple.effect_on_knots(self) -> Text {
+  (now, left) = (count_knots(@stages[0].tiles), count_knots(@after))
+  change = if left < now {
+    "{now - left} fewer"
+  } else if left > now {
+    "{left - now} more"
+  } else {
+    "as now"
+  }
+
+  "It leaves {left.with_noun("knot", "knots")}, {change}."
 }
 
 fn Ripple.change_in_slack(self) -> Str {

@@ -2,11 +2,9 @@ import random
 import ../puzzles { Puzzle }
 import ../solver/compass { Compass }
 import ../solver/weave { slot_of }
-import ./hexagon { Side }
 import ./neighbors { hexagons, ribbon_from, sides }
 import ./patch { Patch }
 import ./pentagrid { Pentagrid }
-import ./star { is_star }
 
 // The knots, the hexagons that are knots, and all the hexagons.
 fn census(number: Int) -> (Int, Int, Int) {

@@ -1,16 +1,18 @@
 // The shortcuts that work anywhere on the page.
 import widgets/shortcuts { Command }
+import ./guide
 import ./hints
 import ./play
 import ./settings
 
-pub type Order = undo | redo | start_over | hint | ribbons | help
+pub type Order = undo | redo | start_over | hint | guide | ribbons | help
 
 pub const all = [
   Command { id: Order.undo, label: "Undo", keys: "mod+z" },
   Command { id: Order.redo, label: "Redo", keys: "mod+shift+z" },
   Command { id: Order.start_over, label: "Restart", keys: "r" },
   Command { id: Order.hint, label: "Show a hint, then play it", keys: "h" },
+  Command { id: Order.guide, label: "Switch the guide on or off", keys: "g" },
   Command { id: Order.ribbons, label: "Show ribbons", keys: "b" },
   Command { id: Order.help, label: "How to play", keys: "?" },
 ]
@@ -28,6 +30,7 @@ pub fn press(event: KeyEvent) {
     :redo => play.redo_run()
     :start_over => play.start_over()
     :hint => hints.ask()
+    :guide => guide.toggle()
     :ribbons => settings.toggle_ribbons()
     :help => open_help()
   }

@@ -7,6 +7,7 @@ import ../puzzles { Number, Puzzle, last_number }
 import ../rules/game { Game }
 import ../rules/run { Move }
 import ./aim
+import ./guide
 import ./motion
 import ./progress
 import ./saved { Standing }
@@ -135,7 +136,10 @@ pub fn mark_helped() -> Bool {
 }
 
 // A different game is on the board now.
-fn forget_help() { @has_marked = false }
+fn forget_help() {
+  @has_marked = false
+  guide.switch_off()
+}
 
 // Saves the game, and returns false if it had to give way instead.
 fn after_change() -> ignorable Bool {

@@ -5,7 +5,7 @@ import ../state/keyboard
 import ../state/motion
 import ../state/play
 import ./effects { Radiance, Splashes }
-import ./handles { Arrows, Pearls }
+import ./handles { Arrows, Narration, Pearls }
 import ./mosaic { Frame, Mosaic }
 import ./preview { Preview }
 
@@ -32,6 +32,7 @@ pub view Board() {
     if aim.preview is some(ripple) { <Preview ripple={ripple}/> }
     <Arrows/>
   </svg>
+  <Narration/>
 }
 
 fn place_of(event: PointerEvent) -> Vector {

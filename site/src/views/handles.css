@@ -13,6 +13,9 @@
 .arrow text { fill: var(--pearl); font: 700 10px var(--font-sans); text-anchor: middle }
 .arrow.is-aimed text { fill: var(--night) }
 
+.sparkle { fill: var(--rose); stroke: var(--grout); stroke-width: 0.09; stroke-linejoin: round }
+.is-dimmed .sparkle { opacity: 0.7 }
+
 .beacon { fill: #ff7a6655; stroke: var(--coral); stroke-width: 0.06 }
 .is-dimmed .beacon { display: none }
 

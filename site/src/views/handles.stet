@@ -1,7 +1,9 @@
 // The pearls that mark the hexagons, and the arrows round the chosen one.
 import ../picture/svg
 import ../rules/hexagon { Side }
+import ../rules/vector { Vector }
 import ../state/aim
+import ../state/guide
 import ../state/play
 
 // A newcomer is shown the pearl at the tip of the first puzzle's stray diamond.
@@ -16,9 +18,34 @@ pub view Pearls() {
       if play.is_first_run and pearl.trio.first == stray_tip {
         <circle class="beacon" cx={pearl.place.x} cy={pearl.place.y} r="0.24"/>
       }
+      if guide.lit.has(pearl) { <Sparkle place={pearl.place} radius={0.28 + 0.02 * play.extent}/> }
       <circle class="pearl" cx={pearl.place.x} cy={pearl.place.y} r="0.115"/>
     }
   </g>
+}
+
+// The four rays of a lit pearl.
+pub view Sparkle(place: Vector, radius: F64) {
+  <path
+    class="sparkle"
+    d="M0,-1L.32,-.32L1,0L.32,.32L0,1L-.32,.32L-1,0L-.32,-.32Z"
+    transform="translate({svg.pair(place)}) scale({radius})"
+  />
+}
+
+// Tells a screen reader what the sparkles show.
+pub view Narration() {
+  <p id="narration" class="sr-only" aria-live="polite">{narration()}</p>
+}
+
+fn narration() -> Text {
+  if not guide.is_on or play.is_won { return "" }
+  pearl = (aim.chosen else aim.hovered)
+    else return "{guide.lit.size} of {aim.pearls.size} pearls {if guide.lit.size == 1 { "is" } else { "are" }} lit."
+
+  // With its number, each pearl is announced even if the last was just like it.
+  at = aim.pearls.find(pearl) else panic("only a pearl on the board can be picked")
+  "Pearl {at + 1} is {if guide.lit.has(pearl) { "lit" } else { "not lit" }}."
 }
 
 pub view Arrows() {

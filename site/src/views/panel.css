@@ -1,6 +1,6 @@
 .scores { display: grid; grid-template-columns: repeat(5, 1fr); gap: 0; margin: 0; text-align: center }
 .scores div + div { border-left: 1px solid var(--hairline) }
-.scores dt { color: var(--mist); font-size: 0.72rem; letter-spacing: 0.1em; text-transform: uppercase }
+dt { color: var(--mist); font-size: 0.72rem; letter-spacing: 0.1em; text-transform: uppercase }
 .scores dd { margin: 0; font: 2.1rem/1.2 var(--font-heading); font-variant-numeric: lining-nums }
 #beads { color: var(--gold) }
 
@@ -29,10 +29,13 @@
 .stars .is-lit { color: var(--gold) }
 
 .controls { display: grid; grid-auto-flow: column; grid-auto-columns: 1fr; gap: 0.4rem }
-.controls button { min-height: 2.6rem; padding-inline: 0; gap: 0.3rem }
+.controls button { flex-direction: column; min-height: 2.6rem; padding: 0; gap: 0.1rem; font-size: 0.8rem; line-height: 1.1 }
+.controls button[aria-pressed="true"] { box-shadow: inset 0 0 0 1px var(--rose); color: var(--rose) }
 
 /* This has a steady height too. */
 .aid { display: flex; align-items: center; justify-content: space-between; height: 1.5rem; margin-block: -0.45rem }
 .aid p { margin: 0; white-space: nowrap }
 #mark { color: var(--mist); font-size: 0.8rem }
 #mark b { padding: 0.1rem 0.5rem; border-radius: 1rem; background: var(--mist); color: var(--night) }
+.aid dl { display: flex; align-items: baseline; gap: 0.4rem; margin: 0 }
+#knots { min-width: 1em; margin: 0; color: var(--rose); font: 1.5rem/1 var(--font-heading); font-variant-numeric: lining-nums }

@@ -3,6 +3,7 @@ import icons { Icon }
 import ../rules/game { rating }
 import ../rules/thread { beads }
 import ../state/aim
+import ../state/guide
 import ../state/hints
 import ../state/motion
 import ../state/play
@@ -46,9 +47,13 @@ fn advice() -> Text {
     return "{verdict(play.runs, play.puzzle.par)} {credit}"
   }
 
-  if aim.preview is some(ripple) { return ripple.summary() }
+  if aim.preview is some(ripple) { return ripple.summary(guide.is_on) }
   if aim.chosen is not none {
     return "Now pick an arrow. Its number is how many flips will run along that ribbon."
+  }
+
+  if guide.is_on and not play.is_won and guide.lit.is_empty() {
+    return "Knots remain, but no pearl is lit. Another run must open one up."
   }
 
   if play.is_first_run {
@@ -100,6 +105,9 @@ pub view Controls() {
         <Icon name={icons.lightbulb}/>"Hint"
       }
     </button>
+    <button aria-pressed={guide.is_on} disabled={not guide.can_switch} on.click={guide.toggle()}>
+      <Icon name={icons.sparkle}/>"Guide"
+    </button>
   </div>
 }
 
@@ -112,5 +120,8 @@ pub view Aid() {
         "Hint and Guide mark a game as helped."
       }
     </p>
+    if guide.knots is some(knots) {
+      <dl><dt>"Knots"</dt><dd id="knots">"{knots}"</dd></dl>
+    }
   </div>
 }
