@@ -1,4 +1,5 @@
-import test_tabs { becomes_true, css, open_tab, wait }
+import test_tabs { BoundingBox, BrowserTab, becomes_true, css, open_tab, wait }
+import ./player { follow_hints, show_hint }
 
 test "the mosaic has five gold diamonds among the rest" with test_tabs {
   tab = open_tab("/")
@@ -49,4 +50,28 @@ test "the board is square and no larger than the window, whatever its shape" wit
       expect not tab.overflows_horizontally(css("html"))
     }
   }
+}
+
+fn fixtures(tab: BrowserTab) -> List<BoundingBox> {
+  ["#board", ".scores > div", ".controls button", ".aid"].flat_map(
+    part => tab.bounding_boxes(css(part))
+  )
+}
+
+test "the board, scores and buttons fit, and the guide, a hint and a win move none of them"
+    with test_tabs {
+  set_time_limit(180s)
+  (width, height) = each((1366, 768), (390, 800))
+  tab = open_tab("/?puzzle=8")
+  tab.resize(width, height)
+  at_first = fixtures(tab)
+  expect at_first.all(box => box.x + box.width <= F64(width) and box.y + box.height <= F64(height))
+  tab.click("Guide")
+  expect fixtures(tab) == at_first
+  show_hint(tab)
+  expect fixtures(tab) == at_first
+  tab.click("Play it")
+  follow_hints(tab)
+  expect tab.is_visible("A star in 10 runs, right on par. With help.") and fixtures(tab) == at_first
+  expect not tab.overflows_horizontally(css("html"))
 }

@@ -18,7 +18,9 @@ pub view Pearls() {
       if play.is_first_run and pearl.trio.first == stray_tip {
         <circle class="beacon" cx={pearl.place.x} cy={pearl.place.y} r="0.24"/>
       }
-      if guide.lit.has(pearl) { <Sparkle place={pearl.place} radius={0.28 + 0.02 * play.extent}/> }
+      if guide.lit.has(pearl) {
+        <Sparkle place={pearl.place} radius={0.28 + 0.02 * play.extent}/>
+      }
       <circle class="pearl" cx={pearl.place.x} cy={pearl.place.y} r="0.115"/>
     }
   </g>

@@ -6,24 +6,39 @@ import ../rules/star { gold_count }
 import ../rules/thread { beads_on, thread }
 import ../rules/tile { Tile }
 import ../rules/vector { Vector, project }
+import ../state/aim
 import ../state/motion
 import ../state/play
 import ./diamond { Diamond }
+import ./preview { Shade }
 
 pub view Mosaic() {
   live threaded = thread(motion.tiles)
   live beads = beads_on(@threaded).map(id => motion.place(id))
   live thread_path = svg.smooth_loop(@threaded.map(side => motion.place(side.tile)))
 
+  // The lines grow with the patch, so that they're as wide on the screen in every puzzle.
+  live width = 0.011 * play.extent
+
   <g class="mosaic">
     if motion.stage is some(stage) { <polygon class="bed" points={svg.points(stage.outline)}/> }
     <Layer from={gold_count} to={motion.tiles.size}/>
-    <path class="thread-shadow" d={@thread_path}/>
+    if aim.preview is some(ripple) { <Shade ripple={ripple}/> }
+    <path class="thread-shadow" d={@thread_path} stroke-width={2.2 * @width}/>
     if not play.shows_star {
-      <polygon class="home" points={svg.points(star_outline())} transform="scale(0.95)"/>
+      <g transform="scale(0.95)" stroke-dasharray="0 {2.4 * @width}">
+        <polygon
+          class="home-shadow"
+          points={svg.points(star_outline())}
+          stroke-width={2.4 * @width}
+        />
+        <polygon class="home" points={svg.points(star_outline())} stroke-width={1.4 * @width}/>
+      </g>
     }
-    <path class="thread" d={@thread_path}/>
-    for i, bead in @beads key i { <circle class="bead" cx={bead.x} cy={bead.y} r="0.085"/> }
+    <path class="thread" d={@thread_path} stroke-width={@width}/>
+    for i, bead in @beads key i {
+      <circle class="bead" cx={bead.x} cy={bead.y} r={0.04 + 0.9 * @width}/>
+    }
     <Layer from={0} to={gold_count}/>
   </g>
 }

@@ -22,6 +22,7 @@ dt { color: var(--mist); font-size: 0.72rem; letter-spacing: 0.1em; text-transfo
 
 .advice p { margin: 0; font-size: 0.95rem; text-wrap: balance }
 .advice.is-won { border-color: var(--gold) }
+.advice.is-won p { order: -1; flex-basis: 100% }
 
 .stars { display: inline-flex; color: #ffffff30 }
 .stars span { display: flex }
@@ -38,4 +39,4 @@ dt { color: var(--mist); font-size: 0.72rem; letter-spacing: 0.1em; text-transfo
 #mark { color: var(--mist); font-size: 0.8rem }
 #mark b { padding: 0.1rem 0.5rem; border-radius: 1rem; background: var(--mist); color: var(--night) }
 .aid dl { display: flex; align-items: baseline; gap: 0.4rem; margin: 0 }
-#knots { min-width: 1em; margin: 0; color: var(--rose); font: 1.5rem/1 var(--font-heading); font-variant-numeric: lining-nums }
+#knots { margin: 0; color: var(--rose); font: 1.5rem/1 var(--font-heading); font-variant-numeric: lining-nums }

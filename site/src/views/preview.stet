@@ -9,7 +9,6 @@ pub view Preview(ripple: Ripple) {
     ripple.stages.map(stage => stage.middle()) + [ripple.stop[0].toward(ripple.stop[1], 0.5)]
 
   <g class="preview">
-    <path class="shade" d={bystanders(ripple)}/>
     for i, stage in ripple.stages key i {
       <polygon
         class="stage"
@@ -25,6 +24,11 @@ pub view Preview(ripple: Ripple) {
     <polyline class="course" points={svg.points(@course)}/>
     <polyline class="stop" points={svg.points(ripple.stop)}/>
   </g>
+}
+
+// This is drawn by itself, so that it can go under the thread and the dotted star.
+pub view Shade(ripple: Ripple) {
+  <path class="shade" d={bystanders(ripple)}/>
 }
 
 // A path round every tile that the run leaves alone, apart from the gold.

@@ -1,6 +1,7 @@
 import test_tabs { css, open_tab }
 import ../player {
-  attribute, click, harmful_arrow, point, text, tip_pearl, west_pearl, winning_arrow,
+  attribute, click, harmful_arrow, number, point, show_hint, text, tip_pearl, west_pearl,
+  winning_arrow,
 }
 import ../rules/vector { Vector }
 
@@ -33,4 +34,17 @@ test "the preview says when a run leaves the thread as it is" {
   point(tab, Vector { x: -3.269, y: -0.757 })
   expect text(tab, "#status") == "1 flip, then it meets the border. The thread gets no tighter."
   expect tab.count(css(".landing")) == 0
+}
+
+test "the thread and the dotted star stay over the shade, and wide enough to see on a phone" {
+  set_time_limit(120s)
+  tab = open_tab("/?puzzle={each(1, 12)}")
+  tab.resize(390, 800)
+  show_hint(tab)
+  pixels_an_edge = tab.bounding_box(css("#board")).width
+    / number(attribute(tab, "#board", "viewBox").split(' ').list()[2])
+  expect tab.count(css(".shade")) == 1
+  for line in [".shade ~ .thread", ".shade ~ g > .home"] {
+    expect number(attribute(tab, line, "stroke-width")) * pixels_an_edge >= 2.0
+  }
 }

@@ -1,7 +1,7 @@
 ul { max-height: 14rem; margin: 0.3rem 0 0; padding: 0; overflow-y: auto; list-style: none }
 li { margin: 0; padding-block: 0.125rem }
 
-button { display: grid; grid-template-columns: 1fr auto 4.5rem; width: 100%; height: 2.25rem; text-align: end }
+button { display: grid; grid-template-columns: 1fr auto 4.75rem; width: 100%; height: 2.25rem; text-align: end }
 button:focus-visible { outline-offset: -3px }
 button span { text-align: start }
 button b { font: 1.05rem var(--font-heading); font-variant-numeric: lining-nums }
