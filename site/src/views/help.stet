@@ -2,16 +2,20 @@
 import icons { Icon }
 import widgets/dialog
 import widgets/shortcuts
+import ../picture/svg
+import ../rules/knots { is_knotted }
 import ../rules/lattice { Point }
 import ../rules/neighbors { hexagons }
 import ../rules/patch { Patch }
 import ../rules/star { gold_count }
 import ../rules/tile { Tile }
-import ../rules/vector { project }
+import ../rules/vector { center, project }
 import ../state/commands
 import ../state/play
 import ./diamond { Diamond }
-import ./ribbons { Grid }
+import ./handles { Sparkle }
+import ./mosaic { Home }
+import ./ribbons { Grid, Ribbons }
 
 const hexagon = [Tile(Point {}, 0, :fat), Tile(Point {}, 4, :fat), Tile(Point { a: 1 }, 4, :thin)]
 
@@ -23,7 +27,7 @@ pub view Help() {
         <Icon name={icons.x}/>
       </button>
     </header>
-    <div class="lessons"><Runs/><Goal/><Origin/></div>
+    <div class="lessons"><Runs/><Goal/><Origin/><Knots/><Unaided/></div>
     <details>
       <summary>"Keys"</summary>
       <p>
@@ -81,6 +85,57 @@ view Origin() {
       "It has {@fat} fat diamonds and {play.tiles.size - @fat} thin ones, and always will."
     </p>
   </section>
+}
+
+view Knots() {
+  <section class="knots">
+    <svg
+      viewBox="-3.2 -1.6 6.4 3.3"
+      role="img"
+      aria-label="Three ribbons leave no room for a corner of the dotted star, until their hexagon flips"
+    >
+      <Tangle tiles={flipped_hexagon()} x={-1.65}/>
+      <path class="becomes" d="M-.3,.8H.3M.1,.6L.3,.8L.1,1"/>
+      <Tangle tiles={hexagon} x={1.65}/>
+    </svg>
+    <h3>"Knots and the guide"</h3>
+    <p>
+      "Three ribbons that all cross each other do so at three tiles, near or far apart. Those tiles are a knot if the ribbons leave no room for some corner of the dotted star, like the one that's ringed here."
+    </p>
+    <p>
+      "Guide counts the knots, and lights each pearl whose hexagon is one. Flipping it removes that knot, though the rest of the run may tie others. If no pearl is lit, another run must open one up."
+    </p>
+  </section>
+}
+
+view Unaided() {
+  <section>
+    <div class="medal"><Icon name={icons.award}/></div>
+    <h3>"Unaided"</h3>
+    <p>
+      "Showing a hint or the guide marks the game as helped, and only Restart clears that. Best and the stars go by any win."
+    </p>
+    <p>
+      "Unaided is your fewest runs in a win that wasn't helped, and earns a badge. You may restart and replay what you've learned."
+    </p>
+  </section>
+}
+
+// A hexagon and its ribbons on the dotted star, with a ring round the corner that it's about.
+view Tangle(tiles: [Tile], x: F64) {
+  trio = hexagons(tiles)[0]
+  (hub, corner) = (project(trio.first.start(tiles)), project(Point { a: 1 }))
+
+  <g transform="translate({x},0)">
+    for i, tile in tiles key i {
+      <Diamond id={gold_count + i} tile={tile}/>
+      <g transform="translate({svg.pair(center(tile))})"><Ribbons tile={tile}/></g>
+    }
+    <Home width={0.045}/>
+    <circle class="wanted" cx={corner.x} cy={corner.y} r="0.17"/>
+    if is_knotted(tiles, trio) { <Sparkle place={hub} radius={0.26}/> }
+    <circle class="hub" cx={hub.x} cy={hub.y} r="0.115"/>
+  </g>
 }
 
 view Hexagon(tiles: [Tile], x: F64) {

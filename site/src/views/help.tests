@@ -37,3 +37,16 @@ test "the help says that a star counts either way up" {
   tab.click("How to play")
   expect tab.has_text(css(".lessons"), "A star counts either way up.")
 }
+
+test "the help shows a knot before and after its flip, and explains Unaided" {
+  tab = open_tab("/")
+  tab.click("How to play")
+  expect tab.count(css(".knots .sparkle")) == 1
+  expect tab.count(css(".knots svg > g:first-of-type .sparkle")) == 1
+
+  // The flip puts a corner of the tiles where the star needs one.
+  (before, after) = (".knots svg > g:first-of-type", ".knots svg > g:last-of-type")
+  expect place(tab, "{before} .hub") != place(tab, "{before} .wanted")
+  expect place(tab, "{after} .hub") == place(tab, "{after} .wanted")
+  expect tab.has_text(css(".lessons"), "Unaided is your fewest runs in a win that wasn't helped")
+}

@@ -25,16 +25,7 @@ pub view Mosaic() {
     <Layer from={gold_count} to={motion.tiles.size}/>
     if aim.preview is some(ripple) { <Shade ripple={ripple}/> }
     <path class="thread-shadow" d={@thread_path} stroke-width={2.2 * @width}/>
-    if not play.shows_star {
-      <g transform="scale(0.95)" stroke-dasharray="0 {2.4 * @width}">
-        <polygon
-          class="home-shadow"
-          points={svg.points(star_outline())}
-          stroke-width={2.4 * @width}
-        />
-        <polygon class="home" points={svg.points(star_outline())} stroke-width={1.4 * @width}/>
-      </g>
-    }
+    if not play.shows_star { <Home width={@width}/> }
     <path class="thread" d={@thread_path} stroke-width={@width}/>
     for i, bead in @beads key i {
       <circle class="bead" cx={bead.x} cy={bead.y} r={0.04 + 0.9 * @width}/>
@@ -68,6 +59,16 @@ pub view Frame(tiles: [Tile]) {
     @border.map(side => "M{svg.points([side.start(tiles), side.end(tiles)].map(project))}").join("")
 
   <g class="frame"><path class="rim" d={@path}/><path class="gap" d={@path}/></g>
+}
+
+// The dotted star, drawn to go with a thread of this width.
+pub view Home(width: F64) {
+  outline = svg.points(star_outline())
+
+  <g transform="scale(0.95)" stroke-dasharray="0 {2.4 * width}">
+    <polygon class="home-shadow" points={outline} stroke-width={2.4 * width}/>
+    <polygon class="home" points={outline} stroke-width={1.4 * width}/>
+  </g>
 }
 
 // A corner's coordinates count lines of the grid, so the gold tips can only meet in the middle.
