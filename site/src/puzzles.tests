@@ -1,3 +1,4 @@
+import ./rules/knots { crossing_in }
 import ./rules/survey { has_one_border, has_overlap }
 import ./rules/thread { beads }
 
@@ -7,6 +8,12 @@ fn expect_sound(puzzle: Puzzle) {
   for gold in 0..5 {
     expect patch.tiles[gold].shape == :fat and patch.tiles[gold].family == gold
   }
+
+  // The proof about knots needs no two ribbons to cross twice.
+  crossings = patch.tiles.map(crossing_in)
+  expect crossings.all(
+    own => crossings.count(other => other.has(own.one) and other.has(own.other)) == 1
+  )
 
   expect has_thread(patch) and not beads(patch.tiles).is_empty()
   expect find_route(patch, search_width)?.size == puzzle.par

@@ -60,13 +60,38 @@ pub fn count_knots(tiles: [Tile]) -> Size {
   triangles(tiles.map(crossing_in)).count(triple => is_knot(tiles, triple))
 }
 
+pub spec fn is_triangle(crossings: [Crossing], triple: Triple) -> Bool {
+  triple.0 < triple.1 < triple.2 < crossings.size
+    and far_sides(crossings[triple.0], crossings[triple.1], crossings[triple.2]) is not none
+}
+
+spec fn lists_up_to(found: [Triple], crossings: [Crossing], next: Triple) -> Bool {
+  every triple: Triple {
+    found.has(triple) == (is_triangle(crossings, triple) and comes_before(triple, next))
+  } and every later, triple in found { not found[..later].has(triple) }
+}
+
+spec fn comes_before(one: Triple, other: Triple) -> Bool {
+  one.2 < other.2
+    or (one.2 == other.2 and (one.1 < other.1 or (one.1 == other.1 and one.0 < other.0)))
+}
+
 // Wherever three ribbons all cross each other, once each.
 pub fn triangles(crossings: [Crossing]) -> List<Triple> {
+  claim every triple: Triple { result.has(triple) == is_triangle(crossings, triple) }
+  claim every later, triple in result { not result[..later].has(triple) }
+
   var found = List<Triple>()
   for third in 0..crossings.size {
+    invariant lists_up_to(found, crossings, (0, 0, third))
+
     for second in 0..third {
+      invariant lists_up_to(found, crossings, (0, second, third))
+
       if crossings[second].shared_with(crossings[third]) is none { continue }
       for first in 0..second {
+        invariant lists_up_to(found, crossings, (first, second, third))
+
         if far_sides(crossings[first], crossings[second], crossings[third]) is not none {
           found.push((first, second, third))
         }
