@@ -1,6 +1,8 @@
 import widgets/toasts
 import widgets/tooltips
 import ./state/commands
+import ./state/guide
+import ./state/hints
 import ./views/help { Help }
 import ./state/play
 import ./state/saved
@@ -12,6 +14,10 @@ import ./views/toolbar { Toolbar }
 // Only playing saves a game, and moving between puzzles never does.
 claim never uses saved.Saved.note except [play.send, play.undo_run, play.redo_run]
 claim never uses saved.Saved.restart except [play.start_over]
+
+// No help is shown until its game has been marked.
+claim before hints.show(_) { play.mark_helped returned true }
+claim before guide.switch_on() { play.mark_helped returned true }
 
 view Page() {
   <main class="dark" on.keydown={commands.press(event)}>
