@@ -83,8 +83,6 @@ pub fn triangles(crossings: [Crossing]) -> List<Triple> {
 
   var found = List<Triple>()
   for third in 0..crossings.size {
-    invariant lists_up_to(found, crossings, (0, 0, third))
-
     for second in 0..third {
       invariant lists_up_to(found, crossings, (0, second, third))
 

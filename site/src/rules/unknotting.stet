@@ -69,8 +69,6 @@ proof fn steps_across(tiles: [Tile], side: Side) {
   }
 
   claim line.level == (if side.index < 2 { start } else { end }).steps_of(line.family)
-
-  cases side.index, tiles[side.tile].family, tiles[side.tile].shape
 }
 
 // Each of a hexagon's tiles has the ribbons of its own spoke and the next.
@@ -189,8 +187,6 @@ proof fn undoes_own(before: [Tile], trio: Trio, after: [Tile], one: Point, other
   require is_flip(before, trio, after) and star_corners.has(one) and star_corners.has(other)
   claim not (shuts_out(before, as_named(trio), one) and shuts_out(after, as_named(trio), other))
 
-  unfold shuts_out(before, as_named(trio), one)
-  unfold shuts_out(after, as_named(trio), other)
   shares_lines(before, trio)
   slides_across(before, trio, after)
   slides_across(before, trio.turned(), after)
@@ -233,8 +229,6 @@ proof fn leaves_alone(before: [Tile], trio: Trio, after: [Tile], triple: Triple)
     shuts_out(before, triple, corner) == shuts_out(after, triple, corner)
   } by {
     keeps_crossings(before, trio, after)
-    unfold shuts_out(before, triple, corner)
-    unfold shuts_out(after, triple, corner)
     stays_put(before, trio, after, triple, corner)
     stays_put(before, trio, after, (triple.1, triple.2, triple.0), corner)
     stays_put(before, trio, after, (triple.2, triple.0, triple.1), corner)
