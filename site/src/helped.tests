@@ -144,6 +144,15 @@ test "a tab that missed a Restart doesn't play its hint into the new game" {
   expect text(tab, "#runs") == "0" and not is_helped(tab)
 }
 
+test "an Undo of a Restart that gives way to another tab's run doesn't mark that tab's game" {
+  tab = open_tab("/?puzzle=5")
+  show_hint(tab)
+  tab.click("Restart")
+  unheard(tab, other => send_a_run(other))
+  tab.click("Undo")
+  expect text(tab, "#runs") == "1" and not is_helped(tab)
+}
+
 test "a mark that couldn't be saved is saved with the next run" {
   tab = open_tab("/?puzzle=5")
   tab.set_storage_full(true)

@@ -109,8 +109,7 @@ pub fn redo_run() {
 
 fn return_to(step: Step) {
   @game = step.game
-  if step.is_helped { @has_marked = true }
-  after_change()
+  after_change(was_helped: step.is_helped)
 }
 
 // Starting over is a step too, so that it can be undone.
@@ -142,9 +141,9 @@ fn forget_help() {
 }
 
 // Saves the game, and returns false if it had to give way instead.
-fn after_change() -> ignorable Bool {
+fn after_change(was_helped: Bool = false) -> ignorable Bool {
   settle()
-  if progress.save(@puzzle.number, @seen, @game, @is_helped) {
+  if progress.save(@puzzle.number, @seen, @game, was_helped or @is_helped) {
     @seen.moves = @game.moves
     return true
   }
