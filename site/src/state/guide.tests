@@ -98,6 +98,7 @@ test "the lit pearl is the one whose flip undoes the knot, and a screen reader i
   tab = open_tab("/")
   tab.press("g")
   expect place(tab, ".sparkle") == tip_pearl and text(tab, "#narration") == "1 of 19 pearls is lit."
+  expect tab.attribute(css(".sparkle"), "aria-label") == "Lit pearl"
   tab.focus(css("#board"))
   for key in ["enter", "down", "right", "up", "up", "left", "down", "right"] { tab.press(key) }
   expect text(tab, "#narration").ends_with(" is not lit.")

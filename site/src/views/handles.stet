@@ -30,6 +30,8 @@ pub view Pearls() {
 pub view Sparkle(place: Vector, radius: F64) {
   <path
     class="sparkle"
+    role="img"
+    aria-label="Lit pearl"
     d="M0,-1L.32,-.32L1,0L.32,.32L0,1L-.32,.32L-1,0L-.32,-.32Z"
     transform="translate({svg.pair(place)}) scale({radius})"
   />
