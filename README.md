@@ -22,11 +22,11 @@ It's written in Stet, whose pages are experimental. It has only been tried in Ch
   for the upright star. Following them from the start never takes more than par, even with a reload
   or another puzzle on the way.
 - Restart can be undone too. Redo, and the chance to undo a Restart, end at a reload, on opening a
-  different puzzle, or when another tab changes this one. Pressing the open puzzle's own button
-  changes nothing.
+  different puzzle, or when another tab changes its runs or restarts it. Pressing the open puzzle's
+  own button changes nothing.
 - After twelve chosen puzzles come wild ones, which grow from their numbers, so the address can be
   shared. Two numbers may give the same patch, as 19 and 49 do. The browser keeps your runs and your
-  best score on each.
+  scores on each.
 - The shelf lists each wild patch that has a saved run or a best score, lowest number first. On a
   wide screen the shelf scrolls to show them, and on a narrow one the list does.
 - The address names the puzzle on the board. Opening a different one is a step in the browser's
@@ -58,7 +58,9 @@ It's written in Stet, whose pages are experimental. It has only been tried in Ch
   chosen puzzle's button has a badge once there is one. Restarting and replaying what you've learned
   counts as unaided.
 - A save from before there were marks keeps its runs and Best, and has no Unaided. If its game has
-  runs, it counts as helped.
+  runs, it counts as helped. A tab that's still running that older page drops every mark and
+  Unaided when it saves, so reload any that were left open.
+- A mark that the browser can't save, as when its storage is full, ends at a reload, as runs do.
 
 ## The rules that it keeps
 1. A tile's corners are exact: five whole numbers each. Flipping never opens a crack.
@@ -100,6 +102,12 @@ it passes in, and what it draws, are only tested.
 - Each tile on the thread that isn't gold has one bead, even where the thread crosses itself. Which
   tiles the thread lists is only tested, beyond whether there are any.
 
+**Knots** (rules/knots and unknotting)
+- The count looks at every three tiles where three ribbons cross each other, once each.
+- A flip changes the count by one at most, and removes one just when its hexagon is a knot. That's
+  for a patch in which no two ribbons cross twice, and a flip keeps it so. That a new patch is like
+  that is only tested.
+
 **Hints** (state/plan)
 - If any one run would win the game, the run that's chosen as the hint wins it, whatever was hinted
   before.
@@ -107,11 +115,18 @@ it passes in, and what it draws, are only tested.
 **Saving** (state/saved and app)
 - A save never raises or loses a best score. The score changes only for a first or a better win, and
   is then that game's count of runs.
-- A save keeps the game's moves just when the ones that it replaces are those that the tab says it
-  last saw. Otherwise they stay as they were. That a tab says so truly is only tested.
-- A save leaves every other puzzle's moves and score alone.
-- Only a run, Undo, Redo or Restart saves a game. Noting which puzzle is open changes no puzzle's
-  moves or score.
+- A save never raises or loses Unaided, and it's never below Best. It changes just for a first or a
+  better win in a game that's unmarked, both in the save and by the tab's word, from a tab that has
+  missed no Restart. It's then that game's count of runs.
+- Neither a hint nor the guide is shown until the call that marks the game has succeeded. Saving a
+  mark changes no run or score, and only a Restart clears one. That undoing a Restart brings it
+  back, and that a Restart takes the hint and the guide away, are only tested.
+- A save keeps the game's moves just when the moves that it replaces, and the count of Restarts, are
+  those that the tab says it last saw. Otherwise they stay as they were. That a tab says so truly is
+  only tested.
+- A save leaves every other puzzle's moves, mark and scores alone.
+- Only a run, Undo, Redo or Restart saves a game's moves. Noting which puzzle is open changes no
+  puzzle's moves, mark or scores.
 - The list of wild patches has just those with a saved run or a best score, once each and lowest
   first. The figures that an entry shows are only tested.
 
@@ -130,6 +145,11 @@ The proofs carry the first two from there to every later position. Failing eithe
 - That tiles don't overlap on the screen after a run.
 - That the beads are the tiles that lie between the gold diamonds, in all 62 tilings of a decagon
   and through random games.
+- That the knots are those that leave no room for a corner of the star, that they're the flips that
+  the search needs, and that an unwon game always has some. That's tried in all 62 tilings of a
+  decagon, apart from the search, and through random flips on a sample of puzzles.
+- That the guide is never on in an unmarked game, and that the mark, the guide and the scores follow
+  their rules through random sessions in two tabs.
 - That each chosen puzzle, and a sample of wild ones, passes the checks above and can be done in
   par. The search isn't proved, and nor is it proved that every number finds a wild patch.
 - That the chosen puzzles, and four wild ones, keep the tiles that saved games and links rely on.
@@ -141,18 +161,19 @@ The proofs carry the first two from there to every later position. Failing eithe
   and that pressing the open puzzle's button changes nothing.
 - That the list of wild patches stays current, moves nothing else, and can be used to its end by
   pointer and by keyboard.
-- The page itself: the drawing, previews, scores and stars, gestures, keys, undo, hints and the
-  browser's storage. No test listens to the chimes.
+- The page itself: the drawing, previews, scores and stars, gestures, keys, undo, hints, the guide
+  and the browser's storage. No test listens to the chimes, or uses a real screen reader.
 
 ## The code
 | In site/src/ | What it has |
 |-|-|
-| rules/ | Exact tiles, flips, runs, the five families of lines, the star and its thread. It has no vars or views |
+| rules/ | Exact tiles, flips, runs, the five families of lines, the star, its thread and the knots. It has no vars or views |
 | rules/seams, posts, trades, links | The words that the claims use for cracks and ribbons, and the proofs about them |
+| rules/unknotting | The proof of what a flip does to the knots |
 | solver/ | The search behind par and the hints |
 | puzzles.stet | The chosen puzzles and the wild ones |
 | picture/ | Where pearls, arrows and previews go |
-| state/ | The open game, the gesture, the animation, the choice of hint and what's saved |
+| state/ | The open game, the gesture, the animation, the choice of hint, the guide and what's saved |
 | views/ | The markup, each file with its own styles |
 
 It uses Stet's look, icons, dialog, toasts, tooltips, shortcuts and extra/undo. It leaves out
