@@ -15,11 +15,11 @@ pub view Pearls() {
       <polygon class="hovered" points={svg.points(pearl.outline)}/>
     }
     for pearl in aim.pearls key svg.pair(pearl.place) {
-      if play.is_first_run and pearl.trio.first == stray_tip {
-        <circle class="beacon" cx={pearl.place.x} cy={pearl.place.y} r="0.24"/>
-      }
       if guide.lit.has(pearl) {
         <Sparkle place={pearl.place} radius={0.28 + 0.02 * play.extent}/>
+      }
+      if play.is_first_run and pearl.trio.first == stray_tip {
+        <circle class="beacon" cx={pearl.place.x} cy={pearl.place.y} r="0.24"/>
       }
       <circle class="pearl" cx={pearl.place.x} cy={pearl.place.y} r="0.115"/>
     }
