@@ -42,7 +42,8 @@ It's written in Stet, whose pages are experimental. It has only been tried in Ch
 - Guide, or `g`, switches the guide on or off. In a won game it can only be switched off.
 - While it's on, the page shows Knots, which counts along as a run plays, and an aimed run says how
   many it leaves. A pearl is lit just when its hexagon is a knot, and the others still work. If none
-  is lit, the advice says that another run must open one up.
+  is lit, the advice says that another run must open one up. While any is, it says what a lit pearl
+  does in place of the advice about white pearls or beads, though puzzle 1's opening advice stays.
 - A won game shows 0 knots, whichever way up its star stands. So the run that makes an upside-down
   star ends with a drop to 0, which is the one exception to rule 6.
 - The guide stays on through runs, Undo and Redo, even the Redo of a Restart. It goes off at a
@@ -62,6 +63,24 @@ It's written in Stet, whose pages are experimental. It has only been tried in Ch
   Unaided when it saves, so reload any that were left open.
 - A mark that the browser can't save, as when its storage is full, ends at a reload, as runs do.
 
+### The best game
+- Each puzzle keeps its best game, which is the latest win in Best's number of runs. That includes
+  one reached by Undo or Redo, or in a tab that then has to catch up. A longer win leaves it alone.
+- Best game, or `m`, restarts the puzzle and sends those runs at once, with no animation. That's
+  then the saved game, and other tabs follow it. It does nothing if no best game is kept, or if its
+  runs are the ones on the board.
+- Undo takes those runs back one by one, and you can play on from any of them. If there was anything
+  to restart, one more Undo returns the game that you left.
+- It's a Restart like any other: the guide goes off, the mark of the game that you left is cleared,
+  and a tab that has missed another's runs takes those up instead.
+- A best game that was won with help comes back marked as helped, because of rule 7. So Best game
+  never earns Unaided by itself, and nor does a new ending to a helped game. Undo doesn't clear that
+  mark, even on returning to the game that you left. A win in a tab that had missed a Restart is
+  kept as helped too, since nobody knows.
+- An older save has no best game until a win matches or beats its Best. A tab that's still running
+  an older page drops every best game when it saves. One that the browser can't save ends at a
+  reload, along with its Best.
+
 ## The rules that it keeps
 1. A tile's corners are exact: five whole numbers each. Flipping never opens a crack.
 2. The patch's border and its count of fat and thin diamonds never change.
@@ -73,6 +92,8 @@ It's written in Stet, whose pages are experimental. It has only been tried in Ch
    always has some.
 7. No win counts as unaided if that game was helped, whatever came between.
 8. Unaided is never lost, never rises, and is never below Best.
+9. A puzzle's best game always makes a star in exactly Best runs.
+10. A best game is never lost, except to a win that's as short or shorter.
 
 ## What's proved
 These hold for every call that returns. They're about values, so each stops short of the page: what
