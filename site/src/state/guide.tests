@@ -1,7 +1,7 @@
 import json
 import test_tabs { BrowserTab, css, open_tab, wait }
 import ../player {
-  aim_by_hand, click, harmful_arrow, is_helped, nearly_upside_down, place, point, send_a_run,
+  aim_by_hand, click, drag, harmful_arrow, is_helped, nearly_upside_down, place, point, send_a_run,
   send_by_hand, show_hint, text, tip_pearl, west_pearl,
 }
 import ../rules/vector { Vector }
@@ -74,6 +74,33 @@ test "the advice says when knots remain and no pearl is lit" {
   expect reading(tab) is ("13", 0, _) and tab.is_visible(advice)
   play_hint(tab)
   expect reading(tab) is ("12", 1, _) and not tab.is_visible(advice)
+}
+
+const lit_advice =
+  "Flipping a lit pearl's hexagon undoes a knot. Aim a run to see how many are left."
+
+test "while a pearl is lit, the advice says what that means, and not white pearls or beads" {
+  set_time_limit(120s)
+  tab = open_tab("/?puzzle=9")
+  for opening in ["Bring the five gold diamonds", "Draw the thread tight."] {
+    before = text(tab, "#status")
+    expect before.starts_with(opening)
+    tab.click("Guide")
+    expect text(tab, "#status") == lit_advice
+    tab.click("Guide")
+    expect text(tab, "#status") == before
+    send_a_run(tab)
+  }
+}
+
+test "the guide leaves puzzle 1's opening advice, and what an aimed run says" {
+  tab = open_tab("/")
+  tab.click("Guide")
+  expect text(tab, "#status").starts_with("One gold diamond has strayed from the star.")
+  drag(tab, west_pearl, harmful_arrow)
+  expect text(tab, "#status") == lit_advice
+  for key in ["enter", "enter"] { tab.press_in(css("#board"), key) }
+  expect text(tab, "#status") != lit_advice
 }
 
 test "in an old save, a pearl that isn't lit makes an upside-down star, which shows no knots" {

@@ -60,6 +60,10 @@ fn advice() -> Text {
     return "One gold diamond has strayed from the star. Press the ringed pearl, where three tiles form a hexagon."
   }
 
+  if not guide.lit.is_empty() {
+    return "Flipping a lit pearl's hexagon undoes a knot. Aim a run to see how many are left."
+  }
+
   if play.runs > 0 {
     return "Draw the thread tight. Each bead on it is a tile that keeps two gold diamonds apart."
   }
