@@ -5,10 +5,16 @@ import ../puzzles { Chosen, Number }
 import ../rules/game { Game }
 import ../rules/run { Move }
 
+// A win keeps its mark, so that bringing it back can't pass it off as unaided.
+pub data Win { moves: List<Move>, is_helped: Bool }
+
 data Attempt {
   moves: List<Move> = [],
   fewest_runs: Int? = none,
   fewest_unaided: Int? = none,
+
+  // An older save may have a best score without this.
+  best_game: Win? = none,
 
   // This is none in a save from before help was marked.
   is_helped: Bool? = none,
@@ -59,7 +65,26 @@ pub type Saved { pub readonly last_opened: Number = 1, attempts: Map<Int, Attemp
       if old @is_helped(puzzle) { @is_helped(puzzle) }
     }
   }
+  // A best game has exactly Best runs, and is unmarked only if an unaided win was that short.
+  claim every _, attempt in @attempts {
+    if attempt.best_game is some(best) {
+      attempt.fewest_runs == best.moves.size
+        and (best.is_helped or attempt.fewest_unaided == best.moves.size)
+    }
+  }
+  // It's never lost or made longer, and only saving a game can replace it.
+  claim every method {
+    every puzzle: Number {
+      if old @best_game(puzzle) is some(best) {
+        @best_game(puzzle) is some(now) and now.moves.size <= best.moves.size
+      }
+    }
+  }
+  claim every method except [note] {
+    every puzzle: Number { @best_game(puzzle) == old @best_game(puzzle) }
+  }
 
+Win is Json
 Attempt is Json
 pub Saved is Json
 
@@ -68,6 +93,7 @@ pub fn Saved.new() -> Saved { Saved {} }
 pub fn Saved.moves(self, number: Number) -> List<Move> { @attempts.get(number)?.moves else [] }
 pub fn Saved.fewest_runs(self, number: Number) -> Int? { @attempts.get(number)?.fewest_runs }
 pub fn Saved.fewest_unaided(self, number: Number) -> Int? { @attempts.get(number)?.fewest_unaided }
+pub fn Saved.best_game(self, number: Number) -> Win? { @attempts.get(number)?.best_game }
 pub fn Saved.restarts(self, number: Number) -> Int { @attempts.get(number)?.restarts else 0 }
 
 pub fn Saved.standing(self, number: Number) -> Standing {
@@ -125,6 +151,13 @@ pub fn Saved.note(edit self, number: Number, seen: Standing, game: Game, is_help
     game.is_won() and is_alone and not (unaided is some(fewest) and fewest <= game.moves.size)
   claim @fewest_unaided(number) == if is_unaided_record { some(game.moves.size) } else { unaided }
 
+  // The best game is the latest win that matched or beat the best score.
+  claim if game.is_won() and not (best is some(fewest) and fewest < game.moves.size) {
+    @best_game(number) is some(kept) and kept.moves == game.moves and kept.is_helped == not is_alone
+  } else {
+    @best_game(number) == old @best_game(number)
+  }
+
   // Nobody replaces runs that they haven't seen.
   claim result == (seen == old @standing(number))
   claim @moves(number) == if result { game.moves } else { old @moves(number) }
@@ -147,9 +180,14 @@ pub fn Saved.note(edit self, number: Number, seen: Standing, game: Game, is_help
 
   runs = game.moves.size
   if game.is_won() {
-    latest.fewest_runs = min(runs, latest.fewest_runs else runs)
-    if not had_help and seen.restarts == latest.restarts {
+    is_unaided = not had_help and seen.restarts == latest.restarts
+    if is_unaided {
       latest.fewest_unaided = min(runs, latest.fewest_unaided else runs)
+    }
+
+    if runs <= (latest.fewest_runs else runs) {
+      latest.fewest_runs = runs
+      latest.best_game = Win { moves: game.moves, is_helped: not is_unaided }
     }
   }
 
