@@ -13,7 +13,8 @@ import ./views/toolbar { Toolbar }
 
 // Only playing saves a game, and moving between puzzles never does.
 claim never uses saved.Saved.note except [play.send, play.undo_run, play.redo_run]
-claim never uses saved.Saved.restart except [play.start_over]
+claim never uses saved.Saved.restart except [play.start_over, play.recall_best]
+claim never uses saved.Saved.recall_best except [play.recall_best]
 
 // No help is shown until its game has been marked.
 claim before hints.show(_) { play.mark_helped returned true }

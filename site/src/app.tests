@@ -75,3 +75,18 @@ test "the board, scores and buttons fit, and the guide, a hint and a win move no
   expect tab.is_visible("A star in 10 runs, right on par. With help.") and fixtures(tab) == at_first
   expect not tab.overflows_horizontally(css("html"))
 }
+
+test "the six buttons keep to one row, and to the shelf's width, down to a small phone"
+    with test_tabs {
+  set_time_limit(120s)
+  tab = open_tab("/?puzzle=2")
+  show_hint(tab)
+  for (width, height) in [(320, 640), (360, 780), (370, 780), (390, 800), (1366, 768)] {
+    tab.resize(width, height)
+    (shelf, boxes) = (tab.bounding_box(css("nav")), tab.bounding_boxes(css(".controls button")))
+    expect boxes.size == 6 and not tab.overflows_horizontally("Best game")
+    for box in boxes {
+      expect box.y == boxes[0].y and box.x + box.width <= shelf.x + shelf.width + 0.5
+    }
+  }
+}

@@ -57,6 +57,16 @@ pub fn Game.is_won_by(self, move: Move) -> Bool {
   trial.play(move) and trial.is_won()
 }
 
+// Whether each of these moves is accepted in turn, and the last of them makes the star.
+pub fn Game.is_won_by_all(self, moves: [Move]) -> Bool {
+  var trial = copy self
+  for move in moves {
+    if not trial.play(move) { return false }
+  }
+
+  trial.is_won()
+}
+
 // Par earns three stars, and up to half as many runs again earns two.
 pub fn rating(runs: Int, par: Int) -> Int {
   if runs <= par { 3 } else if runs <= par + par.ceil_div(2) { 2 } else { 1 }

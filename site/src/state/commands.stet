@@ -5,12 +5,13 @@ import ./hints
 import ./play
 import ./settings
 
-pub type Order = undo | redo | start_over | hint | guide | ribbons | help
+pub type Order = undo | redo | start_over | best_game | hint | guide | ribbons | help
 
 pub const all = [
   Command { id: Order.undo, label: "Undo", keys: "mod+z" },
   Command { id: Order.redo, label: "Redo", keys: "mod+shift+z" },
   Command { id: Order.start_over, label: "Restart", keys: "r" },
+  Command { id: Order.best_game, label: "Bring back my best game", keys: "m" },
   Command { id: Order.hint, label: "Show a hint, then play it", keys: "h" },
   Command { id: Order.guide, label: "Switch the guide on or off", keys: "g" },
   Command { id: Order.ribbons, label: "Show ribbons", keys: "b" },
@@ -29,6 +30,7 @@ pub fn press(event: KeyEvent) {
     :undo => play.undo_run()
     :redo => play.redo_run()
     :start_over => play.start_over()
+    :best_game => play.recall_best()
     :hint => hints.ask()
     :guide => guide.toggle()
     :ribbons => settings.toggle_ribbons()

@@ -30,6 +30,7 @@ pub live runs = @game.moves.size
 pub live is_won = @game.is_won()
 pub live is_helped = @has_marked or progress.is_helped(@puzzle.number)
 pub live can_start_over = @runs > 0 or @is_helped
+pub live can_recall_best = progress.best_game(@puzzle.number) is some(best) and best.moves != @game.moves
 pub live is_first_run = @puzzle.number == 1 and @runs == 0
 pub live shows_star = @is_won and not motion.is_moving
 
@@ -67,12 +68,17 @@ fn load(number: Number) {
 
 // Takes the puzzle up where it was left, with its runs ready to undo.
 fn resume() {
+  @history.clear()
+  replay_saved()
+}
+
+// Puts the saved game on the board at once, and adds a step for each of its runs.
+fn replay_saved() {
   settle()
   latest = progress.standing(@puzzle.number)
   if latest.restarts != @seen.restarts { forget_help() }
   @seen = latest
   @game = Game(@puzzle.patch())
-  @history.clear()
   for move in latest.moves {
     if not record(move) { break }
   }
@@ -121,6 +127,20 @@ pub fn start_over() {
   @seen = progress.standing(@puzzle.number)
   forget_help()
   settle()
+}
+
+// This is a Restart and the best game's runs in one save, so no tab sees it half done.
+pub fn recall_best() {
+  if not @can_recall_best { return }
+  :made(was_helped) = progress.save_recall(@puzzle.number, @seen, Game(@puzzle.patch())) else {
+    if progress.standing(@puzzle.number) != @seen { return give_way() }
+    toasts.show("Your best game couldn't be read from this browser's storage.")
+    return
+  }
+
+  left = Step { game: @game, is_helped: was_helped or @has_marked }
+  if @runs > 0 or left.is_helped { @history.record(left) }
+  replay_saved()
 }
 
 // Marks the game as helped. No help may be shown unless this returns true.

@@ -4,7 +4,7 @@ import ../puzzles { Number }
 import ../rules/game { Game }
 import ../rules/run { Move }
 import ./play
-import ./saved { Restart, Saved, Standing }
+import ./saved { Restart, Saved, Standing, Win }
 
 live slot = storage.slot("progress", Saved(), on.outside_change: play.catch_up())
 
@@ -16,6 +16,7 @@ pub fn standing(number: Number) -> Standing { @slot.value.standing(number) }
 pub fn is_helped(number: Number) -> Bool { @slot.value.is_helped(number) }
 pub fn fewest_runs(number: Number) -> Int? { @slot.value.fewest_runs(number) }
 pub fn fewest_unaided(number: Number) -> Int? { @slot.value.fewest_unaided(number) }
+pub fn best_game(number: Number) -> Win? { @slot.value.best_game(number) }
 
 pub fn save_opened(number: Number) { @slot.change(it => it.note_opened(number)) }
 
@@ -30,4 +31,8 @@ pub fn save_help(number: Number, seen: Standing) -> Bool {
 
 pub fn save_restart(number: Number, seen: Standing) -> Restart {
   @slot.change(it => it.restart(number, seen))
+}
+
+pub fn save_recall(number: Number, seen: Standing, start: Game) -> Restart {
+  @slot.change(it => it.recall_best(number, seen, start))
 }

@@ -59,8 +59,8 @@ pub type Saved { pub readonly last_opened: Number = 1, attempts: Map<Int, Attemp
       }
     }
   }
-  // Only a Restart clears the mark of a helped game.
-  claim every method except [restart] {
+  // Only a Restart clears the mark of a helped game. Recalling the best game begins with one.
+  claim every method except [restart, recall_best] {
     every puzzle: Number {
       if old @is_helped(puzzle) { @is_helped(puzzle) }
     }
@@ -238,5 +238,41 @@ pub fn Saved.restart(edit self, number: Number, seen: Standing) -> Restart {
   latest.moves = []
   latest.is_helped = false
   latest.restarts += 1
+  :made(was_helped)
+}
+
+// Restarts, and puts the best game in place with its own mark. It's refused when a Restart would
+// be, or if there's no best game that wins from `start`, as when storage has been damaged.
+pub fn Saved.recall_best(edit self, number: Number, seen: Standing, start: Game) -> Restart {
+  spec kept = old @best_game(number)
+  claim (result is :made(_))
+    == (seen == old @standing(number) and kept is some(best) and start.is_won_by_all(best.moves))
+  claim match result {
+    :refused => identical(self, old self)
+    :made(was_helped) => was_helped == old @is_helped(number)
+      and kept == Win { moves: @moves(number), is_helped: @is_helped(number) }
+      and @restarts(number) == seen.restarts + 1
+      and @last_opened == number
+  }
+
+  // It leaves Best runs on the board, and never shows an unaided win that wasn't earned.
+  claim if result is :made(_) {
+    @fewest_runs(number) == @moves(number).size
+      and (@is_helped(number) or old @fewest_unaided(number) == @moves(number).size)
+  }
+
+  // It changes no score, and no other puzzle.
+  claim @fewest_runs(number) == old @fewest_runs(number)
+  claim @fewest_unaided(number) == old @fewest_unaided(number)
+  claim every other: Int {
+    other == number or @attempts.get(other) == old @attempts.get(other)
+  }
+
+  best = @best_game(number) else return :refused
+  if not start.is_won_by_all(best.moves) { return :refused }
+  :made(was_helped) = @restart(number, seen) else return :refused
+  edit latest = @attempts.get_or_insert(number, Attempt {})
+  latest.moves = best.moves
+  latest.is_helped = best.is_helped
   :made(was_helped)
 }

@@ -118,6 +118,9 @@ view Unaided() {
     <p>
       "Unaided is your fewest runs in a win that wasn't helped, and earns a badge. You may restart and replay what you've learned."
     </p>
+    <p>
+      "Best game restarts, and brings back your shortest win. One that was helped comes back with its mark."
+    </p>
   </section>
 }
 

@@ -50,3 +50,9 @@ test "the help shows a knot before and after its flip, and explains Unaided" {
   expect place(tab, "{after} .hub") == place(tab, "{after} .wanted")
   expect tab.has_text(css(".lessons"), "Unaided is your fewest runs in a win that wasn't helped")
 }
+
+test "the help lists the key for the best game" {
+  tab = open_tab("/")
+  for label in ["How to play", "Keys"] { tab.click(label) }
+  expect text(tab, "details").contains("Bring back my best game M ")
+}

@@ -30,8 +30,13 @@ dt { color: var(--mist); font-size: 0.72rem; letter-spacing: 0.1em; text-transfo
 .stars .is-lit { color: var(--gold) }
 
 .controls { display: grid; grid-auto-flow: column; grid-auto-columns: 1fr; gap: 0.4rem }
-.controls button { flex-direction: column; min-height: 2.6rem; padding: 0; gap: 0.1rem; font-size: 0.8rem; line-height: 1.1 }
+.controls button { flex-direction: column; min-height: 2.6rem; padding: 0 0.2rem; gap: 0.1rem; font-size: 0.8rem; line-height: 1.1; white-space: nowrap }
 .controls button[aria-pressed="true"] { box-shadow: inset 0 0 0 1px var(--rose); color: var(--rose) }
+
+@media (max-width: 23rem) {
+  .controls { gap: 0.2rem }
+  .controls button { padding: 0 0.1rem }
+}
 
 /* This has a steady height too. */
 .aid { display: flex; align-items: center; justify-content: space-between; height: 1.5rem; margin-block: -0.45rem }

@@ -102,6 +102,9 @@ pub view Controls() {
     <button disabled={not play.can_start_over} on.click={play.start_over()}>
       <Icon name={icons.rotate_ccw}/>"Restart"
     </button>
+    <button disabled={not play.can_recall_best} on.click={play.recall_best()}>
+      <Icon name={icons.trophy}/>"Best game"
+    </button>
     <button disabled={play.is_won} aria-busy={hints.ask.running} on.click={hints.ask()}>
       if hints.is_shown {
         <Icon name={icons.play}/>"Play it"

@@ -1,0 +1,135 @@
+// Bringing back a puzzle's best game.
+import test_tabs { BrowserTab, css, open_tab, wait }
+import ./player { drawn_tiles, nearly_upside_down, send_by_hand, text }
+
+with test_tabs
+
+// Three ways to win puzzle 2.
+const short: List<(Size, Int)> = [(0, 3), (3, 0)]
+const long: List<(Size, Int)> = [(7, 0), (0, 3), (3, 0)]
+const other_long: List<(Size, Int)> = [(0, 3), (7, 0), (3, 0)]
+
+fn click_each(tab: BrowserTab, labels: [Str]) {
+  for label in labels { tab.click(label) }
+}
+
+fn shows_star(tab: BrowserTab) -> Bool { tab.count(css(".radiance")) == 1 }
+
+test "the best game comes back at once after a Restart and a reload, and undoes run by run" {
+  set_time_limit(120s)
+  tab = open_tab("/?puzzle=2")
+  expect tab.is_disabled("Best game")
+  send_by_hand(tab, long)
+  won = drawn_tiles(tab)
+  expect text(tab, "#best") == "3" and tab.is_disabled("Best game")
+  tab.click("Restart")
+  tab.reload()
+  tab.click("Best game")
+  expect text(tab, "#runs, #beads") == "3|0" and drawn_tiles(tab) == won
+  expect shows_star(tab) and tab.count(css(".splash")) == 0
+  expect text(tab, "#status") == "A star in 3 runs, 1 over par. Unaided."
+  expect tab.is_disabled("Best game")
+  for beads in ["2", "4", "4"] {
+    tab.click("Undo")
+    expect text(tab, "#beads") == beads
+  }
+
+  expect tab.is_disabled("Undo")
+}
+
+test "a shorter ending to the best game is the new best game" {
+  set_time_limit(120s)
+  tab = open_tab("/?puzzle=2")
+  send_by_hand(tab, other_long)
+  tab.click("Restart")
+  tab.reload()
+  click_each(tab, ["Best game", "Undo", "Undo"])
+  send_by_hand(tab, [(3, 0)])
+  expect text(tab, "#best, #unaided") == "2|2"
+  click_each(tab, ["Restart", "Best game"])
+  expect text(tab, "#runs") == "2"
+}
+
+test "of two wins in as many runs, the later is kept, even if Undo reached it" {
+  set_time_limit(120s)
+  tab = open_tab("/?puzzle=2")
+  send_by_hand(tab, long)
+  tab.click("Restart")
+  send_by_hand(tab, other_long)
+  click_each(tab, ["Restart", "Best game", "Undo", "Undo"])
+  expect text(tab, "#runs, #beads") == "1|2"
+
+  // These lead back through the second win to the first.
+  for _ in 0..6 { tab.click("Undo") }
+  click_each(tab, ["Restart", "Best game", "Undo", "Undo"])
+  expect text(tab, "#runs, #beads") == "1|4"
+}
+
+test "a longer win leaves the best game alone, and one more Undo returns to it" {
+  set_time_limit(120s)
+  tab = open_tab("/?puzzle=2")
+  send_by_hand(tab, short)
+  tab.click("Restart")
+  send_by_hand(tab, long)
+  tab.click("Best game")
+  expect text(tab, "#runs") == "2"
+  for runs in ["1", "0", "3"] {
+    tab.click("Undo")
+    expect text(tab, "#runs") == runs
+  }
+
+  expect shows_star(tab) and text(tab, "#best") == "2" and tab.is_enabled("Best game")
+}
+
+test "the key brings back a wild patch's own best game, in every tab and for good" {
+  set_time_limit(180s)
+  tab = open_tab("/?puzzle=1234")
+  send_by_hand(tab, [(12, 0), (16, 3), (0, 0), (1, 3), (3, 0)])
+  tab.click("Restart")
+  tab.click(css("#puzzle-1"))
+  expect tab.is_disabled("Best game")
+  tab.back()
+  other = open_tab("/?puzzle=1234")
+  tab.press("m")
+  for shown in [tab, other] {
+    expect text(shown, "#runs") == "5" and shows_star(shown)
+    shown.reload()
+    expect text(shown, "#runs") == "5" and shows_star(shown)
+  }
+}
+
+test "a best game may end in an upside-down star" {
+  set_time_limit(120s)
+  tab = open_tab("/?puzzle=3")
+  send_by_hand(tab, nearly_upside_down().map(move => (move.tile, Int(move.index))) + [(52, 0)])
+  upside_down = drawn_tiles(tab)
+  tab.click("Restart")
+  tab.reload()
+  tab.click("Best game")
+  expect text(tab, "#runs") == "8" and shows_star(tab) and drawn_tiles(tab) == upside_down
+}
+
+test "an old save keeps its scores, and has no best game until a win matches its Best" {
+  set_time_limit(120s)
+  tab = open_tab("/?puzzle=2")
+  old_save = `{"attempts":[[2,{"moves":[],"fewest_runs":2,"fewest_unaided":2,"is_helped":false,"restarts":1}]]}`
+  tab.store(:local, "progress", old_save)
+  tab.reload()
+  expect text(tab, "#runs, #best, #unaided") == "0|2|2" and tab.is_disabled("Best game")
+  for (moves, is_kept) in [(long, false), (short, true)] {
+    send_by_hand(tab, moves)
+    tab.click("Restart")
+    expect tab.is_enabled("Best game") == is_kept
+  }
+}
+
+test "the key does nothing with no best game, or with its runs on the board" {
+  set_time_limit(120s)
+  tab = open_tab("/?puzzle=2")
+  for move in short {
+    send_by_hand(tab, [move])
+    before = (tab.screen(), tab.stored(:local, "progress"))
+    tab.press("m")
+    expect (tab.screen(), tab.stored(:local, "progress")) == before
+  }
+}
