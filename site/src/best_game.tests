@@ -1,6 +1,8 @@
 // Bringing back a puzzle's best game.
 import test_tabs { BrowserTab, css, open_tab, wait }
-import ./player { drawn_tiles, nearly_upside_down, send_by_hand, text }
+import ./player {
+  drawn_tiles, follow_hints, is_helped, nearly_upside_down, send_a_run, send_by_hand, text, unheard,
+}
 
 with test_tabs
 
@@ -132,4 +134,125 @@ test "the key does nothing with no best game, or with its runs on the board" {
     tab.press("m")
     expect (tab.screen(), tab.stored(:local, "progress")) == before
   }
+}
+
+// Opens puzzle 2 with no runs, and with `long` as its best game.
+fn open_with_best(is_helped: Bool = false) -> BrowserTab {
+  moves = `[{"tile":7,"index":0},{"tile":0,"index":3},{"tile":3,"index":0}]`
+  unaided = if is_helped { "" } else { `"fewest_unaided":3,` }
+  best = "\"best_game\":\{\"moves\":{moves},\"is_helped\":{is_helped}}"
+  tab = open_tab("/?puzzle=2")
+  tab.store(:local, "progress", "\{\"attempts\":[[2,\{\"fewest_runs\":3,{unaided}{best}}]]}")
+  tab
+}
+
+test "a best game that was helped comes back helped, and earns no Unaided" {
+  set_time_limit(120s)
+  tab = open_tab("/?puzzle=2")
+  follow_hints(tab)
+  tab.click("Restart")
+  tab.reload()
+  tab.click("Best game")
+  expect text(tab, "#status") == "A star in 2 runs, right on par. With help."
+  click_each(tab, ["Undo", "Redo", "Undo", "Undo"])
+  tab.reload()
+  send_by_hand(tab, short)
+  expect text(tab, "#best, #unaided") == "2|–"
+
+  // Replaying it by hand after a Restart still counts, and is then the best game.
+  tab.click("Restart")
+  send_by_hand(tab, short)
+  click_each(tab, ["Restart", "Best game"])
+  expect text(tab, "#best, #unaided") == "2|2" and not is_helped(tab)
+}
+
+test "a shorter ending to a helped best game is a new Best, but isn't unaided" {
+  set_time_limit(120s)
+  tab = open_with_best(is_helped: true)
+  click_each(tab, ["Best game", "Undo", "Undo", "Undo"])
+  send_by_hand(tab, short)
+  expect text(tab, "#best, #unaided") == "2|–"
+}
+
+test "Best game ends the guide and the mark as a Restart does, and Undo brings the mark back" {
+  tab = open_with_best()
+  other = open_tab("/?puzzle=2")
+  for shown in [tab, other] { shown.click("Guide") }
+  tab.click("Best game")
+  for shown in [tab, other] {
+    expect not is_helped(shown) and not shown.is_visible("Knots")
+  }
+
+  click_each(tab, ["Undo", "Undo", "Undo"])
+  expect text(tab, "#runs") == "0" and not is_helped(tab)
+  tab.click("Undo")
+  expect is_helped(tab) and tab.is_disabled("Undo")
+}
+
+test "Best game cuts a run short, ends Redo, and leaves the keys working" {
+  tab = open_with_best()
+  for _ in 0..2 { send_a_run(tab) }
+  if each(false, true) { tab.click("Undo") }
+  left = text(tab, "#runs")
+  expect tab.count(css(".splash")) == 1 or tab.is_enabled("Redo")
+  tab.click("Best game")
+  expect tab.count(css(".splash")) == 0 and shows_star(tab) and tab.is_disabled("Redo")
+  for runs in ["2", "1", "0", left] {
+    tab.press("ctrl+z")
+    expect text(tab, "#runs") == runs
+  }
+}
+
+test "a tab that missed a run takes it up in place of the best game" {
+  tab = open_with_best()
+  unheard(tab, other => send_a_run(other))
+  tab.click("Best game")
+  expect text(tab, "#runs") == "1"
+  expect tab.is_visible("This puzzle was played in another tab. Here's where it was left.")
+}
+
+test "a tab that missed a better win brings that one back" {
+  set_time_limit(120s)
+  tab = open_with_best()
+  unheard(tab, other => {
+    send_by_hand(other, short)
+    click_each(other, ["Undo", "Undo"])
+  })
+
+  tab.click("Best game")
+  expect text(tab, "#runs, #best") == "2|2" and shows_star(tab)
+  click_each(tab, ["Undo", "Undo"])
+  expect tab.is_disabled("Undo")
+}
+
+test "a mark that a tab didn't hear of comes back with the game that it left" {
+  tab = open_with_best()
+  unheard(tab, other => other.click("Guide"))
+  tab.click("Best game")
+  expect text(tab, "#runs") == "3" and not is_helped(tab)
+  for _ in 0..4 { tab.click("Undo") }
+  expect text(tab, "#runs") == "0" and is_helped(tab)
+}
+
+test "Best game works when nothing more can be saved, and keeps its mark" {
+  tab = open_with_best(is_helped: true)
+  tab.set_storage_full(true)
+  click_each(tab, ["Best game", "Undo", "Redo"])
+  expect text(tab, "#runs, #unaided") == "3|–" and is_helped(tab)
+  tab.set_storage_full(false)
+  tab.reload()
+  expect text(tab, "#runs, #unaided") == "0|–" and tab.is_enabled("Best game")
+}
+
+test "a saved best game that makes no star doesn't replace the game on the board" {
+  tab = open_with_best()
+  send_a_run(tab)
+  saved = tab.stored(:local, "progress") else panic("nothing was saved")
+  damage = each(`{"tile":900,"index":0}`, `{"tile":0,"index":3}`)
+  damaged = saved.replace(`{"tile":3,"index":0}`, damage)
+  expect damaged != saved
+  tab.store(:local, "progress", damaged)
+  tab.click("Best game")
+  expect text(tab, "#runs") == "1" and tab.stored(:local, "progress") == damaged
+  expect tab.is_visible("Your best game couldn't be read from this browser's storage.")
 }

@@ -1,8 +1,8 @@
 // The mark on a game that has been helped, and the score for doing without.
-import test_tabs { BrowserTab, css, open_tab, wait }
+import test_tabs { css, open_tab, wait }
 import ./player {
   click, follow_hints, is_helped, listed, point, save_moves, send_a_run, send_by_hand, show_hint,
-  text, tip_pearl, winning_arrow,
+  text, tip_pearl, unheard, winning_arrow,
 }
 import ./puzzles { Puzzle, search_width }
 import ./rules/run { Move }
@@ -103,14 +103,6 @@ test "a hint doesn't mark a puzzle that's opened just after it was asked for" {
   tab.click(css("#puzzle-3"))
   wait(100ms)
   expect not is_helped(tab) and tab.count(css(".preview")) == 0
-}
-
-// Does something in a second tab, which the first doesn't hear of.
-fn unheard(tab: BrowserTab, deed: fn(BrowserTab)) {
-  other = open_tab(tab.address(), browser: "other")
-  other.store(:local, "progress", tab.stored(:local, "progress"))
-  deed(other)
-  tab.store(:local, "progress", other.stored(:local, "progress"), is_heard: false)
 }
 
 test "a mark that a tab didn't hear of outlasts its run, or its Restart and Undo" {

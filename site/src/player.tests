@@ -1,6 +1,6 @@
 // What the page tests use to read the picture and to point at it.
 import json
-import test_tabs { BrowserTab, css, wait }
+import test_tabs { BrowserTab, css, open_tab, wait }
 import ./picture/targets { arrows, pearls }
 import ./puzzles { Puzzle }
 import ./rules/game { Game }
@@ -116,6 +116,14 @@ pub fn listed(tab: BrowserTab) -> List<Text> { tab.texts(css("#wild-patches butt
 // Saves a game, as another tab would.
 pub fn save_moves(tab: BrowserTab, puzzle: Int, moves: List<Move>) {
   tab.store(:local, "progress", "\{\"attempts\":[[{puzzle},\{\"moves\":{json.encode(moves)}}]]}")
+}
+
+// Does something in a second tab, which the first doesn't hear of.
+pub fn unheard(tab: BrowserTab, deed: fn(BrowserTab)) {
+  other = open_tab(tab.address(), browser: "other")
+  other.store(:local, "progress", tab.stored(:local, "progress"))
+  deed(other)
+  tab.store(:local, "progress", other.stored(:local, "progress"), is_heard: false)
 }
 
 // In puzzle 3, these leave the star one run away, and upside down.

@@ -1,9 +1,10 @@
-// Drawn sessions in two tabs, against a plain model of the ticket's rules for help.
+// Drawn sessions in two tabs, against a plain model of the tickets' rules for help and
+// the best game.
 import random
 import test_tabs { BrowserTab, css, open_tab, wait }
 import ./player { drag, is_helped, show_hint, text, tip_pearl, winning_arrow }
 
-type Deed = hint | guide | win | undo | redo | restart | reload | visit_another
+type Deed = hint | guide | win | undo | redo | restart | best_game | reload | visit_another
 
 // In puzzle 1, the only run that's sent here wins.
 data Position { is_won: Bool, is_helped: Bool }
@@ -14,6 +15,7 @@ data Model {
   seats: List<Seat> = [Seat {}, Seat {}],
   has_best: Bool = false,
   has_unaided: Bool = false,
+  was_last_win_helped: Bool = false,
 }
 
 fn Model.rejoin(edit self, seat: Int) {
@@ -43,6 +45,11 @@ fn Model.apply(edit self, own: Int, deed: Deed) {
       @rejoin(1 - own)
       for edit seat in @seats { seat.is_guided = false }
     }
+    :best_game => if @has_best and not before.is_won {
+      @apply(own, :restart)
+      @now.is_helped = @was_last_win_helped
+      @advance(own, Position { ..@now, is_won: true })
+    }
     :reload | :visit_another => {
       @rejoin(own)
       @seats[own].is_guided = false
@@ -51,6 +58,7 @@ fn Model.apply(edit self, own: Int, deed: Deed) {
 
   if @now.is_won != before.is_won { @rejoin(1 - own) }
   if @now.is_won { @has_best = true }
+  if @now.is_won { @was_last_win_helped = @now.is_helped }
   if @now.is_won and not @now.is_helped { @has_unaided = true }
 }
 
@@ -68,6 +76,7 @@ fn carry_out(tab: BrowserTab, deed: Deed) {
     :undo => tab.press("ctrl+z")
     :redo => tab.press("ctrl+shift+z")
     :restart => tab.press("r")
+    :best_game => tab.press("m")
     :reload => tab.reload()
     :visit_another => for number in [2, 1] { tab.click(css("#puzzle-{number}")) }
   }
@@ -91,6 +100,7 @@ test "whatever two tabs do, the mark, the guide and the scores follow the rules"
       expect text(tab, "#unaided") == (if model.has_unaided { "1" } else { "–" })
       expect is_helped(tab) == model.now.is_helped
       expect tab.is_visible("Knots") == model.seats[i].is_guided
+      expect tab.is_enabled("Best game") == (model.has_best and not model.now.is_won)
       expect tab.is_enabled("Undo") == (not model.seats[i].past.is_empty())
       expect tab.is_enabled("Redo") == (not model.seats[i].future.is_empty())
     }

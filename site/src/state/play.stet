@@ -132,8 +132,11 @@ pub fn start_over() {
 // This is a Restart and the best game's runs in one save, so no tab sees it half done.
 pub fn recall_best() {
   if not @can_recall_best { return }
-  :made(was_helped) = progress.save_recall(@puzzle.number, @seen, Game(@puzzle.patch())) else {
-    if progress.standing(@puzzle.number) != @seen { return give_way() }
+
+  // A save that finds another tab's runs catches up first, which changes what has been seen.
+  before = @seen
+  :made(was_helped) = progress.save_recall(@puzzle.number, before, Game(@puzzle.patch())) else {
+    if progress.standing(@puzzle.number) != before { return give_way() }
     toasts.show("Your best game couldn't be read from this browser's storage.")
     return
   }
