@@ -53,7 +53,7 @@ It's written in Stet, whose pages are experimental. It has only been tried in Ch
 - A game is marked as helped from the moment that a hint or the guide is shown in it. The mark is
   saved at once and shared by all tabs. It changes no run or score, ends no tab's Redo, and doesn't
   put a wild patch on the list.
-- Only Restart clears the mark, and it works in a helped game with no runs. Undo and Redo never
+- Only a Restart clears the mark, and it works in a helped game with no runs. Undo and Redo never
   clear it, and undoing a Restart brings it back.
 - Best and the stars go by any win. Unaided is the fewest runs of a win that wasn't helped, and a
   chosen puzzle's button has a badge once there is one. Restarting and replaying what you've learned
@@ -70,7 +70,8 @@ It's written in Stet, whose pages are experimental. It has only been tried in Ch
   then the saved game, and other tabs follow it. It does nothing if no best game is kept, or if its
   runs are the ones on the board.
 - Undo takes those runs back one by one, and you can play on from any of them. If there was anything
-  to restart, one more Undo returns the game that you left.
+  to restart, one more Undo returns the game that you left. As always, Undo goes back 1,000 steps at
+  most.
 - It's a Restart like any other: the guide goes off, the mark of the game that you left is cleared,
   and a tab that has missed another's runs takes those up instead.
 - A best game that was won with help comes back marked as helped, because of rule 7. So Best game
@@ -140,14 +141,20 @@ it passes in, and what it draws, are only tested.
   better win in a game that's unmarked, both in the save and by the tab's word, from a tab that has
   missed no Restart. It's then that game's count of runs.
 - Neither a hint nor the guide is shown until the call that marks the game has succeeded. Saving a
-  mark changes no run or score, and only a Restart clears one. That undoing a Restart brings it
-  back, and that a Restart takes the hint and the guide away, are only tested.
+  mark changes no run or score, and only Restart or Best game clears one. That undoing either brings
+  it back, and that they take the hint and the guide away, are only tested.
 - A save keeps the game's moves just when the moves that it replaces, and the count of Restarts, are
   those that the tab says it last saw. Otherwise they stay as they were. That a tab says so truly is
   only tested.
-- A save leaves every other puzzle's moves, mark and scores alone.
-- Only a run, Undo, Redo or Restart saves a game's moves. Noting which puzzle is open changes no
-  puzzle's moves, mark or scores.
+- A save leaves every other puzzle's moves, mark, scores and best game alone.
+- Only a run, Undo, Redo, Restart or Best game saves a game's moves. Noting which puzzle is open
+  changes no puzzle's moves, mark, scores or best game.
+- A best game has exactly Best runs, and is never lost or made longer. A save replaces it just for a
+  win that matches or beats Best, with that game's moves. It's kept as unhelped just when that win
+  counts as unaided.
+- Best game is a Restart that leaves the best game's moves and mark as the saved game. It changes no
+  score, no best game and no other puzzle, and leaves the game unmarked only if Unaided is already
+  that low. That the board and Undo then follow those moves is only tested.
 - The list of wild patches has just those with a saved run or a best score, once each and lowest
   first. The figures that an entry shows are only tested.
 
@@ -157,6 +164,8 @@ The proofs carry the first two from there to every later position. Failing eithe
 - A new game's patch has its five gold diamonds and an unbroken thread.
 - A route that the search finds is replayed on the real tiles. A hint says so if there's none.
 - A wild patch is offered only if it has that thread and such a route, whose length is its par.
+- A best game is replayed each time it's asked for. If it makes no star, as when storage has been
+  damaged, the page says so and changes nothing.
 
 ## What's only tested
 - That the definition of a hexagon, which the code and the claims share, finds the inner corners
@@ -169,8 +178,9 @@ The proofs carry the first two from there to every later position. Failing eithe
 - That the knots are those that leave no room for a corner of the star, that they're the flips that
   the search needs, and that an unwon game always has some. That's tried in all 62 tilings of a
   decagon, apart from the search, and through random flips on a sample of puzzles.
-- That the guide is never on in an unmarked game, and that the mark, the guide and the scores follow
-  their rules through random sessions in two tabs.
+- That the guide is never on in an unmarked game, and that the mark, the guide, the scores and Best
+  game follow their rules through random sessions in two tabs.
+- That the moves which a win saves make the same star when they're replayed.
 - That each chosen puzzle, and a sample of wild ones, passes the checks above and can be done in
   par. The search isn't proved, and nor is it proved that every number finds a wild patch.
 - That the chosen puzzles, and four wild ones, keep the tiles that saved games and links rely on.
