@@ -30,7 +30,10 @@ pub live runs = @game.moves.size
 pub live is_won = @game.is_won()
 pub live is_helped = @has_marked or progress.is_helped(@puzzle.number)
 pub live can_start_over = @runs > 0 or @is_helped
-pub live can_recall_best = progress.best_game(@puzzle.number) is some(best) and best.moves != @game.moves
+
+pub live can_recall_best =
+  progress.best_game(@puzzle.number) is some(best) and best.moves != @game.moves
+
 pub live is_first_run = @puzzle.number == 1 and @runs == 0
 pub live shows_star = @is_won and not motion.is_moving
 
