@@ -97,8 +97,8 @@ It's written in Stet, whose pages are experimental. It has only been tried in Ch
 10. A best game is never lost, except to a win that's as short or shorter.
 
 ## What's proved
-These hold for every call that returns. They're about values, so each stops short of the page: what
-it passes in, and what it draws, are only tested.
+The proofs are about the game's rules, and assume that the code finishes without a panic. That the
+page hands those rules the right puzzle, game and move, and draws their answers, is only tested.
 
 **Tiles and flips** (rules/tile, patch)
 - Every tile is an exact diamond of its own shape.
@@ -125,36 +125,40 @@ it passes in, and what it draws, are only tested.
   tiles the thread lists is only tested, beyond whether there are any.
 
 **Knots** (rules/knots and unknotting)
-- The count looks at every three tiles where three ribbons cross each other, once each.
-- A flip changes the count by one at most, and removes one just when its hexagon is a knot. That's
-  for a patch in which no two ribbons cross twice, and a flip keeps it so. That a new patch is like
-  that is only tested.
+- The count of knots looks once at each place where three ribbons all cross each other.
+- A flip changes the count by one at most, and removes one just when its hexagon is a knot. This
+  assumes that no two ribbons of a new patch cross twice, which is only tested.
 
 **Hints** (state/plan)
 - If any one run would win the game, the run that's chosen as the hint wins it, whatever was hinted
   before.
 
 **Saving** (state/saved and app)
-- A save never raises or loses a best score. The score changes only for a first or a better win, and
-  is then that game's count of runs.
-- A save never raises or loses Unaided, and it's never below Best. It changes just for a first or a
-  better win in a game that's unmarked, both in the save and by the tab's word, from a tab that has
-  missed no Restart. It's then that game's count of runs.
-- Neither a hint nor the guide is shown until the call that marks the game has succeeded. Saving a
-  mark changes no run or score, and only Restart or Best game clears one. That undoing either brings
-  it back, and that they take the hint and the guide away, are only tested.
-- A save keeps the game's moves just when the moves that it replaces, and the count of Restarts, are
-  those that the tab says it last saw. Otherwise they stay as they were. That a tab says so truly is
-  only tested.
-- A save leaves every other puzzle's moves, mark, scores and best game alone.
-- Only a run, Undo, Redo, Restart or Best game saves a game's moves. Noting which puzzle is open
-  changes no puzzle's moves, mark, scores or best game.
-- A best game has exactly Best runs, and is never lost or made longer. A save replaces it just for a
-  win that matches or beats Best, with that game's moves. It's kept as unhelped just when that win
-  counts as unaided.
-- Best game is a Restart that leaves the best game's moves and mark as the saved game. It changes no
-  score, no best game and no other puzzle, and leaves the game unmarked only if Unaided is already
-  that low. That the board and Undo then follow those moves is only tested.
+
+These say how a save changes the progress that its tab has read. It isn't proved that the tab has
+read the latest progress, or that the browser keeps the result. So runs, scores, marks and best
+games can still be lost: when two tabs save within a second or two, when storage has been full or
+damaged, or when the browser crashes. REVIEWS.md has the cases.
+- A save never raises or loses Best. It changes only for a first or a shorter win, and is then that
+  win's count of runs.
+- The same goes for Unaided, which is never below Best. A win counts toward it just when the game
+  isn't marked as helped and the tab has missed no Restart.
+- Marking a game as helped changes no run or score, and only Restart or Best game clears the mark.
+  That undoing either brings it back, and that they take the hint and the guide away, are only
+  tested.
+- The page asks for the mark, and gets a yes, before it shows a hint or the guide. That a yes means
+  the game has been marked is only tested.
+- A tab's runs replace the saved ones just when it has missed no run or Restart of that puzzle. That
+  a tab keeps track of what it has seen is only tested.
+- A save leaves every other puzzle's runs, mark, scores and best game alone. Noting which puzzle is
+  open changes none of those for any puzzle.
+- Only a run, Undo, Redo, Restart or Best game saves a game's runs.
+- A best game has exactly Best runs, and no save loses it or makes it longer. Each win that matches
+  or beats Best replaces it, and is kept as helped unless it counts toward Unaided. That its runs
+  make a star isn't proved, but is checked each time it's brought back.
+- Pressing Best game restarts the puzzle, and saves the best game's runs and mark as its game. That
+  changes no score or best game, so the press never earns Unaided. That the board and Undo then
+  follow those runs is only tested.
 - The list of wild patches has just those with a saved run or a best score, once each and lowest
   first. The figures that an entry shows are only tested.
 
@@ -165,7 +169,8 @@ The proofs carry the first two from there to every later position. Failing eithe
 - A route that the search finds is replayed on the real tiles. A hint says so if there's none.
 - A wild patch is offered only if it has that thread and such a route, whose length is its par.
 - A best game is replayed each time it's asked for. If it makes no star, as when storage has been
-  damaged, the page says so and changes nothing.
+  damaged, the page says so and changes nothing. Damage that leaves the whole save unreadable isn't
+  caught by this, and resets every puzzle with no message (REVIEWS.md, bug 3).
 
 ## What's only tested
 - That the definition of a hexagon, which the code and the claims share, finds the inner corners
