@@ -69,3 +69,51 @@ Each of these was seen, and could hurt a player, though it may be what you want.
 
 README.md warns that an older tab drops every best game when it saves. A tab on 61f465c didn't: it
 saved nothing, and said so. Earlier builds weren't tried.
+
+## 2027-01-08, a second review, of 109640a
+Two small bugs were found, and neither loses anything. The code hasn't changed since the review
+above, so its three bugs are still open, and are worse than these.
+
+### What was tried
+All of it was in Chromium, on the released page. Nothing went wrong but what's listed below.
+- 1,449 random runs by click, tap, mouse drag and finger drag, on the chosen puzzles and some wild
+  ones. Each was checked against a separate model that reads only the drawing: the pearls, the
+  arrow's number, the preview's words, where each tile lands, overlaps and the win.
+- 8,400 quick random presses, drags and keys with animation and sound on, comparing the page with
+  the save after each. Also shortcuts behind the help, a double tap and a pinch.
+- 48 puzzles finished by hints with reloads between, and then brought back by Best game.
+- Saves, tiles and open tabs from five earlier builds, back to the first that saved. As on 61f465c,
+  an old tab saved nothing and said so, though README.md warns that it drops marks and best games.
+- Blocked storage, a frozen tab, and a page that Back restored after another tab had played.
+- A game of 1,200 runs, and a save with 3,000 wild patches. No load, Undo or hint took over 0.5 s.
+- The list of wild patches by wheel, finger and Tab with larger text, and high contrast.
+- No other browser or screen reader was tried, and nobody listened to the sound.
+
+### Bugs, worst first
+They're numbered on from the review above.
+
+**4. A second press of Hint, while it's still busy, sends a run that was never shown.**
+- Input: with nothing saved, open puzzle 12 and double-click Hint, with 0.15 s between the clicks.
+  Or send (38, 3) first, press Hint, and press it again 0.4 s later, while its spinner shows.
+- Right answer: the hint is shown, the button says "Play it", and Runs stays as it was. Both presses
+  were made on a button that said "Hint". README.md says that "a hint sends no run until it has
+  been shown", and that hints cost no runs.
+- What happened: the hinted run was sent, and Runs went up by one. No frame showed "Play it". Each
+  input did that five times out of five, and so did puzzle 8 with 0.07 s between the clicks. Two
+  taps, or `h` twice, do it too. Undo takes the run back.
+
+**5. In high contrast, puzzles show three stars whatever they've earned.**
+- Input: turn on forced colors, as Windows' contrast themes do. This was seen with Chromium's
+  emulation of a dark one. With nothing saved, win puzzle 2 by (7, 0), (0, 3) and (3, 0).
+- Right answer: the win shows two stars, since it's one over par, and unplayed puzzles show none.
+- What happened: the win showed three solid white stars, and so did all eleven unplayed puzzles.
+  Only the open puzzle's button was right, with two.
+
+### For the owner to decide
+- **Should an old save's finished game become its best game?** Win puzzle 2 in two runs on 61f465c,
+  and load today's page. The star is on the board, and Runs equals Best. Restart and reload, and
+  the route has gone, with Best game disabled. The ticket allows that, but it's the very loss that
+  the ticket complains of.
+- **Should the page fit a phone with very large text?** At 390x800, with the browser's text size at
+  24 px, Beads, the advice and the Guide button are cut off on the right, and the page won't scroll
+  sideways. At 20 px the buttons fit the width.
