@@ -1,6 +1,9 @@
 // Saving while the browser's storage is full, and once there's room again.
+import random
 import test_tabs { BrowserTab, css, open_tab }
-import ./player { follow_hints, send_by_hand, text }
+import ./player { follow_hints, is_helped, saved_in, send_by_hand, show_hint, text }
+import ./puzzles { Number }
+import ./rules/run { Move }
 
 with test_tabs
 
@@ -40,4 +43,62 @@ test "a win that can't be saved brings a new warning, though the last was dismis
   tab.click(css("#puzzle-2"))
   follow_hints(tab)
   expect tab.is_visible(warning)
+}
+
+type Deed = hinted_run | undo | restart | open_another | fill_or_free
+
+const deeds: List<Deed> = Deed.all + [:hinted_run, :hinted_run]
+
+test "whenever storage fills or empties, each change is saved or each win is warned of" {
+  set_time_limit(120s)
+  var rng = random.new(each(0..6)), is_full = false, opened: List<Number> = [1, 2]
+  tabs = [open_tab("/?puzzle=1"), open_tab("/?puzzle=2")]
+
+  // Each puzzle's runs, if their latest change was made while there was room.
+  var kept = Map<Number, List<Move>>()
+  for _ in 0..50 {
+    own = rng.below(2)
+    (tab, number) = (tabs[own], copy opened[own])
+    if tab.is_visible(warning) { dismiss_warning(tab) }
+    (before, runs_before) = (saved_in(tab), text(tab, "#runs"))
+    deed = deeds[rng.below(deeds.size)]
+    match deed {
+      :hinted_run => if tab.is_enabled("Hint") {
+        show_hint(tab)
+        tab.click("Play it")
+      }
+      :undo => tab.press("ctrl+z")
+      :restart => tab.press("r")
+      :open_another => {
+        opened[own] = number % 3 + 1
+        tab.click(css("#puzzle-{opened[own]}"))
+      }
+      :fill_or_free => {
+        is_full = not is_full
+        for each_tab in tabs { each_tab.set_storage_full(is_full) }
+      }
+    }
+
+    after = saved_in(tab)
+    if deed != :open_another and text(tab, "#runs") != runs_before {
+      is_won = tab.is_disabled("Hint")
+      if is_full {
+        expect tab.is_visible(warning) or not is_won
+        _ = kept.swap_remove(number)
+      } else {
+        expect not tab.is_visible(warning)
+        expect text(tab, "#runs") == "{after.moves(number).size}"
+        expect is_helped(tab) == after.is_helped(number)
+        expect after.best_game(number) is not none or not is_won
+        kept[number] = after.moves(number)
+      }
+    }
+
+    for puzzle, moves in kept { expect after.moves(puzzle) == moves }
+    for puzzle in 1..=3 {
+      if before.fewest_runs(puzzle) is some(best) {
+        expect after.fewest_runs(puzzle) is some(now) and now <= best
+      }
+    }
+  }
 }

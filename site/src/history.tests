@@ -1,10 +1,8 @@
 // Moving between puzzles, and the browser's Back and Forward.
-import json
 import random
 import test_tabs { BrowserTab, css, open_tab, wait }
-import ./player { drawn_tiles, follow_hints, send_a_run, text }
+import ./player { drawn_tiles, follow_hints, saved_in, send_a_run, text }
 import ./puzzles { Number }
-import ./state/saved { Saved }
 
 with test_tabs
 
@@ -40,10 +38,6 @@ test "Next puzzle is one step, and the open puzzle's button is none" {
 }
 
 type Deed = click | enter | lay_wild | back | forward | reload | run | undo | redo | restart
-
-fn saved_in(tab: BrowserTab) -> Saved {
-  json.decode<Saved>(tab.stored(:local, "progress") else panic("nothing was saved"))
-}
 
 fn number_shown(tab: BrowserTab) -> Number {
   text(tab, "#title small").replace("No. ", "").to_int() else panic("that isn't a number")

@@ -59,12 +59,16 @@ pub fn send_a_run(tab: BrowserTab) {
   for key in ["enter", "enter", "enter"] { tab.press_in(css("#board"), key) }
 }
 
+// What a reload would find.
+pub fn saved_in(tab: BrowserTab) -> Saved {
+  json.decode<Saved>(tab.stored(:local, "progress") else panic("nothing was saved"))
+}
+
 // Presses the pearl that this move starts from, and points at its arrow.
 pub fn aim_by_hand(tab: BrowserTab, tile: Size, index: Int) {
-  saved = json.decode<Saved>(tab.stored(:local, "progress") else panic("nothing was saved"))
   shown = text(tab, "#title small").replace("No. ", "").to_int() else panic("that isn't a number")
   var game = Game(Puzzle(shown).patch())
-  for move in saved.moves(shown) { expect game.play(move) }
+  for move in saved_in(tab).moves(shown) { expect game.play(move) }
   move = Move { tile, index }
   pearl = pearls(game.patch.tiles).first_where(pearl => moves_from(pearl.trio).has(move))
     else panic("the move starts at no pearl")

@@ -1,8 +1,6 @@
-import json
 import random
 import test_tabs { BrowserTab, css, open_tab, wait }
-import ../player { drawn_tiles, send_a_run, text }
-import ./saved { Saved }
+import ../player { drawn_tiles, saved_in, send_a_run, text }
 
 with test_tabs
 
@@ -52,9 +50,7 @@ test "a game goes on when another tab saves moves that the rules refuse" {
 
 type Deed = run | undo | restart | reopen
 
-fn saved_moves(tab: BrowserTab) -> List<Move> {
-  json.decode<Saved>(tab.stored(:local, "progress") else panic("nothing was saved")).moves(5)
-}
+fn saved_moves(tab: BrowserTab) -> List<Move> { saved_in(tab).moves(5) }
 
 fn carry_out(tab: BrowserTab, deed: Deed) {
   match deed {
