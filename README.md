@@ -61,7 +61,6 @@ It's written in Stet, whose pages are experimental. It has only been tried in Ch
 - A save from before there were marks keeps its runs and Best, and has no Unaided. If its game has
   runs, it counts as helped. A tab that's still running that older page drops every mark and
   Unaided when it saves, so reload any that were left open.
-- A mark that the browser can't save, as when its storage is full, ends at a reload, as runs do.
 
 ### The best game
 - Each puzzle keeps its best game, which is the latest win in Best's number of runs. That includes
@@ -79,8 +78,15 @@ It's written in Stet, whose pages are experimental. It has only been tried in Ch
   mark, even on returning to the game that you left. A win in a tab that had missed a Restart is
   kept as helped too, since nobody knows.
 - An older save has no best game until a win matches or beats its Best. A tab that's still running
-  an older page drops every best game when it saves. One that the browser can't save ends at a
-  reload, along with its Best.
+  an older page drops every best game when it saves.
+
+### Saving
+- A change that the browser can't save, as when its storage is full, stays in its tab. It's saved
+  with that tab's next change once there's room, or by Try again, and otherwise ends at a reload.
+- The page warns at a puzzle's first such change, and at every win that it can't save, even if the
+  last warning was dismissed. The warning goes when everything has been saved.
+- If another tab plays that puzzle meanwhile, its game stands, and the better scores of the two are
+  kept.
 
 ## The rules that it keeps
 1. A tile's corners are exact: five whole numbers each. Flipping never opens a crack.

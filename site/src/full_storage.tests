@@ -1,7 +1,7 @@
 // Saving while the browser's storage is full, and once there's room again.
 import random
 import test_tabs { BrowserTab, css, open_tab }
-import ./player { follow_hints, is_helped, saved_in, send_by_hand, show_hint, text }
+import ./player { follow_hints, is_helped, saved_in, send_a_run, send_by_hand, show_hint, text }
 import ./puzzles { Number }
 import ./rules/run { Move }
 
@@ -43,6 +43,28 @@ test "a win that can't be saved brings a new warning, though the last was dismis
   tab.click(css("#puzzle-2"))
   follow_hints(tab)
   expect tab.is_visible(warning)
+}
+
+test "Try again saves the win once there's room, and until then warns again" {
+  tab = open_tab("/?puzzle=1")
+  tab.set_storage_full(true)
+  follow_hints(tab)
+  tab.click("Try again")
+  expect tab.count(css("body *", text: warning)) == 1 and saved_in(tab).fewest_runs(1) is none
+  tab.set_storage_full(false)
+  tab.click("Try again")
+  expect not tab.is_visible(warning) and saved_in(tab).fewest_runs(1) == 1
+}
+
+test "another tab's game takes the place of one that couldn't be saved, whose win is kept" {
+  (tab, other) = (open_tab("/?puzzle=2"), open_tab("/?puzzle=2"))
+  tab.set_storage_full(true)
+  follow_hints(tab)
+  tab.set_storage_full(false)
+  send_a_run(other)
+  expect text(tab, "#runs, #best") == "1|2"
+  tab.click(css("#puzzle-1"))
+  expect text(other, "#runs, #best, #unaided") == "1|2|–" and is_helped(other)
 }
 
 type Deed = hinted_run | undo | restart | open_another | fill_or_free

@@ -45,7 +45,7 @@ live linked_number = number_in_address()
 fn number_in_address() -> Number? { Number.of(try router.query("puzzle")?.to_int()) }
 
 task open_first {
-  load(@linked_number else progress.last_opened())
+  load(@linked_number else progress.read_last_opened())
   router.replace("?puzzle={@puzzle.number}")
 }
 
@@ -135,11 +135,8 @@ pub fn start_over() {
 // This is a Restart and the best game's runs in one save, so no tab sees it half done.
 pub fn recall_best() {
   if not @can_recall_best { return }
-
-  // A save that finds another tab's runs catches up first, which changes what has been seen.
-  before = @seen
-  :made(was_helped) = progress.save_recall(@puzzle.number, before, Game(@puzzle.patch())) else {
-    if progress.standing(@puzzle.number) != before { return give_way() }
+  :made(was_helped) = progress.save_recall(@puzzle.number, @seen, Game(@puzzle.patch())) else {
+    if progress.standing(@puzzle.number) != @seen { return give_way() }
     toasts.show("Your best game couldn't be read from this browser's storage.")
     return
   }

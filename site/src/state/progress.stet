@@ -1,38 +1,120 @@
 // The player's progress, in the browser's storage.
+import json
 import storage
+import widgets/toasts
 import ../puzzles { Number }
 import ../rules/game { Game }
 import ../rules/run { Move }
 import ./play
-import ./saved { Restart, Saved, Standing, Win }
+import ./saved { Attempt, Restart, Saved, Standing, Win }
 
-live slot = storage.slot("progress", Saved(), on.outside_change: play.catch_up())
+// A change that storage doesn't have yet. `base` is the stored game that it was made to.
+data Unsaved { base: Standing, needs_warning: Bool = true }
 
-pub live played_wilds = @slot.value.played_wilds()
+// What's stored, with this tab's unsaved changes.
+var current = Saved()
+var unsaved = Map<Number, Unsaved>()
 
-pub fn last_opened() -> Number { @slot.value.last_opened }
-pub fn moves(number: Number) -> List<Move> { @slot.value.moves(number) }
-pub fn standing(number: Number) -> Standing { @slot.value.standing(number) }
-pub fn is_helped(number: Number) -> Bool { @slot.value.is_helped(number) }
-pub fn fewest_runs(number: Number) -> Int? { @slot.value.fewest_runs(number) }
-pub fn fewest_unaided(number: Number) -> Int? { @slot.value.fewest_unaided(number) }
-pub fn best_game(number: Number) -> Win? { @slot.value.best_game(number) }
+// The stored text, as this tab last read or wrote it.
+var known: Text? = none
 
-pub fn save_opened(number: Number) { @slot.change(it => it.note_opened(number)) }
+live other_tabs = storage.watch("progress", on.outside_change: follow_others())
+
+pub live played_wilds = @current.played_wilds()
+
+pub fn moves(number: Number) -> List<Move> { @current.moves(number) }
+pub fn standing(number: Number) -> Standing { @current.standing(number) }
+pub fn is_helped(number: Number) -> Bool { @current.is_helped(number) }
+pub fn fewest_runs(number: Number) -> Int? { @current.fewest_runs(number) }
+pub fn fewest_unaided(number: Number) -> Int? { @current.fewest_unaided(number) }
+pub fn best_game(number: Number) -> Win? { @current.best_game(number) }
+
+pub fn read_last_opened() -> Number {
+  read_again()
+  @current.last_opened
+}
+
+pub fn save_opened(number: Number) {
+  read_again()
+  @current.note_opened(number)
+  write_unsaved()
+}
 
 // Each of these is refused, and keeps the saved game, unless that's the one in `seen`.
 pub fn save(number: Number, seen: Standing, game: Game, was_helped: Bool) -> Bool {
-  @slot.change(it => it.note(number, seen, game, was_helped))
+  change(number, it => it.note(number, seen, game, was_helped), is_win: game.is_won())
 }
 
 pub fn save_help(number: Number, seen: Standing) -> Bool {
-  @slot.change(it => it.note_help(number, seen))
+  change(number, it => it.note_help(number, seen))
 }
 
 pub fn save_restart(number: Number, seen: Standing) -> Restart {
-  @slot.change(it => it.restart(number, seen))
+  change(number, it => it.restart(number, seen))
 }
 
 pub fn save_recall(number: Number, seen: Standing, start: Game) -> Restart {
-  @slot.change(it => it.recall_best(number, seen, start))
+  change(number, it => it.recall_best(number, seen, start))
+}
+
+// If it can't be saved, the player is warned at a puzzle's first such change, and at every win.
+fn change<R: Owned>(number: Number, make: pure fn(edit Saved) -> R, is_win: Bool = false) -> R {
+  read_again()
+  before = copy @current.attempt(number)
+  answer = make(edit @current)
+  if @current.attempt(number) != before or is_win {
+    edit pending = @unsaved.get_or_insert(number, Unsaved { base: before.standing() })
+    if is_win { pending.needs_warning = true }
+  }
+
+  write_unsaved()
+  answer
+}
+
+fn write_unsaved() {
+  text = json.encode(@current)
+  if Storage.set(:local, "progress", text) {
+    @known = text
+    @unsaved.clear()
+    warn.stop()
+  }
+
+  if @unsaved.any((_, pending) => pending.needs_warning) { warn() }
+  for _, edit pending in @unsaved { pending.needs_warning = false }
+}
+
+// A new warning takes the last one's place.
+action warn() {
+  restart if running
+
+  warning = "Your changes couldn't be saved on this device."
+  while await toasts.show_with_button(warning, "Try again", kind: :error, duration: 0s) {
+    follow_others()
+    write_unsaved()
+  }
+}
+
+fn follow_others() {
+  read_again()
+  play.catch_up()
+}
+
+// Takes in what other tabs have saved. Where one has played a puzzle that's unsaved here, its game
+// stands.
+fn read_again() {
+  latest = Storage.get(:local, "progress")
+  if latest == @known { return }
+  @known = latest
+  found = json.try_decode<Saved>(latest else `{}`)
+  if found is none { _ = Storage.set(:local, "progress.unread", latest) }
+  stored = found else Saved()
+  var attempts = copy stored.attempts
+  for number, edit pending in @unsaved {
+    (ours, theirs) = (@current.attempt(number), stored.attempt(number))
+    is_overtaken = theirs.standing() != pending.base
+    attempts[number] = if is_overtaken { theirs.joined(ours) } else { ours.joined(theirs) }
+    pending.base = theirs.standing()
+  }
+
+  @current = Saved.of(stored.last_opened, attempts)
 }

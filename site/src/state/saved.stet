@@ -8,7 +8,7 @@ import ../rules/run { Move }
 // A win keeps its mark, so that bringing it back can't pass it off as unaided.
 pub data Win { moves: List<Move>, is_helped: Bool }
 
-data Attempt {
+pub type Attempt {
   moves: List<Move> = [],
   fewest_runs: Int? = none,
   fewest_unaided: Int? = none,
@@ -20,16 +20,76 @@ data Attempt {
   is_helped: Bool? = none,
   restarts: Int = 0,
 }
+  // Unaided is never below the best score.
+  claim if @fewest_unaided is some(unaided) { @fewest_runs is some(best) and best <= unaided }
+  // A best game has exactly Best runs, and is unmarked only if an unaided win was that short.
+  claim if @best_game is some(best) {
+    @fewest_runs == best.moves.size and (best.is_helped or @fewest_unaided == best.moves.size)
+  }
 
 // Nobody knows how an old game's runs were found.
 fn Attempt.counts_as_helped(self) -> Bool { @is_helped else (not @moves.is_empty()) }
+
+pub fn Attempt.standing(self) -> Standing { Standing { moves: @moves, restarts: @restarts } }
+
+fn Attempt.note_win(edit self, take win: Win) {
+  runs = win.moves.size
+  if not win.is_helped { @fewest_unaided = min(runs, @fewest_unaided else runs) }
+  if runs <= (@fewest_runs else runs) {
+    @fewest_runs = runs
+    @best_game = win
+  }
+}
+
+// This game, with the better scores of the two. They share a mark unless a Restart parts them.
+pub fn Attempt.joined(self, other: Attempt) -> Attempt {
+  claim result.standing() == @standing()
+  claim result.counts_as_helped()
+    == (@counts_as_helped() or (other.counts_as_helped() and other.restarts == @restarts))
+
+  // Neither loses a score, and none is made up.
+  claim every side in [self, other] {
+    (if side.fewest_runs is some(best) { result.fewest_runs is some(now) and now <= best })
+      and (if side.fewest_unaided is some(best) {
+        result.fewest_unaided is some(now) and now <= best
+      })
+      and (if side.best_game is some(best) and result.fewest_runs == best.moves.size {
+        result.best_game is not none
+      })
+  }
+
+  claim result.fewest_runs == @fewest_runs or result.fewest_runs == other.fewest_runs
+  claim result.fewest_unaided == @fewest_unaided or result.fewest_unaided == other.fewest_unaided
+
+  fewest_runs = fewer(@fewest_runs, other.fewest_runs)
+  shares_mark = other.counts_as_helped() and other.restarts == @restarts
+  Attempt {
+    ..self,
+    fewest_runs,
+    fewest_unaided: fewer(@fewest_unaided, other.fewest_unaided),
+    best_game: @best_game_in(fewest_runs) else other.best_game_in(fewest_runs),
+    is_helped: @counts_as_helped() or shares_mark,
+  }
+}
+
+fn Attempt.best_game_in(self, runs: Int?) -> Win? {
+  if @fewest_runs == runs { @best_game } else { none }
+}
+
+fn fewer(first: Int?, second: Int?) -> Int? {
+  runs = first else return second
+  min(runs, second else runs)
+}
 
 // How far a puzzle has got. A Restart may leave the moves as they were, so it's counted too.
 pub data Standing { moves: List<Move> = [], restarts: Int = 0 }
 
 pub type Restart = refused | made(was_helped: Bool)
 
-pub type Saved { pub readonly last_opened: Number = 1, attempts: Map<Int, Attempt> = Map() }
+pub type Saved {
+  pub readonly last_opened: Number = 1,
+  pub readonly attempts: Map<Int, Attempt> = Map(),
+}
   // A best score is never lost, and never rises.
   claim every method {
     every puzzle: Number {
@@ -38,17 +98,12 @@ pub type Saved { pub readonly last_opened: Number = 1, attempts: Map<Int, Attemp
       }
     }
   }
-  // Nor is Unaided lost, and nor does it rise or get below the best score.
+  // Nor is Unaided lost, and nor does it rise.
   claim every method {
     every puzzle: Number {
       if old @fewest_unaided(puzzle) is some(best) {
         @fewest_unaided(puzzle) is some(now) and now <= best
       }
-    }
-  }
-  claim every _, attempt in @attempts {
-    if attempt.fewest_unaided is some(unaided) {
-      attempt.fewest_runs is some(best) and best <= unaided
     }
   }
   // While a game is marked as helped, nothing gives its puzzle a new Unaided.
@@ -65,14 +120,7 @@ pub type Saved { pub readonly last_opened: Number = 1, attempts: Map<Int, Attemp
       if old @is_helped(puzzle) { @is_helped(puzzle) }
     }
   }
-  // A best game has exactly Best runs, and is unmarked only if an unaided win was that short.
-  claim every _, attempt in @attempts {
-    if attempt.best_game is some(best) {
-      attempt.fewest_runs == best.moves.size
-        and (best.is_helped or attempt.fewest_unaided == best.moves.size)
-    }
-  }
-  // It's never lost or made longer, and only saving a game can replace it.
+  // A best game is never lost or made longer, and only saving a game can replace it.
   claim every method {
     every puzzle: Number {
       if old @best_game(puzzle) is some(best) {
@@ -84,21 +132,24 @@ pub type Saved { pub readonly last_opened: Number = 1, attempts: Map<Int, Attemp
     every puzzle: Number { @best_game(puzzle) == old @best_game(puzzle) }
   }
 
-Win is Json
-Attempt is Json
-pub Saved is Json
+pub Win is Json
+pub Attempt is Json
+pub Saved is Json { is_saved = true }
 
 pub fn Saved.new() -> Saved { Saved {} }
 
+pub fn Saved.of(last_opened: Number, take attempts: Map<Int, Attempt>) -> Saved {
+  Saved { last_opened, attempts }
+}
+
+pub fn Saved.attempt(self, number: Number) -> Attempt { @attempts.get(number) else Attempt {} }
 pub fn Saved.moves(self, number: Number) -> List<Move> { @attempts.get(number)?.moves else [] }
 pub fn Saved.fewest_runs(self, number: Number) -> Int? { @attempts.get(number)?.fewest_runs }
 pub fn Saved.fewest_unaided(self, number: Number) -> Int? { @attempts.get(number)?.fewest_unaided }
 pub fn Saved.best_game(self, number: Number) -> Win? { @attempts.get(number)?.best_game }
 pub fn Saved.restarts(self, number: Number) -> Int { @attempts.get(number)?.restarts else 0 }
 
-pub fn Saved.standing(self, number: Number) -> Standing {
-  Standing { moves: @moves(number), restarts: @restarts(number) }
-}
+pub fn Saved.standing(self, number: Number) -> Standing { @attempt(number).standing() }
 
 pub fn Saved.is_helped(self, number: Number) -> Bool {
   @attempts.get(number)?.counts_as_helped() else false
@@ -178,17 +229,11 @@ pub fn Saved.note(edit self, number: Number, seen: Standing, game: Game, is_help
     latest.moves = game.moves
   }
 
-  runs = game.moves.size
   if game.is_won() {
-    is_unaided = not had_help and seen.restarts == latest.restarts
-    if is_unaided {
-      latest.fewest_unaided = min(runs, latest.fewest_unaided else runs)
-    }
-
-    if runs <= (latest.fewest_runs else runs) {
-      latest.fewest_runs = runs
-      latest.best_game = Win { moves: game.moves, is_helped: not is_unaided }
-    }
+    latest.note_win(Win {
+      moves: game.moves,
+      is_helped: had_help or seen.restarts != latest.restarts,
+    })
   }
 
   is_current
