@@ -1,6 +1,9 @@
 // Saves that have been damaged.
+import json
+import random
 import test_tabs { BrowserTab, css, open_blank_tab }
 import ./player { is_helped, send_by_hand, text }
+import ./rules/run { Move }
 
 with test_tabs
 
@@ -41,4 +44,67 @@ test "a save that can't be read at all starts afresh, and the page says so once"
   expect text(tab, "#best") == "1" and not tells_of_damage(tab)
   tab.click(css("#puzzle-2"))
   expect text(tab, "#runs, #best") == "0|–" and not is_helped(tab)
+}
+
+fn as_json(moves: [(Size, Int)]) -> Text {
+  json.encode(moves.map(((tile, index)) => Move { tile, index }))
+}
+
+// One puzzle's part of a save, and what the page shows of it.
+data Part { head: Text, best_game: Text, tail: Text, shown: Text }
+
+fn won(number: Int, moves: [(Size, Int)], is_helped: Bool) -> Part {
+  (runs, mark) = (as_json(moves), "\"is_helped\":{is_helped}")
+  unaided = if is_helped { "" } else { "\"fewest_unaided\":{moves.size}," }
+  Part {
+    head: "[{number},\{\"moves\":{runs},\"fewest_runs\":{moves.size},{unaided}\"best_game\":",
+    best_game: "\{\"moves\":{runs},{mark}}",
+    tail: ",{mark},\"restarts\":0}]",
+    shown: "{moves.size}|{moves.size}|{if is_helped { "–" } else { "{moves.size}" }}",
+  }
+}
+
+fn whole_save(parts: [Part]) -> Text {
+  attempts = parts.map(part => part.head + part.best_game + part.tail)
+  "\{\"last_opened\":1,\"attempts\":[{attempts.join(",")}]}"
+}
+
+fn spoiled(intact: Str, edit rng: random.Rng) -> Text {
+  at = rng.below(intact.size)
+  "{intact[..at]}{["", "#"][rng.below(2)]}{intact[at + 1..]}"
+}
+
+test "wherever a puzzle's save is damaged, the page says so, and nothing else is lost or earned" {
+  set_time_limit(120s)
+  var rng = random.new(each(0..30))
+  var parts = [won(1, [(3, 0)], true), won(2, [(0, 3), (3, 0)], false)]
+  (hit, place) = (rng.below(2), rng.below(3))
+  match place {
+    0 => parts[hit].head = spoiled(parts[hit].head, edit rng)
+    1 => parts[hit].best_game = spoiled(parts[hit].best_game, edit rng)
+    else => parts[hit].tail = spoiled(parts[hit].tail, edit rng)
+  }
+
+  tab = open_with(whole_save(parts), 1)
+  expect tells_of_damage(tab)
+  for i, part in parts {
+    tab.click(css("#puzzle-{i + 1}"))
+    if i != hit or place == 1 {
+      expect text(tab, "#runs, #best, #unaided") == part.shown and is_helped(tab) == (i == 0)
+    }
+
+    for key in ["ctrl+z", "ctrl+shift+z"] { tab.press(key) }
+    expect text(tab, "#unaided") == "–" or part.shown.ends_with(text(tab, "#unaided"))
+  }
+}
+
+test "saved runs that can't have been played are told of, and earn no Unaided" {
+  // The first is refused by the rules. The second is a win in three that has lost a run.
+  moves = as_json(each([(0, 3), (900, 0)], [(0, 3), (3, 0)]))
+  attempt = `{"moves":MOVES,"fewest_runs":3,"fewest_unaided":3,"is_helped":false}`
+  tab = open_with("\{\"attempts\":[[2,{attempt.replace("MOVES", moves)}]]}", 2)
+  expect tells_of_damage(tab) and is_helped(tab)
+  for key in ["ctrl+z", "ctrl+shift+z"] { tab.press(key) }
+  tab.reload()
+  expect text(tab, "#unaided") == "3" and is_helped(tab) and not tells_of_damage(tab)
 }
