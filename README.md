@@ -87,6 +87,13 @@ It's written in Stet, whose pages are experimental. It has only been tried in Ch
   last warning was dismissed. The warning goes when everything has been saved.
 - If another tab plays that puzzle meanwhile, its game stands, and the better scores of the two are
   kept.
+- A damaged best game costs only itself. Other damage costs its own puzzle at most, and if nothing
+  can be read the player starts afresh. The page says so when it finds the damage, and keeps the
+  text under the same key with `.unread` added.
+- A game counts as helped, until a Restart, if damage has taken its mark, has left runs that the
+  rules refuse, or has made it a win that beats Unaided.
+- Damage that leaves a save which could have been played, such as a different digit in a score,
+  can't be told from the real thing.
 
 ## The rules that it keeps
 1. A tile's corners are exact: five whole numbers each. Flipping never opens a crack.
@@ -175,8 +182,7 @@ The proofs carry the first two from there to every later position. Failing eithe
 - A route that the search finds is replayed on the real tiles. A hint says so if there's none.
 - A wild patch is offered only if it has that thread and such a route, whose length is its par.
 - A best game is replayed each time it's asked for. If it makes no star, as when storage has been
-  damaged, the page says so and changes nothing. Damage that leaves the whole save unreadable isn't
-  caught by this, and resets every puzzle with no message (REVIEWS.md, bug 3).
+  damaged, the page says so and changes nothing.
 
 ## What's only tested
 - That the definition of a hexagon, which the code and the claims share, finds the inner corners

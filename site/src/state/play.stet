@@ -85,6 +85,13 @@ fn replay_saved() {
   for move in latest.moves {
     if not record(move) { break }
   }
+
+  // Only damage leaves runs that the rules refuse, or an unaided win that's better than Unaided.
+  is_scored = progress.fewest_unaided(@puzzle.number) is some(fewest) and fewest <= @runs
+  if @game.moves != latest.moves or (@is_won and not @is_helped and not is_scored) {
+    @has_marked = true
+    progress.tell_of_damage()
+  }
 }
 
 // Each puzzle has one game, so a tab follows what the others play.

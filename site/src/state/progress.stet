@@ -6,6 +6,7 @@ import ../puzzles { Number }
 import ../rules/game { Game }
 import ../rules/run { Move }
 import ./play
+import ./salvage { read_saved }
 import ./saved { Attempt, Restart, Saved, Standing, Win }
 
 // A change that storage doesn't have yet. `base` is the stored game that it was made to.
@@ -94,6 +95,10 @@ action warn() {
   }
 }
 
+pub fn tell_of_damage() {
+  toasts.show("Some of your saved progress couldn't be read.", kind: :warning, duration: 0s)
+}
+
 fn follow_others() {
   read_again()
   play.catch_up()
@@ -105,9 +110,13 @@ fn read_again() {
   latest = Storage.get(:local, "progress")
   if latest == @known { return }
   @known = latest
-  found = json.try_decode<Saved>(latest else `{}`)
-  if found is none { _ = Storage.set(:local, "progress.unread", latest) }
-  stored = found else Saved()
+  reading = read_saved(latest else `{}`)
+  if reading.is_damaged {
+    _ = Storage.set(:local, "progress.unread", latest)
+    tell_of_damage()
+  }
+
+  stored = reading.found
   var attempts = copy stored.attempts
   for number, edit pending in @unsaved {
     (ours, theirs) = (@current.attempt(number), stored.attempt(number))

@@ -17,7 +17,7 @@ pub type Attempt {
   best_game: Win? = none,
 
   // This is none in a save from before help was marked.
-  is_helped: Bool? = none,
+  pub readonly is_helped: Bool? = none,
   restarts: Int = 0,
 }
   // Unaided is never below the best score.
@@ -29,6 +29,16 @@ pub type Attempt {
 
 // Nobody knows how an old game's runs were found.
 fn Attempt.counts_as_helped(self) -> Bool { @is_helped else (not @moves.is_empty()) }
+
+// Nor does anybody know whether a game was helped once damage has taken its mark.
+pub fn Attempt.lost() -> Attempt { Attempt { is_helped: true } }
+
+pub fn Attempt.helped_unless_known(self) -> Attempt {
+  Attempt { ..self, is_helped: @is_helped else true }
+}
+
+// No puzzle begins as a star.
+pub fn Attempt.has_possible_scores(self) -> Bool { (@fewest_runs else 1) >= 1 }
 
 pub fn Attempt.standing(self) -> Standing { Standing { moves: @moves, restarts: @restarts } }
 
