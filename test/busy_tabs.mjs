@@ -1,0 +1,45 @@
+#!/usr/bin/env node
+// What one tab saves while another is busy.
+import { equal } from "node:assert/strict";
+import { finish, sleep, test } from "./support/chromium.mjs";
+
+const scores = "#runs, #best, #unaided";
+const showsHint = `document.body.textContent.includes("Play it")`;
+
+// A tab that was busy has made any save of its own by then.
+const settle = () => sleep(1000);
+
+for (const delay of [100, 300, 500]) {
+  await test(`a win outlasts a tab that began to lay a wild patch ${delay} ms before`, async (open) => {
+    const [tab, busy] = [await open(1), await open()];
+    const [pearl, arrow] = await tab.places("3,0");
+    await tab.click(pearl);
+    await busy.visit(998921);
+    await sleep(delay);
+    await tab.click(arrow);
+    await busy.shown();
+    await settle();
+    await tab.load();
+    equal(await tab.text(scores), "1|1|1");
+    await tab.press("Restart");
+    await tab.press("Best game");
+    equal(await tab.text("#status"), "A star in 1 run, right on par. Unaided.");
+  });
+}
+
+await test("a mark outlasts a tab that was finding a hint", async (open) => {
+  const [tab, busy] = [await open(1), await open(12)];
+  await busy.send("38,3");
+  const asked = busy.press("Hint");
+  await sleep(250);
+  await tab.press("Hint");
+  await Promise.all([asked, tab.until(showsHint), busy.until(showsHint)]);
+  await settle();
+  await tab.load();
+  await tab.send("3,0");
+  equal(await tab.text("#unaided, #status"), "–|A star in 1 run, right on par. With help.");
+  await tab.load(12);
+  equal(await tab.text("#runs, #mark"), "1|Helped until you restart.");
+});
+
+await finish();
