@@ -42,4 +42,45 @@ await test("a mark outlasts a tab that was finding a hint", async (open) => {
   equal(await tab.text("#runs, #mark"), "1|Helped until you restart.");
 });
 
+// Each has a puzzle, the keys to try on the busy tab, and a way to make it busy without waiting.
+const ways = {
+  "laying a wild patch": [998921, [null, "g"], async (busy) => { await busy.visit(998921); await sleep(300); }],
+  "finding a hint": [12, [null, "r"], async (busy) => { busy.key("h"); await sleep(250); }],
+  "held up by anything else": [5, ["g", "r"], async (busy) => {
+    busy.run("for (const end = Date.now() + 1500; Date.now() < end; );");
+    await sleep(100);
+  }],
+};
+
+for (const [way, [puzzle, keys, begin]] of Object.entries(ways)) {
+  for (const key of keys) {
+    await test(`runs outlast a tab that's ${way} on the same puzzle, and is given ${key ?? "no key"}`, async (open) => {
+      const tab = await open(puzzle);
+      const sendByKeys = () => Promise.all([1, 2, 3].map(() => tab.key("Enter")));
+      await tab.run("board.focus()");
+      await sendByKeys();
+      const busy = await open(puzzle);
+      await busy.call("Emulation.setCPUThrottlingRate", { rate: 2 });
+      await begin(busy);
+      await sendByKeys();
+      await sendByKeys();
+      equal(await tab.text("#runs"), "3");
+
+      if (key) await busy.key(key);
+      await busy.shown();
+      await settle();
+
+      // On a quick machine the key may come after the work, and that Restart can be undone.
+      if (key == "r" && await busy.text("#runs") == "0") {
+        await busy.press("Undo");
+        await settle();
+      }
+
+      equal(await busy.text("#runs"), "3");
+      await tab.load();
+      equal(await tab.text("#runs"), "3");
+    });
+  }
+}
+
 await finish();

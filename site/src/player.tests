@@ -122,12 +122,24 @@ pub fn save_moves(tab: BrowserTab, puzzle: Int, moves: List<Move>) {
   tab.store(:local, "progress", "\{\"attempts\":[[{puzzle},\{\"moves\":{json.encode(moves)}}]]}")
 }
 
+// Everything in a tab's storage.
+pub fn stored_texts(tab: BrowserTab) -> Map<Text, Text> {
+  Map.of(tab.stored_keys(:local), key => (key, tab.stored(:local, key) else panic("a key has gone")))
+}
+
+// Writes what `from` has stored since `before` over what `to` has, as one browser would.
+pub fn pass_on(from: BrowserTab, before: Map<Text, Text>, to: BrowserTab, is_heard: Bool = true) {
+  for key, stored in stored_texts(from) {
+    if before.get(key) != stored { to.store(:local, key, stored, is_heard: is_heard) }
+  }
+}
+
 // Does something in a second tab, which the first doesn't hear of.
 pub fn unheard(tab: BrowserTab, deed: fn(BrowserTab)) {
   other = open_tab(tab.address(), browser: "other")
-  other.store(:local, "progress", tab.stored(:local, "progress"))
+  pass_on(tab, Map(), other)
   deed(other)
-  tab.store(:local, "progress", other.stored(:local, "progress"), is_heard: false)
+  pass_on(other, stored_texts(tab), tab, is_heard: false)
 }
 
 // In puzzle 3, these leave the star one run away, and upside down.

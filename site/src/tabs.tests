@@ -2,7 +2,10 @@
 // the best game.
 import random
 import test_tabs { BrowserTab, css, open_tab, wait }
-import ./player { drag, is_helped, show_hint, text, tip_pearl, winning_arrow }
+import ./player {
+  drag, follow_hints, is_helped, pass_on, saved_in, show_hint, stored_texts, text, tip_pearl,
+  winning_arrow,
+}
 
 type Deed = hint | guide | win | undo | redo | restart | best_game | reload | visit_another
 
@@ -105,4 +108,22 @@ test "whatever two tabs do, the mark, the guide and the scores follow the rules"
       expect tab.is_enabled("Redo") == (not model.seats[i].future.is_empty())
     }
   }
+}
+
+// A busy tab reads storage as it was, and its writes land on storage as it is.
+test "whatever a tab does with storage that's out of date, other puzzles keep all that they have"
+    with test_tabs {
+  set_time_limit(120s)
+  (tab, busy) = (open_tab("/?puzzle=3"), open_tab("/?puzzle=1", browser: "busy"))
+  follow_hints(busy)
+  for key in ["r", "ctrl+z", "ctrl+z"] { busy.press(key) }
+  before = stored_texts(busy)
+  pass_on(busy, Map(), tab)
+  follow_hints(tab)
+  won = saved_in(tab).attempt(3)
+  expect saved_in(tab).best_game(3) is not none
+
+  carry_out(busy, Deed.all[each(0..Deed.all.size)])
+  pass_on(busy, before, tab)
+  expect saved_in(tab).attempt(3) == won and text(tab, "#runs, #best") == "2|2"
 }
