@@ -59,8 +59,7 @@ It's written in Stet, whose pages are experimental. It has only been tried in Ch
   chosen puzzle's button has a badge once there is one. Restarting and replaying what you've learned
   counts as unaided.
 - A save from before there were marks keeps its runs and Best, and has no Unaided. If its game has
-  runs, it counts as helped. A tab that's still running that older page drops every mark and
-  Unaided when it saves, so reload any that were left open.
+  runs, it counts as helped.
 
 ### The best game
 - Each puzzle keeps its best game, which is the latest win in Best's number of runs. That includes
@@ -77,10 +76,13 @@ It's written in Stet, whose pages are experimental. It has only been tried in Ch
   never earns Unaided by itself, and nor does a new ending to a helped game. Undo doesn't clear that
   mark, even on returning to the game that you left. A win in a tab that had missed a Restart is
   kept as helped too, since nobody knows.
-- An older save has no best game until a win matches or beats its Best. A tab that's still running
-  an older page drops every best game when it saves.
+- An older save has no best game until a win matches or beats its Best.
 
 ### Saving
+- Each puzzle is saved under its own key, so playing or opening one can't erase another.
+- Older pages saved every puzzle under one key, `progress`. That's still read, and never changed. A
+  tab that's still running such a page adds its wins to the scores here, but once a puzzle has been
+  saved here the two tabs no longer share its game, so reload any that were left open.
 - A change that the browser can't save, as when its storage is full, stays in its tab. It's saved
   with that tab's next change once there's room, or by Try again, and otherwise ends at a reload.
 - The page warns at a puzzle's first such change, and at every win that it can't save, even if the
@@ -88,8 +90,8 @@ It's written in Stet, whose pages are experimental. It has only been tried in Ch
 - If another tab plays that puzzle meanwhile, its game stands, and the better scores of the two are
   kept.
 - A damaged best game costs only itself. Other damage costs its own puzzle at most, and if nothing
-  can be read the player starts afresh. The page says so when it finds the damage, and keeps the
-  text under the same key with `.unread` added.
+  can be read the player starts afresh. The page says so when it finds the damage, and not again
+  at later loads. Damaged runs are told of whenever their puzzle is opened, until it's played on.
 - A game counts as helped, until a Restart, if damage has taken its mark, has left runs that the
   rules refuse, or has made it a win that beats Unaided.
 - Damage that leaves a save which could have been played, such as a different digit in a score,

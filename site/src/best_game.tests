@@ -1,7 +1,8 @@
 // Bringing back a puzzle's best game.
 import test_tabs { BrowserTab, css, open_tab, wait }
 import ./player {
-  drawn_tiles, follow_hints, is_helped, nearly_upside_down, send_a_run, send_by_hand, text, unheard,
+  drawn_tiles, follow_hints, is_helped, nearly_upside_down, send_a_run, send_by_hand, stored_texts,
+  text, unheard,
 }
 
 with test_tabs
@@ -130,9 +131,9 @@ test "the key does nothing with no best game, or with its runs on the board" {
   tab = open_tab("/?puzzle=2")
   for move in short {
     send_by_hand(tab, [move])
-    before = (tab.screen(), tab.stored(:local, "progress"))
+    before = (tab.screen(), stored_texts(tab))
     tab.press("m")
-    expect (tab.screen(), tab.stored(:local, "progress")) == before
+    expect (tab.screen(), stored_texts(tab)) == before
   }
 }
 
@@ -247,12 +248,12 @@ test "Best game works when nothing more can be saved, and keeps its mark" {
 test "a saved best game that makes no star doesn't replace the game on the board" {
   tab = open_with_best()
   send_a_run(tab)
-  saved = tab.stored(:local, "progress") else panic("nothing was saved")
+  saved = tab.stored(:local, "progress/2") else panic("nothing was saved")
   damage = each(`{"tile":900,"index":0}`, `{"tile":0,"index":3}`)
   damaged = saved.replace(`{"tile":3,"index":0}`, damage)
   expect damaged != saved
-  tab.store(:local, "progress", damaged)
+  tab.store(:local, "progress/2", damaged)
   tab.click("Best game")
-  expect text(tab, "#runs") == "1" and tab.stored(:local, "progress") == damaged
+  expect text(tab, "#runs") == "1" and tab.stored(:local, "progress/2") == damaged
   expect tab.is_visible("Your best game couldn't be read from this browser's storage.")
 }

@@ -1,8 +1,8 @@
 // Saves that have been damaged.
 import json
 import random
-import test_tabs { BrowserTab, css, open_blank_tab }
-import ./player { is_helped, send_by_hand, text }
+import test_tabs { BrowserTab, css, open_blank_tab, open_tab }
+import ./player { follow_hints, is_helped, send_by_hand, text }
 import ./rules/run { Move }
 
 with test_tabs
@@ -107,4 +107,24 @@ test "saved runs that can't have been played are told of, and earn no Unaided" {
   for key in ["ctrl+z", "ctrl+shift+z"] { tab.press(key) }
   tab.reload()
   expect text(tab, "#unaided") == "3" and is_helped(tab) and not tells_of_damage(tab)
+}
+
+test "damage under a puzzle's own key costs that puzzle alone, and is told once each time" {
+  tab = open_tab("/?puzzle=2")
+  follow_hints(tab)
+  tab.click(css("#puzzle-1"))
+  for _ in 0..2 {
+    follow_hints(tab)
+    tab.store(:local, "progress/1", `{"moves":[{"ti`, is_heard: false)
+    tab.reload()
+    expect tells_of_damage(tab) and text(tab, "#runs, #best") == "0|–" and is_helped(tab)
+    tab.reload()
+    expect not tells_of_damage(tab) and tab.count(css("#puzzle-2 .is-lit")) == 3
+  }
+}
+
+test "a tab that only hears of damage doesn't keep the next one from telling of it" {
+  tab = open_tab("/?puzzle=2")
+  tab.store(:local, "progress/1", "junk")
+  expect tells_of_damage(tab) and tells_of_damage(open_tab("/?puzzle=1"))
 }

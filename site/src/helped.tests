@@ -1,8 +1,8 @@
 // The mark on a game that has been helped, and the score for doing without.
 import test_tabs { css, open_tab, wait }
 import ./player {
-  click, follow_hints, is_helped, listed, point, save_moves, send_a_run, send_by_hand, show_hint,
-  text, tip_pearl, unheard, winning_arrow,
+  click, follow_hints, is_helped, listed, point, save_moves, save_older, send_a_run, send_by_hand,
+  show_hint, text, tip_pearl, unheard, winning_arrow,
 }
 import ./puzzles { Puzzle, search_width }
 import ./rules/run { Move }
@@ -58,9 +58,9 @@ test "undoing the Restart of a game that wasn't helped sets no mark" {
 
 test "an old game with runs stays helped once they're undone, and one with none isn't" {
   tab = open_tab("/?puzzle=3")
-  save_moves(tab, 3, [])
+  save_older(tab, 3, [])
   expect not is_helped(tab)
-  save_moves(tab, 3, [Move { tile: 0, index: 0 }])
+  save_older(tab, 3, [Move { tile: 0, index: 0 }])
   expect is_helped(tab)
   tab.click("Undo")
   tab.reload()
@@ -155,10 +155,10 @@ test "a mark that couldn't be saved is saved with the next run" {
   expect text(tab, "#runs") == "1" and is_helped(tab)
 }
 
-test "a tab keeps its mark when an older copy of the page saves without it" {
+test "a tab keeps its mark when another, or an older copy of the page, saves without it" {
   tab = open_tab("/?puzzle=5")
   show_hint(tab)
-  save_moves(tab, 5, [])
+  if each(false, true) { save_older(tab, 5, []) } else { save_moves(tab, 5, []) }
   tab.click("Play it")
   tab.reload()
   expect text(tab, "#runs") == "1" and is_helped(tab)

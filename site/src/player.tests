@@ -2,10 +2,11 @@
 import json
 import test_tabs { BrowserTab, css, open_tab, wait }
 import ./picture/targets { arrows, pearls }
-import ./puzzles { Puzzle }
+import ./puzzles { Number, Puzzle }
 import ./rules/game { Game }
 import ./rules/run { Move, moves_from }
 import ./rules/vector { Vector }
+import ./state/layout { key_of, read_stored }
 import ./state/saved { Saved }
 
 pub fn number(text: Str) -> F64 { text.to_float() else panic("that isn't a number") }
@@ -60,9 +61,7 @@ pub fn send_a_run(tab: BrowserTab) {
 }
 
 // What a reload would find.
-pub fn saved_in(tab: BrowserTab) -> Saved {
-  json.decode<Saved>(tab.stored(:local, "progress") else panic("nothing was saved"))
-}
+pub fn saved_in(tab: BrowserTab) -> Saved { read_stored(stored_texts(tab)).saved }
 
 // Presses the pearl that this move starts from, and points at its arrow.
 pub fn aim_by_hand(tab: BrowserTab, tile: Size, index: Int) {
@@ -118,13 +117,21 @@ pub fn is_helped(tab: BrowserTab) -> Bool {
 pub fn listed(tab: BrowserTab) -> List<Text> { tab.texts(css("#wild-patches button")) }
 
 // Saves a game, as another tab would.
-pub fn save_moves(tab: BrowserTab, puzzle: Int, moves: List<Move>) {
+pub fn save_moves(tab: BrowserTab, puzzle: Number, moves: List<Move>) {
+  tab.store(:local, key_of(puzzle), "\{\"moves\":{json.encode(moves)}}")
+}
+
+// The same, as the page did before there were marks.
+pub fn save_older(tab: BrowserTab, puzzle: Number, moves: List<Move>) {
   tab.store(:local, "progress", "\{\"attempts\":[[{puzzle},\{\"moves\":{json.encode(moves)}}]]}")
 }
 
 // Everything in a tab's storage.
 pub fn stored_texts(tab: BrowserTab) -> Map<Text, Text> {
-  Map.of(tab.stored_keys(:local), key => (key, tab.stored(:local, key) else panic("a key has gone")))
+  Map.of(
+    tab.stored_keys(:local),
+    key => (key, tab.stored(:local, key) else panic("a key has gone")),
+  )
 }
 
 // Writes what `from` has stored since `before` over what `to` has, as one browser would.

@@ -22,7 +22,7 @@ pub var history = undo.History<Step>.new()
 // The open puzzle's saved game, as this tab last read or wrote it.
 var seen = Standing {}
 
-// Whether this tab has marked the game. An older copy of the page drops the mark when it saves.
+// Whether this tab has marked the game, or found it damaged, whatever storage says.
 var has_marked = false
 
 pub live tiles = @game.patch.tiles

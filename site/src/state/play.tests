@@ -1,6 +1,6 @@
 import random
 import test_tabs { BrowserTab, css, open_tab, wait }
-import ../player { drawn_tiles, saved_in, send_a_run, text }
+import ../player { drawn_tiles, pass_on, saved_in, send_a_run, stored_texts, text }
 
 with test_tabs
 
@@ -89,7 +89,7 @@ test "two tabs play one game, and neither changes runs that it hasn't shown" {
     expect text(tab, "#runs") == "{after.size}"
     if after == before { continue }
 
-    tabs[1 - own].store(:local, "progress", tab.stored(:local, "progress"), is_heard: is_heard)
+    pass_on(tab, stored_texts(tabs[1 - own]), tabs[1 - own], is_heard: is_heard)
     is_behind[own] = false
     is_behind[1 - own] = not is_heard
   }
@@ -108,8 +108,8 @@ test "a Restart can still be undone after a press of the open puzzle's button" {
   expect text(tab, "#runs") == "2" and drawn_tiles(tab) == before
 }
 
-fn appearance(tab: BrowserTab) -> (Text, Int, Text?) {
-  (tab.screen(), tab.count(css(".arrow")), tab.stored(:local, "progress"))
+fn appearance(tab: BrowserTab) -> (Text, Int, Map<Text, Text>) {
+  (tab.screen(), tab.count(css(".arrow")), stored_texts(tab))
 }
 
 test "a game goes just the same if the open puzzle's button is pressed at every turn" {

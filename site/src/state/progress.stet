@@ -5,8 +5,8 @@ import widgets/toasts
 import ../puzzles { Number }
 import ../rules/game { Game }
 import ../rules/run { Move }
+import ./layout { Stored, key_of, older_key, opened_key, read_stored, unread_key }
 import ./play
-import ./salvage { read_saved }
 import ./saved { Attempt, Restart, Saved, Standing, Win }
 
 // A change that storage doesn't have yet. `base` is the stored game that it was made to.
@@ -16,10 +16,13 @@ data Unsaved { base: Standing, needs_warning: Bool = true }
 var current = Saved()
 var unsaved = Map<Number, Unsaved>()
 
-// The stored text, as this tab last read or wrote it.
-var known: Text? = none
+// The stored texts, as this tab last read or wrote them.
+var known = Map<Text, Text>()
 
-live other_tabs = storage.watch("progress", on.outside_change: follow_others())
+// Damaged texts that this tab has told of. Its next save copies them, so that no tab tells again.
+var told = Map<Text, Text?>()
+
+live other_tabs = storage.watch(older_key, on.outside_change: follow_others())
 
 pub live played_wilds = @current.played_wilds()
 
@@ -73,15 +76,26 @@ fn change<R: Owned>(number: Number, make: pure fn(edit Saved) -> R, is_win: Bool
 }
 
 fn write_unsaved() {
-  text = json.encode(@current)
-  if Storage.set(:local, "progress", text) {
-    @known = text
-    @unsaved.clear()
-    warn.stop()
+  for key, text in @told { _ = Storage.set(:local, unread_key(key), text) }
+  @told.clear()
+  for number, pending in copy @unsaved {
+    if write(key_of(number), json.encode(@current.attempt(number))) {
+      _ = @unsaved.swap_remove(number)
+    } else if pending.needs_warning {
+      @unsaved[number] = Unsaved { ..pending, needs_warning: false }
+      warn()
+    }
   }
 
-  if @unsaved.any((_, pending) => pending.needs_warning) { warn() }
-  for _, edit pending in @unsaved { pending.needs_warning = false }
+  if @unsaved.is_empty() { warn.stop() }
+  _ = write(opened_key, "{@current.last_opened}")
+}
+
+fn write(key: Str, text: Str) -> Bool {
+  if not Storage.set(:local, key, text) { return false }
+  @known[key] = text
+  _ = Storage.set(:local, unread_key(key), none)
+  true
 }
 
 // A new warning takes the last one's place.
@@ -107,16 +121,21 @@ fn follow_others() {
 // Takes in what other tabs have saved. Where one has played a puzzle that's unsaved here, its game
 // stands.
 fn read_again() {
-  latest = Storage.get(:local, "progress")
-  if latest == @known { return }
-  @known = latest
-  reading = read_saved(latest else `{}`)
-  if reading.is_damaged {
-    _ = Storage.set(:local, "progress.unread", latest)
-    tell_of_damage()
+  var latest = Map<Text, Text>()
+  for key in Storage.keys(:local) {
+    if key.starts_with(older_key) and Storage.get(:local, key) is some(text) { latest[key] = text }
   }
 
-  stored = reading.found
+  if latest == @known { return }
+  Stored { saved: stored, damaged_keys } = read_stored(latest)
+
+  untold = damaged_keys.filter(
+    key => latest.get(key) != @known.get(key) and latest.get(key) != latest.get(unread_key(key))
+  )
+  if not untold.is_empty() { tell_of_damage() }
+  for key in untold { @told[key] = latest.get(key) }
+  @known = latest
+
   var attempts = copy stored.attempts
   for number, edit pending in @unsaved {
     (ours, theirs) = (@current.attempt(number), stored.attempt(number))

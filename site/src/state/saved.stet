@@ -143,7 +143,7 @@ pub type Saved {
   }
 
 pub Win is Json
-pub Attempt is Json
+pub Attempt is Json { is_saved = true }
 pub Saved is Json { is_saved = true }
 
 pub fn Saved.new() -> Saved { Saved {} }

@@ -1,0 +1,22 @@
+const win_in_one = `"fewest_runs":1,"best_game":{"moves":[{"tile":3,"index":0}],"is_helped":true}`
+
+fn read(texts: [(Str, Str)]) -> Saved {
+  stored = read_stored(Map.of(texts, ((key, text)) => (Text(key), Text(text))))
+  expect stored.damaged_keys.is_empty()
+  stored.saved
+}
+
+test "an older save is read whole, until a puzzle's own key has its game" {
+  older = "\{\"last_opened\":7,\"attempts\":[[1,\{\"moves\":[\{\"tile\":3,\"index\":0}],{win_in_one}}],[2,\{\"fewest_runs\":4}]]}"
+  expect read([(older_key, older)]) == read_saved(older).found
+
+  own = `{"moves":[],"fewest_runs":3,"fewest_unaided":3,"is_helped":false,"restarts":1}`
+  saved = read([(older_key, older), (key_of(1), own), (opened_key, "1")])
+  expect saved.last_opened == 1 and saved.moves(1).is_empty() and not saved.is_helped(1)
+  expect (saved.fewest_runs(1), saved.fewest_unaided(1), saved.fewest_runs(2)) == (1, 3, 4)
+  expect saved.best_game(1)?.moves.size == 1
+}
+
+test "no two puzzles share a key" (number: Number) {
+  expect number_of(key_of(number)) == number and number_of(unread_key(key_of(number))) is none
+}
