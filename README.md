@@ -80,6 +80,11 @@ It's written in Stet, whose pages are experimental. It has only been tried in Ch
 
 ### Saving
 - Each puzzle is saved under its own key, so playing or opening one can't erase another.
+- A browser tells a tab of other tabs' saves only while it's idle. So a tab that has been busy holds
+  its own until it has had a quiet twentieth of a second, or is closed. So does one that gets a key
+  with nothing focused, since it can't tell how long that waited.
+- A browser has no lock on its storage. If two tabs save the same puzzle in the same instant, about
+  a twentieth of a second, only the later save may be kept, with no warning.
 - Older pages saved every puzzle under one key, `progress`. That's still read, and never changed. A
   tab that's still running such a page adds its wins to the scores here, but once a puzzle has been
   saved here the two tabs no longer share its game, so reload any that were left open.
@@ -87,8 +92,8 @@ It's written in Stet, whose pages are experimental. It has only been tried in Ch
   with that tab's next change once there's room, or by Try again, and otherwise ends at a reload.
 - The page warns at a puzzle's first such change, and at every win that it can't save, even if the
   last warning was dismissed. The warning goes when everything has been saved.
-- If another tab plays that puzzle meanwhile, its game stands, and the better scores of the two are
-  kept.
+- If another tab plays a puzzle whose change is held or unsaved, its game stands, and the page says
+  so. The better scores of the two are kept.
 - A damaged best game costs only itself. Other damage costs its own puzzle at most, and if nothing
   can be read the player starts afresh. The page says so when it finds the damage, and not again
   at later loads. Damaged runs are told of whenever their puzzle is opened, until it's played on.

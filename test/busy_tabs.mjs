@@ -9,6 +9,8 @@ const showsHint = `document.body.textContent.includes("Play it")`;
 // A tab that was busy has made any save of its own by then.
 const settle = () => sleep(1000);
 
+const holdUp = (tab) => tab.run("for (const end = Date.now() + 1500; Date.now() < end; );");
+
 for (const delay of [100, 300, 500]) {
   await test(`a win outlasts a tab that began to lay a wild patch ${delay} ms before`, async (open) => {
     const [tab, busy] = [await open(1), await open()];
@@ -46,10 +48,7 @@ await test("a mark outlasts a tab that was finding a hint", async (open) => {
 const ways = {
   "laying a wild patch": [998921, [null, "g"], async (busy) => { await busy.visit(998921); await sleep(300); }],
   "finding a hint": [12, [null, "r"], async (busy) => { busy.key("h"); await sleep(250); }],
-  "held up by anything else": [5, ["g", "r"], async (busy) => {
-    busy.run("for (const end = Date.now() + 1500; Date.now() < end; );");
-    await sleep(100);
-  }],
+  "held up by anything else": [5, ["g", "r"], async (busy) => { holdUp(busy); await sleep(100); }],
 };
 
 for (const [way, [puzzle, keys, begin]] of Object.entries(ways)) {
@@ -82,5 +81,17 @@ for (const [way, [puzzle, keys, begin]] of Object.entries(ways)) {
     });
   }
 }
+
+await test("a win that was kept waiting is saved, even if its tab then leaves at once", async (open) => {
+  const tab = await open(1);
+  const [pearl, arrow] = await tab.places("3,0");
+  await tab.click(pearl);
+  await tab.run(`addEventListener("pointerup", () => { window.isLeft = true; location.reload() })`);
+  holdUp(tab);
+  await sleep(100);
+  await tab.click(arrow);
+  await tab.shown();
+  equal(await tab.text(scores), "1|1|1");
+});
 
 await finish();

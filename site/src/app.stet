@@ -1,5 +1,6 @@
 import widgets/toasts
 import widgets/tooltips
+import ./state/busy
 import ./state/commands
 import ./state/guide
 import ./state/hints
@@ -21,7 +22,17 @@ claim before hints.show(_) { play.mark_helped returned true }
 claim before guide.switch_on() { play.mark_helped returned true }
 
 view Page() {
-  <main class="dark" on.keydown={commands.press(event)}>
+  // A button's click follows one of these events.
+  <main
+    class="dark"
+    on.pointerup={busy.note_since(event.time_stamp)}
+    on.keyup.space={busy.note_since(event.time_stamp)}
+    on.keydown={
+      // With nothing focused, a key arrives here as a copy that has lost its time.
+      if event.target_is_self { busy.catch_up() } else { busy.note_since(event.time_stamp) }
+      commands.press(event)
+    }
+  >
     <header>
       <h1>"Ripples " <span>"in Rhombus Tiles"</span></h1>
       <Toolbar/>

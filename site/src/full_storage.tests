@@ -1,6 +1,6 @@
 // Saving while the browser's storage is full, and once there's room again.
 import random
-import test_tabs { BrowserTab, css, open_tab }
+import test_tabs { BrowserTab, css, open_tab, wait }
 import ./player { follow_hints, is_helped, saved_in, send_a_run, send_by_hand, show_hint, text }
 import ./puzzles { Number }
 import ./rules/run { Move }
@@ -11,7 +11,7 @@ const warning = "Your changes couldn't be saved on this device."
 
 fn dismiss_warning(tab: BrowserTab) {
   expect tab.is_visible(warning)
-  tab.click("Dismiss")
+  tab.click(css("[data-kind=error] [aria-label=Dismiss]"))
   expect not tab.is_visible(warning)
 }
 
@@ -101,6 +101,7 @@ test "whenever storage fills or empties, each change is saved or each win is war
       }
     }
 
+    wait(100ms)
     after = saved_in(tab)
     if deed != :open_another and text(tab, "#runs") != runs_before {
       is_won = tab.is_disabled("Hint")

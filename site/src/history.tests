@@ -82,6 +82,7 @@ test "each move to a different puzzle is one step, and no way of moving changes 
       steps = steps[..at] + [opened]
     }
 
+    wait(100ms)
     after = saved_in(tab)
     expect tab.address() == "/?puzzle={steps[at]}" and number_shown(tab) == steps[at]
     expect text(tab, "#runs") == "{after.moves(steps[at]).size}"

@@ -3,6 +3,7 @@ import widgets/toasts
 import ../rules/game { Game }
 import ../rules/run { Move }
 import ./aim
+import ./busy
 import ./plan { Plan, choose_hint }
 import ./play
 
@@ -31,8 +32,14 @@ pub action ask() {
 
   // If another puzzle was opened meanwhile, its game mustn't be marked for this.
   if play.is_won or play.puzzle.number != asked_on { return }
-  move = choose_hint(edit @kept_plan, play.puzzle, play.game) else return admit_defeat()
-  if play.mark_helped() { show(move) }
+  (game, start) = (copy play.game, busy.now())
+  found = choose_hint(edit @kept_plan, play.puzzle, game)
+  busy.note_since(start)
+  move = found else return admit_defeat()
+
+  // The mark is saved before the hint is shown. The game may change while that waits.
+  await until not busy.is_catching_up
+  if play.game == game and play.puzzle.number == asked_on and play.mark_helped() { show(move) }
 }
 
 fn show(move: Move) {

@@ -7,6 +7,7 @@ import ../puzzles { Number, Puzzle, last_number }
 import ../rules/game { Game }
 import ../rules/run { Move }
 import ./aim
+import ./busy
 import ./guide
 import ./motion
 import ./progress
@@ -61,7 +62,9 @@ pub fn open(number: Number) {
 }
 
 fn load(number: Number) {
+  start = busy.now()
   @puzzle = Puzzle(number)
+  busy.note_since(start)
   forget_help()
 
   // This save also reads what other tabs have played, so it comes first.
@@ -95,8 +98,9 @@ fn replay_saved() {
 }
 
 // Each puzzle has one game, so a tab follows what the others play.
-pub fn catch_up() {
-  if progress.standing(@puzzle.number) != @seen { resume() }
+pub fn catch_up(had_unsaved: Bool) {
+  if progress.standing(@puzzle.number) == @seen { return }
+  if had_unsaved { give_way() } else { resume() }
 }
 
 pub fn open_next() { open(@puzzle.number % last_number + 1) }

@@ -1,6 +1,6 @@
 import random
 import test_tabs { BrowserTab, css, open_tab, wait }
-import ../player { drawn_tiles, pass_on, saved_in, send_a_run, stored_texts, text }
+import ../player { drawn_tiles, pass_on, save_moves, saved_in, send_a_run, stored_texts, text }
 
 with test_tabs
 
@@ -83,6 +83,7 @@ test "two tabs play one game, and neither changes runs that it hasn't shown" {
     (tab, deed, is_heard) = (tabs[own], Deed.all[rng.below(Deed.all.size)], rng.below(2) == 0)
     (before, shown) = (saved_moves(tab), text(tab, "#runs"))
     carry_out(tab, deed)
+    wait(100ms)
     after = saved_moves(tab)
     if is_behind[own] and after == before { continue }
     expect shown == "{before.size}" and is_result(deed, before, after)
@@ -143,4 +144,22 @@ test "a puzzle opens with the runs that another tab saved, even if this one didn
   tab.store(:local, "progress", saved, is_heard: false)
   tab.click(css("#puzzle-5"))
   expect text(tab, "#runs") == "2" and saved_moves(tab).size == 2
+}
+
+// With nothing focused, the page can't tell how long a key has waited.
+test "a change that may have been made from old news gives way to the news, and says so" {
+  tab = open_tab("/?puzzle=5")
+  save_moves(tab, 5, [Move { tile: 29, index: 1 }])
+  tab.press("r")
+  expect text(tab, "#runs") == "0" and saved_moves(tab).size == 1
+  has_news = each(false, true)
+  if has_news {
+    save_moves(tab, 5, [Move { tile: 29, index: 1 }, Move { tile: 45, index: 3 }])
+  }
+
+  wait(100ms)
+  kept = if has_news { 2 } else { 0 }
+  expect text(tab, "#runs") == "{kept}" and saved_moves(tab).size == kept
+  expect tab.is_visible("This puzzle was played in another tab. Here's where it was left.")
+    == has_news
 }

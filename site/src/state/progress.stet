@@ -5,6 +5,7 @@ import widgets/toasts
 import ../puzzles { Number }
 import ../rules/game { Game }
 import ../rules/run { Move }
+import ./busy
 import ./layout { Stored, key_of, older_key, opened_key, read_stored, unread_key }
 import ./play
 import ./saved { Attempt, Restart, Saved, Standing, Win }
@@ -78,6 +79,9 @@ fn change<R: Owned>(number: Number, make: pure fn(edit Saved) -> R, is_win: Bool
 fn write_unsaved() {
   for key, text in @told { _ = Storage.set(:local, unread_key(key), text) }
   @told.clear()
+  _ = write(opened_key, "{@current.last_opened}")
+  if busy.is_catching_up { return }
+
   for number, pending in copy @unsaved {
     if write(key_of(number), json.encode(@current.attempt(number))) {
       _ = @unsaved.swap_remove(number)
@@ -88,7 +92,6 @@ fn write_unsaved() {
   }
 
   if @unsaved.is_empty() { warn.stop() }
-  _ = write(opened_key, "{@current.last_opened}")
 }
 
 fn write(key: Str, text: Str) -> Bool {
@@ -104,9 +107,13 @@ action warn() {
 
   warning = "Your changes couldn't be saved on this device."
   while await toasts.show_with_button(warning, "Try again", kind: :error, duration: 0s) {
-    follow_others()
-    write_unsaved()
+    write_again()
   }
+}
+
+pub fn write_again() {
+  follow_others()
+  write_unsaved()
 }
 
 pub fn tell_of_damage() {
@@ -114,8 +121,9 @@ pub fn tell_of_damage() {
 }
 
 fn follow_others() {
+  busy.note_news()
   read_again()
-  play.catch_up()
+  play.catch_up(had_unsaved: @unsaved.has(play.puzzle.number))
 }
 
 // Takes in what other tabs have saved. Where one has played a puzzle that's unsaved here, its game

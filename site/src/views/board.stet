@@ -1,6 +1,7 @@
 // The picture that the game is played on.
 import ../rules/vector { Vector }
 import ../state/aim
+import ../state/busy
 import ../state/keyboard
 import ../state/motion
 import ../state/play
@@ -17,10 +18,16 @@ pub view Board() {
     role="application"
     aria-label="Mosaic. Use the arrow keys and Enter to choose a pearl, and then an arrow."
     tabindex="0"
-    on.keydown={keyboard.press(event)}
+    on.keydown={
+      busy.note_since(event.time_stamp)
+      keyboard.press(event)
+    }
     on.pointerdown={if event.button == 0 { aim.pointer_down(event.id, place_of(event)) }}
     on.pointermove={aim.pointer_move(event.id, place_of(event))}
-    on.pointerup={aim.pointer_up(event.id)}
+    on.pointerup={
+      busy.note_since(event.time_stamp)
+      aim.pointer_up(event.id)
+    }
     on.pointercancel={aim.pointer_lost()}
     on.pointerleave={aim.pointer_lost()}
   >
