@@ -205,6 +205,20 @@ test "a win isn't unaided in a tab that missed its game's hint, even if a Restar
   expect text(tab, "#best, #unaided") == "1|–"
 }
 
+test "nor is a win that was held, if news of the hint comes before it's saved" {
+  set_time_limit(120s)
+  tab = open_tab("/?puzzle=1")
+
+  // A key with nothing focused begins a hold.
+  tab.press("x")
+  for place in [tip_pearl, winning_arrow] { click(tab, place) }
+  (news, unaided) = each((`{"is_helped":true}`, "–"), (`{"restarts":1}`, "–"), (`{}`, "1"))
+  tab.store(:local, "progress/1", news)
+  wait(100ms)
+  tab.reload()
+  expect text(tab, "#best, #unaided") == "1|{unaided}"
+}
+
 test "the hint's key doesn't mark a game that's won" {
   tab = open_tab("/?puzzle=1")
   send_by_hand(tab, [(3, 0)])

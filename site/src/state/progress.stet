@@ -146,7 +146,9 @@ fn read_again() {
 
   var attempts = copy stored.attempts
   for number, edit pending in @unsaved {
-    (ours, theirs) = (@current.attempt(number), stored.attempt(number))
+    theirs = stored.attempt(number)
+    var ours = @current.attempt(number)
+    if busy.is_catching_up { ours = ours.unless_helped(pending.base, theirs) }
     is_overtaken = theirs.standing() != pending.base
     attempts[number] = if is_overtaken { theirs.joined(ours) } else { ours.joined(theirs) }
     pending.base = theirs.standing()

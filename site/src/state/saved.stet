@@ -82,6 +82,22 @@ pub fn Attempt.joined(self, other: Attempt) -> Attempt {
   }
 }
 
+// Takes back a new Unaided that was noted on top of `base`, if `latest` shows that a hint or a
+// Restart had been missed by then.
+pub fn Attempt.unless_helped(self, base: Standing, latest: Attempt) -> Attempt {
+  claim result.standing() == @standing() and result.fewest_runs == @fewest_runs
+  claim if latest.counts_as_helped() or latest.restarts != base.restarts {
+    result.joined(latest).fewest_unaided == latest.fewest_unaided
+  } else {
+    result == self
+  }
+
+  has_missed = latest.counts_as_helped() or latest.restarts != base.restarts
+  if not has_missed or @fewest_unaided == latest.fewest_unaided { return self }
+  best_game = @best_game.map(best => Win { ..best, is_helped: true })
+  Attempt { ..self, fewest_unaided: none, best_game }
+}
+
 fn Attempt.best_game_in(self, runs: Int?) -> Win? {
   if @fewest_runs == runs { @best_game } else { none }
 }
