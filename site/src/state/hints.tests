@@ -111,6 +111,18 @@ test "whichever arrow is aimed, a hint takes one press to show and another to pl
   }
 }
 
+test "a second press, before the hint has been drawn, sends nothing" {
+  tab = open_tab("/?puzzle=2")
+  tab.set_frame_rate(2)
+  tab.click("Hint")
+  wait(100ms)
+  tab.click("Play it")
+  wait(1s)
+  expect text(tab, "#runs") == "0"
+  tab.click("Play it")
+  expect text(tab, "#runs") == "1"
+}
+
 test "the hint is the run that makes the star upside down" {
   tab = open_tab("/?puzzle=3")
   save_moves(tab, 3, nearly_upside_down())
