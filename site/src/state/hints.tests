@@ -1,8 +1,8 @@
 import random
-import test_tabs { css, open_tab, wait }
+import test_tabs { BrowserTab, css, open_tab, wait }
 import ../player {
   click, drag, follow_hints, harmful_arrow, nearly_upside_down, point, save_moves, text, tip_pearl,
-  west_pearl,
+  west_pearl, winning_arrow,
 }
 import ../puzzles { Puzzle, search_width }
 import ../rules/neighbors { hexagons }
@@ -120,6 +120,57 @@ test "a second press, before the hint has been drawn, sends nothing" {
   wait(1s)
   expect text(tab, "#runs") == "0"
   tab.click("Play it")
+  expect text(tab, "#runs") == "1"
+}
+
+// Every way to send the first puzzle's hint.
+type Press = mouse | finger | enter | space | shortcut | board_key | board_pointer
+
+const hint_button = ".controls button:nth-child(5)"
+
+fn begin(tab: BrowserTab, press: Press) {
+  match press {
+    :mouse => tab.hover(css(hint_button))
+    :finger => tab.finger_down(css(hint_button), 10.0, 10.0)
+    :enter | :space => tab.focus(css(hint_button))
+    :shortcut => tab.key_down("h")
+    :board_key => tab.focus(css("#board"))
+    :board_pointer => point(tab, winning_arrow)
+  }
+
+  if press is :mouse | :board_pointer { tab.pointer_down() }
+  if press is :enter | :board_key { tab.key_down("enter") }
+  if press is :space { tab.key_down("space") }
+}
+
+// A key that's held repeats before it's let go.
+fn end(tab: BrowserTab, press: Press) {
+  key = match press {
+    :mouse | :board_pointer => return tab.pointer_up()
+    :finger => return tab.finger_up()
+    :enter | :board_key => "enter"
+    :space => "space"
+    :shortcut => "h"
+  }
+
+  tab.key_repeat(key)
+  tab.key_up(key)
+}
+
+test "a press of any kind sends the hint just if it began after the hint was drawn" {
+  set_time_limit(120s)
+  (press, is_held) = (Press.all[each(0..Press.all.size)], each(false, true))
+  tab = open_tab("/?puzzle=1")
+  tab.set_frame_rate(4)
+  tab.click("Hint")
+  wait(60ms)
+  begin(tab, press)
+  if is_held { wait(600ms) }
+  end(tab, press)
+  wait(1s)
+  expect text(tab, "#runs, {hint_button}") == "0|Play it"
+  begin(tab, press)
+  end(tab, press)
   expect text(tab, "#runs") == "1"
 }
 
