@@ -21,6 +21,9 @@ It's written in Stet, whose pages are experimental. It has only been tried in Ch
 - Whenever one run makes a star, either way up, the hint is such a run. From farther off, hints aim
   for the upright star. Following them from the start never takes more than par, even with a reload
   or another puzzle on the way.
+- Hint, or `h`, shows a run, and Play it sends it. A press that began before the hint reached the
+  screen doesn't send it, on the button or on the board, and nor does a key that's held down. A hint
+  is dropped if the game changes while it's being found.
 - Restart can be undone too. Redo, and the chance to undo a Restart, end at a reload, on opening a
   different puzzle, or when another tab changes its runs or restarts it. Pressing the open puzzle's
   own button changes nothing.

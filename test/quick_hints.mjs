@@ -1,7 +1,9 @@
 #!/usr/bin/env node
-// A second press of Hint, while the first one's search has the page busy.
+// Presses that come while a hint is being found or drawn.
 import { equal } from "node:assert/strict";
 import { finish, sleep, test } from "./support/chromium.mjs";
+
+const shown = "#runs, .controls button:nth-child(5)";
 
 const ways = {
   click: (tab, button) => tab.click(button),
@@ -21,15 +23,41 @@ for (const [way, press] of Object.entries(ways)) {
       const first = press(tab, button);
       await sleep(gap);
       await Promise.all([first, press(tab, button)]);
-      await tab.until(`document.querySelector(".controls [aria-busy=true]") == null`);
+      await tab.until(`runs.textContent != ${runs} || document.body.textContent.includes("Play it")`);
       await tab.call("Emulation.setCPUThrottlingRate", { rate: 1 });
       await sleep(1000);
-      equal(await tab.text("#runs, .controls button:nth-child(5)"), `${runs}|Play it`);
+      equal(await tab.text(shown), `${runs}|Play it`);
 
       await press(tab, button);
       await tab.until(`runs.textContent == ${runs + 1}`);
     });
   }
+}
+
+const boardWays = {
+  "key on the board": (tab) => tab.key("Enter"),
+  "click on its arrow": (tab, _, arrow) => tab.click(arrow),
+};
+
+for (const [way, press] of Object.entries({ ...ways, ...boardWays })) {
+  await test(`a ${way} sends nothing while the hint is slow to be drawn`, async (open) => {
+    const tab = await open(1);
+    const [button, [, arrow]] = [await tab.button("Hint"), await tab.places("3,0")];
+    await tab.run(`new MutationObserver((_, observer) => {
+      if (!document.body.textContent.includes("Play it")) return;
+      observer.disconnect();
+      for (const end = Date.now() + 1000; Date.now() < end; );
+    }).observe(document.body, { subtree: true, childList: true, characterData: true })`);
+    if (way in boardWays) await tab.run("board.focus()");
+    await tab.key("h");
+    await sleep(500);
+    await press(tab, button, arrow);
+    await sleep(1000);
+    equal(await tab.text(shown), "0|Play it");
+
+    await press(tab, button, arrow);
+    await tab.until("runs.textContent == 1");
+  });
 }
 
 await finish();

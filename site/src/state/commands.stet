@@ -31,7 +31,7 @@ pub fn press(event: KeyEvent) {
     :redo => play.redo_run()
     :start_over => play.start_over()
     :best_game => play.recall_best()
-    :hint => hints.ask()
+    :hint => if not event.repeat { hints.ask(event.time_stamp) }
     :guide => guide.toggle()
     :ribbons => settings.toggle_ribbons()
     :help => open_help()

@@ -111,18 +111,6 @@ test "whichever arrow is aimed, a hint takes one press to show and another to pl
   }
 }
 
-test "a second press, before the hint has been drawn, sends nothing" {
-  tab = open_tab("/?puzzle=2")
-  tab.set_frame_rate(2)
-  tab.click("Hint")
-  wait(100ms)
-  tab.click("Play it")
-  wait(1s)
-  expect text(tab, "#runs") == "0"
-  tab.click("Play it")
-  expect text(tab, "#runs") == "1"
-}
-
 // Every way to send the first puzzle's hint.
 type Press = mouse | finger | enter | space | shortcut | board_key | board_pointer
 
@@ -157,13 +145,13 @@ fn end(tab: BrowserTab, press: Press) {
   tab.key_up(key)
 }
 
-test "a press of any kind sends the hint just if it began after the hint was drawn" {
+// A page test draws before each step, so test/quick_hints.mjs has the presses that come just
+// before.
+test "a press of any kind that began during the search sends nothing, and the next one does" {
   set_time_limit(120s)
   (press, is_held) = (Press.all[each(0..Press.all.size)], each(false, true))
   tab = open_tab("/?puzzle=1")
-  tab.set_frame_rate(4)
   tab.click("Hint")
-  wait(60ms)
   begin(tab, press)
   if is_held { wait(600ms) }
   end(tab, press)

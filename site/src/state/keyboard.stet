@@ -2,6 +2,7 @@
 import ../picture/targets { Pearl, pearl_beyond }
 import ../rules/vector { Vector }
 import ./aim
+import ./hints
 import ./play
 
 // A run takes its pearl away, so the next walk starts from the nearest one to here.
@@ -14,7 +15,7 @@ pub fn press(event: KeyEvent) {
     "ArrowUp" => steer(Vector { y: -1.0 }, -1)
     "ArrowRight" => steer(Vector { x: 1.0 }, 1)
     "ArrowDown" => steer(Vector { y: 1.0 }, 1)
-    "Enter" | " " => if not event.repeat { confirm() }
+    "Enter" | " " => if not event.repeat and not hints.was_unseen(event.time_stamp) { confirm() }
     "Escape" => if aim.chosen is some(pearl) { visit(pearl) }
     else => return
   }

@@ -2,6 +2,7 @@
 import ../rules/vector { Vector }
 import ../state/aim
 import ../state/busy
+import ../state/hints
 import ../state/keyboard
 import ../state/motion
 import ../state/play
@@ -22,7 +23,11 @@ pub view Board() {
       busy.note_since(event.time_stamp)
       keyboard.press(event)
     }
-    on.pointerdown={if event.button == 0 { aim.pointer_down(event.id, place_of(event)) }}
+    on.pointerdown={
+      if event.button == 0 and not hints.was_unseen(event.time_stamp) {
+        aim.pointer_down(event.id, place_of(event))
+      }
+    }
     on.pointermove={aim.pointer_move(event.id, place_of(event))}
     on.pointerup={
       busy.note_since(event.time_stamp)

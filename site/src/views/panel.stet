@@ -105,17 +105,30 @@ pub view Controls() {
     <button disabled={not play.can_recall_best} on.click={play.recall_best()}>
       <Icon name={icons.trophy}/>"Best game"
     </button>
-    <button disabled={play.is_won} aria-busy={hints.ask.running} on.click={hints.ask()}>
-      if hints.is_shown {
-        <Icon name={icons.play}/>"Play it"
-      } else {
-        <Icon name={icons.lightbulb}/>"Hint"
-      }
-    </button>
+    <HintButton/>
     <button aria-pressed={guide.is_on} disabled={not guide.can_switch} on.click={guide.toggle()}>
       <Icon name={icons.sparkle}/>"Guide"
     </button>
   </div>
+}
+
+view HintButton() {
+  // A click comes when a press ends, but what counts is what the button said when it began.
+  var began_at: F64? = none
+
+  <button
+    disabled={play.is_won}
+    aria-busy={hints.ask.running}
+    on.pointerdown={@began_at = event.time_stamp}
+    on.keydown={if not event.repeat { @began_at = event.time_stamp }}
+    on.click={hints.ask(@began_at.take() else event.time_stamp)}
+  >
+    if hints.is_shown {
+      <Icon name={icons.play}/>"Play it"
+    } else {
+      <Icon name={icons.lightbulb}/>"Hint"
+    }
+  </button>
 }
 
 pub view Aid() {
