@@ -61,7 +61,7 @@ class Tab {
   constructor(session) { this.call = (method, params) => call(method, params, session); }
 
   async run(expression) {
-    const { result, exceptionDetails } = await this.call("Runtime.evaluate", { expression, returnByValue: true });
+    const { result, exceptionDetails } = await this.call("Runtime.evaluate", { expression, returnByValue: true, awaitPromise: true });
     if (exceptionDetails) throw new Error(`${expression}: ${result.description}`);
     return result.value;
   }
