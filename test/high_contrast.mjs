@@ -47,6 +47,24 @@ for (const scheme of ["dark", "light"]) {
     await tab.load(1);
     deepEqual(await painted(tab), ["---", "**-", ...unplayed(10)]);
   });
+
+  await test(`with ${scheme} forced colors, all stars are painted as their labels say`, async (open) => {
+    const tab = await open(1);
+    await forceColors(tab, scheme);
+    await tab.send("3,0");
+
+    // With puzzle 1, these earn three stars, two, one and none.
+    await tab.run(`localStorage["progress/2"] = '{"fewest_runs":3}'; localStorage["progress/3"] = '{"fewest_runs":9}'`);
+    for (const puzzle of [1, 2, 3, 4]) {
+      await tab.load(puzzle);
+      for (const pointedAt of ["1", "2", "3", "4"]) {
+        await tab.call("Input.dispatchMouseEvent", { type: "mouseMoved", ...await tab.button(pointedAt) });
+        const counts = await tab.run(`[...document.querySelectorAll(".stars")].map((it) => parseInt(it.ariaLabel))`);
+        deepEqual(counts.slice(-12, -8), [3, 2, 1, 0]);
+        deepEqual(await painted(tab), counts.map((count) => "*".repeat(count).padEnd(3, "-")));
+      }
+    }
+  });
 }
 
 await finish();
