@@ -18,6 +18,7 @@ It's written in Stet, whose pages are experimental. It has only been tried in Ch
 - With the mosaic focused, the arrow keys, Enter and Escape do the same. `?` lists the other keys.
 - Undo and hints cost no runs. Par is the length of the route that the page's own search finds, and
   can sometimes be beaten. It earns three stars, and half as many runs again, rounded up, earns two.
+  With forced colors, an earned star is solid and the rest are hollow.
 - Whenever one run makes a star, either way up, the hint is such a run. From farther off, hints aim
   for the upright star. Following them from the start never takes more than par, even with a reload
   or another puzzle on the way.

@@ -29,6 +29,12 @@ dt { color: var(--mist); font-size: 0.72rem; letter-spacing: 0.1em; text-transfo
 .stars :global(svg) { width: 1.1em; height: 1.1em; fill: currentColor; stroke: none }
 .stars .is-lit { color: var(--gold) }
 
+/* With only one color to draw in, a star that hasn't been earned is hollow. */
+@media (forced-colors: active) {
+  .stars, .stars .is-lit { color: inherit }
+  .stars :not(.is-lit) > :global(svg) { fill: none; stroke: currentColor; stroke-width: 1.5 }
+}
+
 .controls { display: grid; grid-auto-flow: column; grid-auto-columns: 1fr; gap: 0.4rem }
 .controls button { flex-direction: column; min-height: 2.6rem; padding: 0 0.2rem; gap: 0.1rem; font-size: 0.8rem; line-height: 1.1; white-space: nowrap }
 .controls button[aria-pressed="true"] { box-shadow: inset 0 0 0 1px var(--rose); color: var(--rose) }

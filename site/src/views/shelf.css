@@ -12,3 +12,8 @@ nav .choice[aria-current="true"] { box-shadow: inset 0 0 0 1px var(--gold); colo
 .medal { position: absolute; top: 0.15rem; right: 0.05rem; display: flex; color: var(--gold) }
 .medal :global(svg) { width: 0.9rem; height: 0.9rem }
 .wild { grid-column: 1 / -1; min-height: 2.6rem }
+
+/* The open puzzle's button keeps its own colors, and gold is faint in a light theme. */
+@media (forced-colors: active) {
+  nav .choice[aria-current="true"] { color: CanvasText }
+}
