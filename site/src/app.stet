@@ -6,6 +6,7 @@ import ./state/guide
 import ./state/hints
 import ./views/help { Help }
 import ./state/play
+import ./state/progress
 import ./state/saved
 import ./views/board { Board }
 import ./views/panel { Aid, Controls, Scores, Status }
@@ -16,6 +17,9 @@ import ./views/toolbar { Toolbar }
 claim never uses saved.Saved.note except [play.send, play.undo_run, play.redo_run]
 claim never uses saved.Saved.restart except [play.start_over, play.recall_best]
 claim never uses saved.Saved.recall_best except [play.recall_best]
+
+// Saved's methods can't lose a score, and only reading storage replaces it whole.
+claim never uses saved.Saved.of except [progress.read_again]
 
 // No help is shown until its game has been marked.
 claim before hints.show(_) { play.mark_helped returned true }

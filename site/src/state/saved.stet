@@ -95,7 +95,7 @@ pub fn Attempt.unless_helped(self, base: Standing, latest: Attempt) -> Attempt {
   has_missed = latest.counts_as_helped() or latest.restarts != base.restarts
   if not has_missed or @fewest_unaided == latest.fewest_unaided { return self }
   best_game = @best_game.map(best => Win { ..best, is_helped: true })
-  Attempt { ..self, fewest_unaided: none, best_game }
+  Attempt { ..copy self, fewest_unaided: none, best_game }
 }
 
 fn Attempt.best_game_in(self, runs: Int?) -> Win? {
