@@ -58,11 +58,11 @@ fn exactly<T: Json + Owned>(text: Str) -> T? {
   json.decode_strict<T>(text) catch _ { return none }
 }
 
+fn fields_of(text: Str) -> Map<Text, RawJson>? { json.try_decode<Map<Text, RawJson>>(text) }
+
 fn without_best_game(text: Str) -> Text? {
-  if json.Tree.read_json(text) is some(tree) {
-    var rest = copy tree
-    _ = rest.remove("best_game")
-    return rest.json()
+  if fields_of(text) is some(fields) {
+    return json.encode(fields.filter((name, _) => name != "best_game"))
   }
 
   // The best game has a mark too, but only the game's own is followed by its Restarts.
@@ -92,9 +92,7 @@ fn find_parts(text: Str) -> List<(Int, Text)> {
 fn up_to_its_end(part: Str) -> Text {
   pieces = part.split_text("}]")
   endings = List.filled_by(pieces.size - 1, i => pieces[..=i].join("}]") + "}")
-  endings.first_where(ending => json.Tree.read_json(ending) is not none)
-    else endings.last()
-    else Text(part)
+  endings.first_where(ending => fields_of(ending) is not none) else endings.last() else Text(part)
 }
 
 fn find_last_opened(text: Str) -> Number? {
