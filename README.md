@@ -6,22 +6,25 @@ five gold diamonds together into a star, in as few runs as you can.
 
     stet run --watch    # serves the page, and prints its address
     stet test           # needs Node 22.15 or later, and Chromium
+    stet test --scripts # also runs test/, which uses real tabs on the real clock
     stet prove
 
-It's written in Stet, whose pages are experimental. It has only been tried in Chromium.
+It's written in Stet, whose pages are experimental. It has only been tried in Chromium. On a phone,
+very large text may be cut off.
 
 ## How to play
 - A white pearl marks each hexagon. Press one and pick an arrow, or drag from it. An aimed arrow
   shows what will flip, where the run will stop and where the gold will land.
 - A thread follows the ribbons between the gold diamonds, with a bead on each tile that keeps them
-  apart. When the last bead has gone, they're a star. It counts either way up.
+  apart. When the last bead has gone, they're a star. It counts either way up. A star moves the
+  focus to Next puzzle.
 - With the mosaic focused, the arrow keys, Enter and Escape do the same. `?` lists the other keys.
 - Undo and hints cost no runs. Par is the length of the route that the page's own search finds, and
   can sometimes be beaten. It earns three stars, and half as many runs again, rounded up, earns two.
   With forced colors, an earned star is solid and the rest are hollow.
 - Whenever one run makes a star, either way up, the hint is such a run. From farther off, hints aim
   for the upright star. Following them from the start never takes more than par, even with a reload
-  or another puzzle on the way.
+  or another puzzle on the way. Off par's route, they may take the long way, or find none.
 - Hint, or `h`, shows a run, and Play it sends it. A press that began before the hint reached the
   screen doesn't send it, on the button or on the board, and nor does a key that's held down. A hint
   is dropped if the game changes while it's being found.
@@ -67,7 +70,8 @@ It's written in Stet, whose pages are experimental. It has only been tried in Ch
 
 ### The best game
 - Each puzzle keeps its best game, which is the latest win in Best's number of runs. That includes
-  one reached by Undo or Redo, or in a tab that then has to catch up. A longer win leaves it alone.
+  one reached by Undo or Redo, or in a tab that then has to catch up. A longer win leaves it alone,
+  and a helped tie replaces an unaided one.
 - Best game, or `m`, restarts the puzzle and sends those runs at once, with no animation. That's
   then the saved game, and other tabs follow it. It does nothing if no best game is kept, or if its
   runs are the ones on the board.
@@ -80,7 +84,8 @@ It's written in Stet, whose pages are experimental. It has only been tried in Ch
   never earns Unaided by itself, and nor does a new ending to a helped game. Undo doesn't clear that
   mark, even on returning to the game that you left. A win in a tab that had missed a Restart is
   kept as helped too, since nobody knows.
-- An older save has no best game until a win matches or beats its Best.
+- An older save has no best game until a win matches or beats its Best. Its finished game doesn't
+  become one by being loaded.
 
 ### Saving
 - Each puzzle is saved under its own key, so playing or opening one can't erase another.
@@ -89,6 +94,7 @@ It's written in Stet, whose pages are experimental. It has only been tried in Ch
   with nothing focused, since it can't tell how long that waited.
 - A browser has no lock on its storage. If two tabs save the same puzzle in the same instant, about
   a twentieth of a second, only the later save may be kept, with no warning.
+- A browser that's killed may lose its latest saves.
 - Older pages saved every puzzle under one key, `progress`. That's still read, and never changed. A
   tab that's still running such a page adds its wins to the scores here, but once a puzzle has been
   saved here the two tabs no longer share its game, so reload any that were left open.
@@ -119,6 +125,12 @@ It's written in Stet, whose pages are experimental. It has only been tried in Ch
 8. Unaided is never lost, never rises, and is never below Best.
 9. A puzzle's best game always makes a star in exactly Best runs.
 10. A best game is never lost, except to a win that's as short or shorter.
+11. Playing or opening one puzzle never erases another's runs, mark, scores or best game.
+12. A win is saved, or the player is told that it wasn't.
+13. A hint sends no run until the player could see it.
+14. Damage never earns Unaided.
+
+Saving, above, gives the limits of rules 8, 10, 12 and 14.
 
 ## What's proved
 The proofs are about the game's rules, and assume that the code finishes without a panic. That the
@@ -159,10 +171,8 @@ page hands those rules the right puzzle, game and move, and draws their answers,
 
 **Saving** (state/saved and app)
 
-These say how a save changes the progress that its tab has read. It isn't proved that the tab has
-read the latest progress, or that the browser keeps the result. So runs, scores, marks and best
-games can still be lost: when two tabs save within a second or two, when storage has been full or
-damaged, or when the browser crashes. REVIEWS.md has the cases.
+These say how a save changes the progress that its tab has read. Reading that from storage, and
+writing the result back, are only tested.
 - A save never raises or loses Best. It changes only for a first or a shorter win, and is then that
   win's count of runs.
 - The same goes for Unaided, which is never below Best. A win counts toward it just when the game
@@ -183,6 +193,11 @@ damaged, or when the browser crashes. REVIEWS.md has the cases.
 - Pressing Best game restarts the puzzle, and saves the best game's runs and mark as its game. That
   changes no score or best game, so the press never earns Unaided. That the board and Undo then
   follow those runs is only tested.
+- Joining two copies of a puzzle, such as a tab's unsaved one and the stored one, keeps the better
+  Best and the better Unaided, and makes up neither. A mark on either is kept, unless a Restart
+  parts them. Which copy's game stands is only tested.
+- A held win adds no Unaided if the stored game turns out to have been helped or restarted. That
+  the page asks this of each held win is only tested.
 - The list of wild patches has just those with a saved run or a best score, once each and lowest
   first. The figures that an entry shows are only tested.
 
@@ -214,7 +229,14 @@ The proofs carry the first two from there to every later position. Failing eithe
 - That the chosen puzzles, and four wild ones, keep the tiles that saved games and links rely on.
 - That the arrow keys lead from every pearl to every other, and that each arrow shows its own run's
   length and direction, through random games.
-- That a hint sends no run until it has been shown, and that two tabs follow each other's runs.
+- That a hint sends no run until it has been drawn, by any kind of press, and that two tabs follow
+  each other's runs.
+- That a busy tab erases nothing, on its own puzzle or another, in real tabs.
+- That each change is saved, or each win is warned of, through random sessions in which storage
+  fills and empties.
+- What damage costs, for each character of a sample save that's lost or garbled, and each place
+  where it's cut off. Also that the page says so.
+- That the stars are painted as earned, with Chromium's emulation of forced colors.
 - That the hints make par from the start, whatever happens between them, on a sample of puzzles.
 - That the address, the board and the browser's history agree, through random walks between puzzles,
   and that pressing the open puzzle's button changes nothing.
@@ -232,11 +254,15 @@ The proofs carry the first two from there to every later position. Failing eithe
 | solver/ | The search behind par and the hints |
 | puzzles.stet | The chosen puzzles and the wild ones |
 | picture/ | Where pearls, arrows and previews go |
-| state/ | The open game, the gesture, the animation, the choice of hint, the guide and what's saved |
+| state/ | The open game, the gesture, the animation, the choice of hint and the guide |
+| state/saved, progress | The rules of a save, and the reading and writing of storage |
+| state/layout, salvage, busy | The keys in storage, what's kept of damaged text, and when saves are held |
 | views/ | The markup, each file with its own styles |
 
 It uses Stet's look, icons, dialog, toasts, tooltips, shortcuts and extra/undo. It leaves out
 extra/zoomable, because that takes drags and the arrow keys for panning, and here they aim a run.
 The board allows the browser's own pinch zoom instead. It also leaves out extra/data_table. The
 wild patches are a list of buttons in one fixed order, with nothing to sort, filter or select, and
-a loop's `row_height` is enough to keep a long one quick.
+a loop's `row_height` is enough to keep a long one quick. Progress isn't in a `storage.slot`, which
+stops saving if another tab saves after a failure, or in `storage.records`, which saves later and so
+can't refuse a change at once.

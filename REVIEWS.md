@@ -1,4 +1,5 @@
 # Reviews
+The five bugs below have since been fixed, and README.md gives the owner's answers to the questions.
 
 ## 2027-01-08, of 835fbe1
 Three bugs were found, all in saving. None was found in the tiles, runs, star, knots or hints.
