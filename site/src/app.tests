@@ -12,6 +12,7 @@ test "the largest puzzle takes a hint and plays it" with test_tabs {
   tab = open_tab("/?puzzle=12")
   tab.click("Hint")
   expect becomes_true(20s, () => tab.is_visible("Play it"))
+  wait(100ms)
   tab.click("Play it")
   wait(3s)
   expect tab.texts(css("#runs")) == ["1"]
