@@ -1,7 +1,10 @@
 // Saving while the browser's storage is full, and once there's room again.
 import random
 import test_tabs { BrowserTab, css, open_tab, wait }
-import ./player { follow_hints, is_helped, saved_in, send_a_run, send_by_hand, show_hint, text }
+import ./player {
+  click, follow_hints, is_helped, save_moves, saved_in, send_a_run, send_by_hand, show_hint, text,
+  tip_pearl, winning_arrow,
+}
 import ./puzzles { Number }
 import ./rules/run { Move }
 
@@ -65,6 +68,25 @@ test "another tab's game takes the place of one that couldn't be saved, whose wi
   expect text(tab, "#runs, #best") == "1|2"
   tab.click(css("#puzzle-1"))
   expect text(other, "#runs, #best, #unaided") == "1|2|–" and is_helped(other)
+}
+
+test "an unaided win that's waiting for room stays unaided through a later hold" {
+  set_time_limit(120s)
+  tab = open_tab("/?puzzle=1")
+  tab.click("Guide")
+  tab.reload()
+  tab.set_storage_full(true)
+  tab.press("r")
+  wait(100ms)
+  for place in [tip_pearl, winning_arrow] { click(tab, place) }
+  tab.set_storage_full(false)
+
+  // A key with nothing focused begins a hold, and another tab saves during it.
+  tab.fire_event(css("main"), "keydown")
+  save_moves(tab, 2, [])
+  wait(100ms)
+  tab.reload()
+  expect text(tab, "#runs, #best, #unaided") == "1|1|1" and not is_helped(tab)
 }
 
 type Deed = hinted_run | undo | restart | open_another | fill_or_free

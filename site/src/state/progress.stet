@@ -10,8 +10,9 @@ import ./layout { Stored, key_of, older_key, opened_key, read_stored, unread_key
 import ./play
 import ./saved { Attempt, Restart, Saved, Standing, Win }
 
-// A change that storage doesn't have yet. `base` is the stored game that it was made to.
-data Unsaved { base: Standing, needs_warning: Bool = true }
+// A change that storage doesn't have yet. `base` is the stored game that it was made to. A
+// puzzle's first such change, and each win, is untried until a write of it has failed.
+data Unsaved { base: Standing, is_untried: Bool = true }
 
 // What's stored, with this tab's unsaved changes.
 var current = Saved()
@@ -62,14 +63,13 @@ pub fn save_recall(number: Number, seen: Standing, start: Game) -> Restart {
   change(number, it => it.recall_best(number, seen, start))
 }
 
-// If it can't be saved, the player is warned at a puzzle's first such change, and at every win.
 fn change<R: Owned>(number: Number, make: pure fn(edit Saved) -> R, is_win: Bool = false) -> R {
   read_again()
   before = copy @current.attempt(number)
   answer = make(edit @current)
   if @current.attempt(number) != before or is_win {
     edit pending = @unsaved.get_or_insert(number, Unsaved { base: before.standing() })
-    if is_win { pending.needs_warning = true }
+    if is_win { pending.is_untried = true }
   }
 
   write_unsaved()
@@ -85,8 +85,8 @@ fn write_unsaved() {
   for number, pending in copy @unsaved {
     if write(key_of(number), json.encode(@current.attempt(number))) {
       _ = @unsaved.swap_remove(number)
-    } else if pending.needs_warning {
-      @unsaved[number] = Unsaved { ..pending, needs_warning: false }
+    } else if pending.is_untried {
+      @unsaved[number] = Unsaved { ..pending, is_untried: false }
       warn()
     }
   }
@@ -148,7 +148,8 @@ fn read_again() {
   for number, edit pending in @unsaved {
     theirs = stored.attempt(number)
     var ours = @current.attempt(number)
-    if busy.is_catching_up { ours = ours.unless_helped(pending.base, theirs) }
+    is_held = busy.is_catching_up and pending.is_untried
+    if is_held { ours = ours.unless_helped(pending.base, theirs) }
     is_overtaken = theirs.standing() != pending.base
     attempts[number] = if is_overtaken { theirs.joined(ours) } else { ours.joined(theirs) }
     pending.base = theirs.standing()
