@@ -1,16 +1,12 @@
 // Bringing back a puzzle's best game.
-import test_tabs { BrowserTab, css, open_tab, wait }
+import test_tabs { BrowserTab, css, open_tab }
 import ./player {
-  drawn_tiles, follow_hints, is_helped, nearly_upside_down, send_a_run, send_by_hand, stored_texts,
-  text, unheard,
+  drawn_tiles, follow_hints, is_helped, send_a_run, send_by_hand, stored_texts, text, unheard,
 }
+import ./routes { long, nearly_upside_down, other_long, short, upside_down_ending }
+import ./rules/run { Move }
 
 with test_tabs
-
-// Three ways to win puzzle 2.
-const short: List<(Size, Int)> = [(0, 3), (3, 0)]
-const long: List<(Size, Int)> = [(7, 0), (0, 3), (3, 0)]
-const other_long: List<(Size, Int)> = [(0, 3), (7, 0), (3, 0)]
 
 fn click_each(tab: BrowserTab, labels: [Str]) {
   for label in labels { tab.click(label) }
@@ -47,7 +43,7 @@ test "a shorter ending to the best game is the new best game" {
   tab.click("Restart")
   tab.reload()
   click_each(tab, ["Best game", "Undo", "Undo"])
-  send_by_hand(tab, [(3, 0)])
+  send_by_hand(tab, [Move(3, 0)])
   expect text(tab, "#best, #unaided") == "2|2"
   click_each(tab, ["Restart", "Best game"])
   expect text(tab, "#runs") == "2"
@@ -87,7 +83,7 @@ test "a longer win leaves the best game alone, and one more Undo returns to it" 
 test "the key brings back a wild patch's own best game, in every tab and for good" {
   set_time_limit(180s)
   tab = open_tab("/?puzzle=1234")
-  send_by_hand(tab, [(12, 0), (16, 3), (0, 0), (1, 3), (3, 0)])
+  send_by_hand(tab, [Move(12, 0), Move(16, 3), Move(0, 0), Move(1, 3), Move(3, 0)])
   tab.click("Restart")
   tab.click(css("#puzzle-1"))
   expect tab.is_disabled("Best game")
@@ -104,7 +100,7 @@ test "the key brings back a wild patch's own best game, in every tab and for goo
 test "a best game may end in an upside-down star" {
   set_time_limit(120s)
   tab = open_tab("/?puzzle=3")
-  send_by_hand(tab, nearly_upside_down().map(move => (move.tile, Int(move.index))) + [(52, 0)])
+  send_by_hand(tab, nearly_upside_down + [upside_down_ending])
   upside_down = drawn_tiles(tab)
   tab.click("Restart")
   tab.reload()

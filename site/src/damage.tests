@@ -3,6 +3,7 @@ import json
 import random
 import test_tabs { BrowserTab, css, open_blank_tab, open_tab }
 import ./player { follow_hints, is_helped, send_by_hand, text }
+import ./routes { first_win, short }
 import ./rules/run { Move }
 
 with test_tabs
@@ -27,7 +28,7 @@ test "a damaged best game costs only itself, and the page says so" {
   tab.click(css("#puzzle-1"))
   expect text(tab, "#runs, #best, #unaided") == "0|1|1" and not is_helped(tab)
   expect tab.is_disabled("Best game")
-  send_by_hand(tab, [(3, 0)])
+  send_by_hand(tab, first_win)
   tab.click("Restart")
   tab.reload()
   tab.click("Best game")
@@ -39,22 +40,18 @@ test "a save that can't be read at all starts afresh, and the page says so once"
   set_time_limit(120s)
   tab = open_with(save.first_bytes(save.size / 2), 1)
   expect tells_of_damage(tab) and text(tab, "#runs, #best") == "0|–"
-  send_by_hand(tab, [(3, 0)])
+  send_by_hand(tab, first_win)
   tab.reload()
   expect text(tab, "#best") == "1" and not tells_of_damage(tab)
   tab.click(css("#puzzle-2"))
   expect text(tab, "#runs, #best") == "0|–" and not is_helped(tab)
 }
 
-fn as_json(moves: [(Size, Int)]) -> Text {
-  json.encode(moves.map(((tile, index)) => Move { tile, index }))
-}
-
 // One puzzle's part of a save, and what the page shows of it.
 data Part { head: Text, best_game: Text, tail: Text, shown: Text }
 
-fn won(number: Int, moves: [(Size, Int)], is_helped: Bool) -> Part {
-  (runs, mark) = (as_json(moves), "\"is_helped\":{is_helped}")
+fn won(number: Int, moves: [Move], is_helped: Bool) -> Part {
+  (runs, mark) = (json.encode(moves), "\"is_helped\":{is_helped}")
   unaided = if is_helped { "" } else { "\"fewest_unaided\":{moves.size}," }
   Part {
     head: "[{number},\{\"moves\":{runs},\"fewest_runs\":{moves.size},{unaided}\"best_game\":",
@@ -77,7 +74,7 @@ fn spoiled(intact: Str, edit rng: random.Rng) -> Text {
 test "wherever a puzzle's save is damaged, the page says so, and nothing else is lost or earned" {
   set_time_limit(120s)
   var rng = random.new(each(0..30))
-  var parts = [won(1, [(3, 0)], true), won(2, [(0, 3), (3, 0)], false)]
+  var parts = [won(1, first_win, true), won(2, short, false)]
   (hit, place) = (rng.below(2), rng.below(3))
   match place {
     0 => parts[hit].head = spoiled(parts[hit].head, edit rng)
@@ -100,7 +97,7 @@ test "wherever a puzzle's save is damaged, the page says so, and nothing else is
 
 test "saved runs that can't have been played are told of, and earn no Unaided" {
   // The first is refused by the rules. The second is a win in three that has lost a run.
-  moves = as_json(each([(0, 3), (900, 0)], [(0, 3), (3, 0)]))
+  moves = json.encode(each([short[0], Move(900, 0)].list(), short))
   attempt = `{"moves":MOVES,"fewest_runs":3,"fewest_unaided":3,"is_helped":false}`
   tab = open_with("\{\"attempts\":[[2,{attempt.replace("MOVES", moves)}]]}", 2)
   expect tells_of_damage(tab) and is_helped(tab)

@@ -6,6 +6,7 @@ import ./player {
   tip_pearl, winning_arrow,
 }
 import ./puzzles { Number }
+import ./routes { first_win, short }
 import ./rules/run { Move }
 
 with test_tabs
@@ -22,12 +23,12 @@ test "once there's room, a tab that couldn't save does, and keeps what another t
   set_time_limit(120s)
   (tab, other) = (open_tab("/?puzzle=1"), open_tab("/?puzzle=3"))
   tab.set_storage_full(true)
-  send_by_hand(tab, [(3, 0)])
+  send_by_hand(tab, first_win)
   dismiss_warning(tab)
   tab.set_storage_full(false)
   follow_hints(other)
   tab.click(css("#puzzle-2"))
-  send_by_hand(tab, [(0, 3), (3, 0)])
+  send_by_hand(tab, short)
   expect not tab.is_visible(warning)
   tab.reload()
   expect text(tab, "#runs, #best, #unaided") == "2|2|2"
@@ -41,7 +42,7 @@ test "a win that can't be saved brings a new warning, though the last was dismis
   set_time_limit(120s)
   tab = open_tab("/?puzzle=1")
   tab.set_storage_full(true)
-  send_by_hand(tab, [(3, 0)])
+  send_by_hand(tab, first_win)
   dismiss_warning(tab)
   tab.click(css("#puzzle-2"))
   follow_hints(tab)

@@ -5,6 +5,7 @@ import ./player {
   show_hint, text, tip_pearl, unheard, winning_arrow,
 }
 import ./puzzles { Puzzle, search_width }
+import ./routes { first_win, long, short }
 import ./rules/run { Move }
 import ./solver/search { find_route }
 
@@ -60,7 +61,7 @@ test "an old game with runs stays helped once they're undone, and one with none 
   tab = open_tab("/?puzzle=3")
   save_older(tab, 3, [])
   expect not is_helped(tab)
-  save_older(tab, 3, [Move { tile: 0, index: 0 }])
+  save_older(tab, 3, [Move(0, 0)])
   expect is_helped(tab)
   tab.click("Undo")
   tab.reload()
@@ -168,7 +169,7 @@ test "Best goes by any win, and Unaided only by those that weren't helped" {
   set_time_limit(120s)
   tab = open_tab("/?puzzle=2")
   expect text(tab, "#best, #unaided") == "–|–" and tab.count(css(".medal")) == 0
-  send_by_hand(tab, [(7, 0), (0, 3), (3, 0)])
+  send_by_hand(tab, long)
   expect text(tab, "#status") == "A star in 3 runs, 1 over par. Unaided."
   expect tab.count(css("#puzzle-2 .medal")) == 1 and tab.count(css(".medal")) == 1
   tab.click("Restart")
@@ -177,7 +178,7 @@ test "Best goes by any win, and Unaided only by those that weren't helped" {
   tab.reload()
   expect text(tab, "#best, #unaided") == "2|3"
   tab.click("Restart")
-  send_by_hand(tab, [(0, 3), (3, 0)])
+  send_by_hand(tab, short)
   expect text(tab, "#best, #unaided") == "2|2"
 }
 
@@ -188,7 +189,7 @@ test "a hint that wasn't played counts after a reload, another puzzle, Undo and 
   tab.reload()
   tab.click(css("#puzzle-2"))
   tab.back()
-  send_by_hand(tab, [(3, 0)])
+  send_by_hand(tab, first_win)
   expect text(tab, "#status") == "A star in 1 run, right on par. With help."
   for label in ["Undo", "Redo", "Restart", "Undo"] {
     tab.click(label)
@@ -201,7 +202,7 @@ test "a win isn't unaided in a tab that missed its game's hint, even if a Restar
   tab = open_tab("/?puzzle=1")
   unheard(tab, other => show_hint(other))
   if each(false, true) { unheard(tab, other => other.click("Restart")) }
-  send_by_hand(tab, [(3, 0)])
+  send_by_hand(tab, first_win)
   expect text(tab, "#best, #unaided") == "1|–"
 }
 
@@ -221,7 +222,7 @@ test "nor is a win that was held, if news of the hint comes before it's saved" {
 
 test "the hint's key doesn't mark a game that's won" {
   tab = open_tab("/?puzzle=1")
-  send_by_hand(tab, [(3, 0)])
+  send_by_hand(tab, first_win)
   tab.press("h")
   wait(100ms)
   expect text(tab, "#status") == "A star in 1 run, right on par. Unaided."
@@ -231,6 +232,6 @@ test "a wild patch's entry shows Unaided" {
   set_time_limit(120s)
   route = find_route(Puzzle(1234).patch(), search_width) else panic("no route was found")
   tab = open_tab("/?puzzle=1234")
-  send_by_hand(tab, route.map(move => (move.tile, Int(move.index))))
+  send_by_hand(tab, route)
   expect listed(tab) == ["Wild patch 1234 5 runs best 5 unaided 5"]
 }

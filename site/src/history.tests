@@ -1,7 +1,7 @@
 // Moving between puzzles, and the browser's Back and Forward.
 import random
-import test_tabs { BrowserTab, css, open_tab, wait }
-import ./player { drawn_tiles, follow_hints, saved_in, send_a_run, text }
+import test_tabs { css, open_tab, wait }
+import ./player { drawn_tiles, follow_hints, number_shown, saved_in, send_a_run, text }
 import ./puzzles { Number }
 
 with test_tabs
@@ -38,10 +38,6 @@ test "Next puzzle is one step, and the open puzzle's button is none" {
 }
 
 type Deed = click | enter | lay_wild | back | forward | reload | run | undo | redo | restart
-
-fn number_shown(tab: BrowserTab) -> Number {
-  text(tab, "#title small").replace("No. ", "").to_int() else panic("that isn't a number")
-}
 
 test "each move to a different puzzle is one step, and no way of moving changes a saved game" {
   set_time_limit(120s)

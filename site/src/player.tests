@@ -2,8 +2,8 @@
 import json
 import test_tabs { BrowserTab, css, open_tab, wait }
 import ./picture/targets { arrows, pearls }
-import ./puzzles { Number, Puzzle }
-import ./rules/game { Game }
+import ./puzzles { Number }
+import ./routes { game_after }
 import ./rules/run { Move, moves_from }
 import ./rules/vector { Vector }
 import ./state/layout { key_of, read_stored }
@@ -63,12 +63,14 @@ pub fn send_a_run(tab: BrowserTab) {
 // What a reload would find.
 pub fn saved_in(tab: BrowserTab) -> Saved { read_stored(stored_texts(tab)).saved }
 
+pub fn number_shown(tab: BrowserTab) -> Number {
+  text(tab, "#title small").replace("No. ", "").to_int() else panic("that isn't a number")
+}
+
 // Presses the pearl that this move starts from, and points at its arrow.
-pub fn aim_by_hand(tab: BrowserTab, tile: Size, index: Int) {
-  shown = text(tab, "#title small").replace("No. ", "").to_int() else panic("that isn't a number")
-  var game = Game(Puzzle(shown).patch())
-  for move in saved_in(tab).moves(shown) { expect game.play(move) }
-  move = Move { tile, index }
+pub fn aim_by_hand(tab: BrowserTab, move: Move) {
+  shown = number_shown(tab)
+  game = game_after(shown, saved_in(tab).moves(shown))
   pearl = pearls(game.patch.tiles).first_where(pearl => moves_from(pearl.trio).has(move))
     else panic("the move starts at no pearl")
   arrow = arrows(game.patch, pearl).first_where(arrow => arrow.move == move)
@@ -77,9 +79,9 @@ pub fn aim_by_hand(tab: BrowserTab, tile: Size, index: Int) {
   point(tab, arrow.place)
 }
 
-pub fn send_by_hand(tab: BrowserTab, moves: [(Size, Int)]) {
-  for (tile, index) in moves {
-    aim_by_hand(tab, tile, index)
+pub fn send_by_hand(tab: BrowserTab, moves: [Move]) {
+  for move in moves {
+    aim_by_hand(tab, move)
     tab.pointer_down()
     tab.pointer_up()
     wait(3s)
@@ -147,12 +149,4 @@ pub fn unheard(tab: BrowserTab, deed: fn(BrowserTab)) {
   pass_on(tab, Map(), other)
   deed(other)
   pass_on(other, stored_texts(tab), tab, is_heard: false)
-}
-
-// In puzzle 3, these leave the star one run away, and upside down.
-pub fn nearly_upside_down() -> List<Move> {
-  [(42, 3), (49, 2), (13, 0), (13, 0), (43, 0), (52, 3), (20, 0)].map(((tile, index)) => Move {
-    tile,
-    index,
-  })
 }

@@ -7,6 +7,8 @@ import ./tile { Index, Tile }
 pub data Side { tile: Size, index: Index }
 Side is Json
 
+pub fn Side.new(tile: Size, index: Index) -> Side { Side { tile, index } }
+
 pub fn Side.next(self) -> Side { Side { tile: @tile, index: (@index + 1) % 4 } }
 pub fn Side.opposite(self) -> Side { Side { tile: @tile, index: (@index + 2) % 4 } }
 pub fn Side.previous(self) -> Side { Side { tile: @tile, index: (@index + 3) % 4 } }

@@ -9,7 +9,7 @@ test "a route ends at the star, and not before" {
   patch = Pentagrid { offsets: [60, 60, 60, 60, 60] }.patch(4.0)
   route = find_route(patch, 10) else panic("no route was found")
   expect makes_star(patch, route) and not makes_star(patch, route[..route.size - 1])
-  expect not makes_star(patch, route + [Move { tile: 999, index: 0 }])
+  expect not makes_star(patch, route + [Move(999, 0)])
 }
 
 test "there's a way back to the star after any number of careless runs" {

@@ -1,9 +1,10 @@
 import json
 import test_tabs { BrowserTab, css, open_tab, wait }
 import ../player {
-  aim_by_hand, click, drag, harmful_arrow, is_helped, nearly_upside_down, place, point, send_a_run,
-  send_by_hand, show_hint, text, tip_pearl, west_pearl,
+  aim_by_hand, click, drag, harmful_arrow, is_helped, place, point, send_a_run, send_by_hand,
+  show_hint, text, tip_pearl, west_pearl,
 }
+import ../routes { first_win, nearly_upside_down, upside_down_ending }
 import ../rules/vector { Vector }
 
 with test_tabs
@@ -107,12 +108,12 @@ test "in an old save, a pearl that isn't lit makes an upside-down star, which sh
   set_time_limit(120s)
   tab = open_tab("/?puzzle=3")
   old_save = `{"last_opened":3,"attempts":[[3,{"moves":MOVES,"fewest_runs":9}]]}`
-  tab.store(:local, "progress", old_save.replace("MOVES", json.encode(nearly_upside_down())))
+  tab.store(:local, "progress", old_save.replace("MOVES", json.encode(nearly_upside_down)))
   tab.reload()
   expect is_helped(tab) and text(tab, "#runs, #best, #unaided") == "7|9|–"
   tab.click("Guide")
   expect reading(tab) == ("9", 2, 14) and text(tab, "#narration") == "2 of 14 pearls are lit."
-  aim_by_hand(tab, 52, 0)
+  aim_by_hand(tab, upside_down_ending)
   expect text(tab, "#narration").ends_with(" is not lit.")
   expect text(tab, "#status").ends_with(". That makes the star!")
   tab.pointer_down()
@@ -197,11 +198,11 @@ test "one tab's guide helps another's game, and goes off at that tab's Restart" 
   set_time_limit(120s)
   tabs = [open_tab("/?puzzle=1"), open_tab("/?puzzle=1")]
   tabs[0].click("Guide")
-  send_by_hand(tabs[1], [(3, 0)])
+  send_by_hand(tabs[1], first_win)
   expect text(tabs[1], "#status").ends_with(" With help.")
   expect is_guided(tabs[0]) and not is_guided(tabs[1])
   tabs[1].click("Restart")
   expect not is_guided(tabs[0])
-  send_by_hand(tabs[each(0, 1)], [(3, 0)])
+  send_by_hand(tabs[each(0, 1)], first_win)
   for tab in tabs { expect text(tab, "#unaided") == "1" }
 }

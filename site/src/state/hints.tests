@@ -1,10 +1,11 @@
 import random
 import test_tabs { BrowserTab, css, open_tab, wait }
 import ../player {
-  click, drag, follow_hints, harmful_arrow, nearly_upside_down, point, save_moves, text, tip_pearl,
-  west_pearl, winning_arrow,
+  click, drag, follow_hints, harmful_arrow, point, save_moves, text, tip_pearl, west_pearl,
+  winning_arrow,
 }
 import ../puzzles { Puzzle, search_width }
+import ../routes { nearly_upside_down }
 import ../rules/neighbors { hexagons }
 import ../rules/run { moves_from }
 import ../rules/vector { Vector }
@@ -32,7 +33,7 @@ test "following the hints makes par even if the page is reloaded on the way" {
 
 test "after a Restart, the hints don't repeat the player's own runs" {
   tab = open_tab("/?puzzle=3")
-  save_moves(tab, 3, [Move { tile: 0, index: 0 }])
+  save_moves(tab, 3, [Move(0, 0)])
   tab.click("Hint")
   wait(100ms)
   tab.click("Restart")
@@ -164,7 +165,7 @@ test "a press of any kind that began during the search sends nothing, and the ne
 
 test "the hint is the run that makes the star upside down" {
   tab = open_tab("/?puzzle=3")
-  save_moves(tab, 3, nearly_upside_down())
+  save_moves(tab, 3, nearly_upside_down)
   expect text(tab, "#runs, #beads") == "7|1"
   tab.click("Hint")
   wait(100ms)
@@ -187,7 +188,7 @@ test "wherever one run makes a star, the hint is such a run, whatever was hinted
   set_time_limit(120s)
   var rng = random.new(each(0..3)), game = Game(Puzzle(3).patch())
   upright = find_route(game.patch, search_width) else panic("no route was found")
-  for move in each(upright[..1].list(), nearly_upside_down()) { expect game.play(move) }
+  for move in each(upright[..1].list(), nearly_upside_down) { expect game.play(move) }
   tab = open_tab("/?puzzle=3")
   for _ in 0..6 {
     // The player misses the win, and may ask for a hint before taking that run back.

@@ -76,7 +76,7 @@ test "every pearl can be walked to from every other, all through a game" (seed: 
 
 test "a pearl that's crowded by others in mid-game can be walked to" {
   var patch = Puzzle(5).patch()
-  for (tile, index) in [(29, 1), (45, 3), (17, 3)] { _ = send(edit patch, Move { tile, index }) }
+  for move in [Move(29, 1), Move(45, 3), Move(17, 3)] { _ = send(edit patch, move) }
   all = targets.pearls(patch.tiles)
   crowded = targets.pearl_near(all, Vector { x: 3.441, y: 2.118 }) else panic("there's no pearl")
   expect all.any(from => headings.any(heading => pearl_beyond(all, from.place, heading) == crowded))

@@ -149,13 +149,11 @@ test "a puzzle opens with the runs that another tab saved, even if this one didn
 // With nothing focused, the page can't tell how long a key has waited.
 test "a change that may have been made from old news gives way to the news, and says so" {
   tab = open_tab("/?puzzle=5")
-  save_moves(tab, 5, [Move { tile: 29, index: 1 }])
+  save_moves(tab, 5, [Move(29, 1)])
   tab.press("r")
   expect text(tab, "#runs") == "0" and saved_moves(tab).size == 1
   has_news = each(false, true)
-  if has_news {
-    save_moves(tab, 5, [Move { tile: 29, index: 1 }, Move { tile: 45, index: 3 }])
-  }
+  if has_news { save_moves(tab, 5, [Move(29, 1), Move(45, 3)]) }
 
   wait(100ms)
   kept = if has_news { 2 } else { 0 }

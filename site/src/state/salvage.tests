@@ -1,14 +1,10 @@
-import ../puzzles { Puzzle }
-import ../rules/game { Game }
-import ../rules/run { Move }
+import ../routes { first_win, game_after, short }
 
 // Puzzle 1 was won and restarted, and then had a hint. Puzzle 2 was won, and puzzle 3 had a hint.
 fn played() -> Saved {
   var saved = Saved()
-  for (number, moves) in [(1, [(3, 0)].list()), (2, [(0, 3), (3, 0)].list())] {
-    var game = Game(Puzzle(number).patch())
-    for (tile, index) in moves { expect game.play(Move { tile, index }) }
-    expect saved.note(number, saved.standing(number), game, false)
+  for (number, moves) in [(1, first_win), (2, short)] {
+    expect saved.note(number, saved.standing(number), game_after(number, moves), false)
   }
 
   expect saved.restart(1, saved.standing(1)) is :made(_)

@@ -1,24 +1,11 @@
 import json
-import ../puzzles { Puzzle }
+import ../routes { game_after, long, other_long, short }
 
-// Three ways to win puzzle 2.
-const short: List<(Size, Int)> = [(0, 3), (3, 0)]
-const long: List<(Size, Int)> = [(7, 0), (0, 3), (3, 0)]
-const other_long: List<(Size, Int)> = [(0, 3), (7, 0), (3, 0)]
-
-fn played(moves: [(Size, Int)]) -> Game {
-  var game = Game(Puzzle(2).patch())
-  for (tile, index) in moves { expect game.play(Move { tile, index }) }
-  game
+fn save(edit saved: Saved, moves: [Move], is_helped: Bool = false) {
+  expect saved.note(2, saved.standing(2), game_after(2, moves), is_helped)
 }
 
-fn save(edit saved: Saved, moves: [(Size, Int)], is_helped: Bool = false) {
-  expect saved.note(2, saved.standing(2), played(moves), is_helped)
-}
-
-fn win(moves: [(Size, Int)], is_helped: Bool = false) -> Win {
-  Win { moves: played(moves).moves, is_helped }
-}
+fn win(moves: [Move], is_helped: Bool = false) -> Win { Win { moves, is_helped } }
 
 test "the best game is the latest win in the fewest runs" {
   var saved = Saved()
@@ -52,7 +39,7 @@ test "a win in a tab that's behind is kept, and as helped if it missed a Restart
   save(edit saved, long[..1])
   has_restarted = each(false, true)
   if has_restarted { expect saved.restart(2, saved.standing(2)) is :made(_) }
-  expect not saved.note(2, Standing {}, played(short), false)
+  expect not saved.note(2, Standing {}, game_after(2, short), false)
   expect saved.best_game(2) == win(short, is_helped: has_restarted)
 }
 

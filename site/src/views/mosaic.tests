@@ -1,8 +1,9 @@
 import test_tabs { BrowserTab, css, open_tab, wait }
 import ../player {
-  attribute, click, drag, follow_hints, harmful_arrow, nearly_upside_down, number, parse_pair,
-  place, save_moves, text, tip_pearl, west_pearl, winning_arrow,
+  attribute, click, drag, follow_hints, harmful_arrow, number, parse_pair, place, save_moves, text,
+  tip_pearl, west_pearl, winning_arrow,
 }
+import ../routes { nearly_upside_down }
 
 with test_tabs
 
@@ -104,7 +105,7 @@ test "a tile where the thread crosses itself has one bead, in the picture and in
 
 test "the dotted outline goes once the star is made, either way up, and comes back on Undo" {
   tab = open_tab("/?puzzle=3")
-  save_moves(tab, 3, each(nearly_upside_down(), []))
+  save_moves(tab, 3, each(nearly_upside_down, []))
   expect tab.count(css(".home")) == 1
   follow_hints(tab)
   expect tab.count(css(".home")) == 0

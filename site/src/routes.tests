@@ -1,0 +1,25 @@
+// Runs that several tests play. `Move(3, 0)` pushes tile 3 through its side 0.
+import ./puzzles { Number, Puzzle }
+import ./rules/game { Game }
+import ./rules/run { Move }
+
+// This wins puzzle 1.
+pub const first_win: List<Move> = [Move(3, 0)]
+
+// Three ways to win puzzle 2.
+pub const short: List<Move> = [Move(0, 3), Move(3, 0)]
+pub const long: List<Move> = [Move(7, 0), Move(0, 3), Move(3, 0)]
+pub const other_long: List<Move> = [Move(0, 3), Move(7, 0), Move(3, 0)]
+
+// In puzzle 3, these leave the star one run away, and upside down.
+pub const nearly_upside_down: List<Move> = [
+  Move(42, 3), Move(49, 2), Move(13, 0), Move(13, 0), Move(43, 0), Move(52, 3), Move(20, 0),
+]
+
+pub const upside_down_ending = Move(52, 0)
+
+pub fn game_after(number: Number, moves: [Move]) -> Game {
+  var game = Game(Puzzle(number).patch())
+  for move in moves { expect game.play(move) }
+  game
+}
