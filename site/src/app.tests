@@ -1,5 +1,5 @@
 import test_tabs { BoundingBox, BrowserTab, becomes_true, css, open_tab, wait }
-import ./player { follow_hints, show_hint }
+import ./player { follow_hints, show_hint, wait_for_hint }
 
 test "the mosaic has five gold diamonds among the rest" with test_tabs {
   tab = open_tab("/")
@@ -12,7 +12,7 @@ test "the largest puzzle takes a hint and plays it" with test_tabs {
   tab = open_tab("/?puzzle=12")
   tab.click("Hint")
   expect becomes_true(20s, () => tab.is_visible("Play it"))
-  wait(100ms)
+  wait_for_hint()
   tab.click("Play it")
   wait(3s)
   expect tab.texts(css("#runs")) == ["1"]

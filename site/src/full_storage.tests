@@ -1,9 +1,9 @@
 // Saving while the browser's storage is full, and once there's room again.
 import random
-import test_tabs { BrowserTab, css, open_tab, wait }
+import test_tabs { BrowserTab, css, open_tab }
 import ./player {
-  click, follow_hints, is_helped, save_moves, saved_in, send_a_run, send_by_hand, show_hint, text,
-  tip_pearl, winning_arrow,
+  click, follow_hints, is_helped, play_hint, save_moves, saved_in, send_a_run, send_by_hand, text,
+  tip_pearl, wait_for_held_saves, winning_arrow,
 }
 import ./puzzles { Number }
 import ./routes { first_win, short }
@@ -78,14 +78,14 @@ test "an unaided win that's waiting for room stays unaided through a later hold"
   tab.reload()
   tab.set_storage_full(true)
   tab.press("r")
-  wait(100ms)
+  wait_for_held_saves()
   for place in [tip_pearl, winning_arrow] { click(tab, place) }
   tab.set_storage_full(false)
 
   // A key with nothing focused begins a hold, and another tab saves during it.
   tab.fire_event(css("main"), "keydown")
   save_moves(tab, 2, [])
-  wait(100ms)
+  wait_for_held_saves()
   tab.reload()
   expect text(tab, "#runs, #best, #unaided") == "1|1|1" and not is_helped(tab)
 }
@@ -108,10 +108,7 @@ test "whenever storage fills or empties, each change is saved or each win is war
     (before, runs_before) = (saved_in(tab), text(tab, "#runs"))
     deed = deeds[rng.below(deeds.size)]
     match deed {
-      :hinted_run => if tab.is_enabled("Hint") {
-        show_hint(tab)
-        tab.click("Play it")
-      }
+      :hinted_run => if tab.is_enabled("Hint") { play_hint(tab) }
       :undo => tab.press("ctrl+z")
       :restart => tab.press("r")
       :open_another => {
@@ -124,7 +121,7 @@ test "whenever storage fills or empties, each change is saved or each win is war
       }
     }
 
-    wait(100ms)
+    wait_for_held_saves()
     after = saved_in(tab)
     if deed != :open_another and text(tab, "#runs") != runs_before {
       is_won = tab.is_disabled("Hint")

@@ -1,8 +1,8 @@
 // The mark on a game that has been helped, and the score for doing without.
-import test_tabs { css, open_tab, wait }
+import test_tabs { css, open_tab }
 import ./player {
   click, follow_hints, is_helped, listed, point, save_moves, save_older, send_a_run, send_by_hand,
-  show_hint, text, tip_pearl, unheard, winning_arrow,
+  show_hint, text, tip_pearl, unheard, wait_for_held_saves, wait_for_hint, winning_arrow,
 }
 import ./puzzles { Puzzle, search_width }
 import ./routes { first_win, long, short }
@@ -102,7 +102,7 @@ test "a hint doesn't mark a puzzle that's opened just after it was asked for" {
   tab = open_tab("/?puzzle=2")
   tab.click("Hint")
   tab.click(css("#puzzle-3"))
-  wait(100ms)
+  wait_for_hint()
   expect not is_helped(tab) and tab.count(css(".preview")) == 0
 }
 
@@ -215,7 +215,7 @@ test "nor is a win that was held, if news of the hint comes before it's saved" {
   for place in [tip_pearl, winning_arrow] { click(tab, place) }
   (news, unaided) = each((`{"is_helped":true}`, "–"), (`{"restarts":1}`, "–"), (`{}`, "1"))
   tab.store(:local, "progress/1", news)
-  wait(100ms)
+  wait_for_held_saves()
   tab.reload()
   expect text(tab, "#best, #unaided") == "1|{unaided}"
 }
@@ -224,7 +224,7 @@ test "the hint's key doesn't mark a game that's won" {
   tab = open_tab("/?puzzle=1")
   send_by_hand(tab, first_win)
   tab.press("h")
-  wait(100ms)
+  wait_for_hint()
   expect text(tab, "#status") == "A star in 1 run, right on par. Unaided."
 }
 

@@ -1,7 +1,9 @@
 // Moving between puzzles, and the browser's Back and Forward.
 import random
 import test_tabs { css, open_tab, wait }
-import ./player { drawn_tiles, follow_hints, number_shown, saved_in, send_a_run, text }
+import ./player {
+  drawn_tiles, follow_hints, number_shown, saved_in, send_a_run, text, wait_for_held_saves,
+}
 import ./puzzles { Number }
 
 with test_tabs
@@ -78,7 +80,7 @@ test "each move to a different puzzle is one step, and no way of moving changes 
       steps = steps[..at] + [opened]
     }
 
-    wait(100ms)
+    wait_for_held_saves()
     after = saved_in(tab)
     expect tab.address() == "/?puzzle={steps[at]}" and number_shown(tab) == steps[at]
     expect text(tab, "#runs") == "{after.moves(steps[at]).size}"

@@ -92,17 +92,25 @@ pub fn drawn_tiles(tab: BrowserTab) -> List<Vector> {
   List.filled_by(tab.count(css(".tile")), id => place(tab, "[data-tile='{id}']"))
 }
 
+// A hint takes a twentieth of a second to be found, and two frames more to be drawn.
+pub fn wait_for_hint() { wait(100ms) }
+
+// A tab holds its saves for a twentieth of a second after a key that came with nothing focused.
+pub fn wait_for_held_saves() { wait(100ms) }
+
 pub fn show_hint(tab: BrowserTab) {
   tab.click("Hint")
-  wait(100ms)
+  wait_for_hint()
+}
+
+// This doesn't wait for the run to play out.
+pub fn play_hint(tab: BrowserTab) {
+  show_hint(tab)
+  tab.click("Play it")
 }
 
 pub fn follow_hints(tab: BrowserTab) {
-  while tab.is_enabled("Hint") {
-    show_hint(tab)
-    tab.click("Play it")
-  }
-
+  while tab.is_enabled("Hint") { play_hint(tab) }
   wait(3s)
 }
 

@@ -1,8 +1,8 @@
 import json
 import test_tabs { BrowserTab, css, open_tab, wait }
 import ../player {
-  aim_by_hand, click, drag, harmful_arrow, is_helped, place, point, send_a_run, send_by_hand,
-  show_hint, text, tip_pearl, west_pearl,
+  aim_by_hand, click, drag, harmful_arrow, is_helped, place, play_hint, point, send_a_run,
+  send_by_hand, show_hint, text, tip_pearl, west_pearl,
 }
 import ../routes { first_win, nearly_upside_down, upside_down_ending }
 import ../rules/vector { Vector }
@@ -19,12 +19,6 @@ fn is_guided(tab: BrowserTab) -> Bool {
   expect tab.is_visible("Knots") == is_pressed
   expect is_pressed or (tab.count(css(".sparkle")) == 0 and text(tab, "#narration") == "")
   is_pressed
-}
-
-fn play_hint(tab: BrowserTab) {
-  show_hint(tab)
-  tab.click("Play it")
-  wait(5s)
 }
 
 test "each puzzle opens with the guide off, and it shows the knots and lights their pearls" {
@@ -51,7 +45,7 @@ test "the knots fall to none as the hints are followed, and the win is with help
   tab.press_in(css("#board"), "escape")
   for knots in [28, 26, 22, 17, 14, 10, 6, 2, 0] {
     play_hint(tab)
-    wait(5s)
+    wait(10s)
     expect text(tab, "#knots") == "{knots}"
   }
 
@@ -63,17 +57,14 @@ test "the knots fall to none as the hints are followed, and the win is with help
 test "the advice says when knots remain and no pearl is lit" {
   set_time_limit(120s)
   tab = open_tab("/?puzzle=33")
-  for _ in 0..8 {
-    show_hint(tab)
-    tab.click("Play it")
-  }
-
+  for _ in 0..8 { play_hint(tab) }
   wait(5s)
   advice = "Knots remain, but no pearl is lit. Another run must open one up."
   expect not tab.is_visible(advice)
   tab.click("Guide")
   expect reading(tab) is ("13", 0, _) and tab.is_visible(advice)
   play_hint(tab)
+  wait(5s)
   expect reading(tab) is ("12", 1, _) and not tab.is_visible(advice)
 }
 
@@ -159,6 +150,7 @@ test "the guide stays on through runs, Undo and Redo, and can't be switched on o
   tab = open_tab("/")
   tab.click("Guide")
   play_hint(tab)
+  wait(5s)
   for (label, knots) in [("Undo", "1"), ("Redo", "0")] {
     tab.click(label)
     expect text(tab, "#knots") == knots

@@ -1,8 +1,8 @@
 import random
 import test_tabs { BrowserTab, css, open_tab, wait }
 import ../player {
-  click, drag, follow_hints, harmful_arrow, point, save_moves, text, tip_pearl, west_pearl,
-  winning_arrow,
+  click, drag, follow_hints, harmful_arrow, play_hint, point, save_moves, show_hint, text,
+  tip_pearl, wait_for_hint, west_pearl, winning_arrow,
 }
 import ../puzzles { Puzzle, search_width }
 import ../routes { nearly_upside_down }
@@ -23,9 +23,7 @@ test "following the hints makes par" {
 test "following the hints makes par even if the page is reloaded on the way" {
   set_time_limit(120s)
   tab = open_tab("/?puzzle=23")
-  tab.click("Hint")
-  wait(100ms)
-  tab.click("Play it")
+  play_hint(tab)
   tab.reload()
   follow_hints(tab)
   expect text(tab, "#status") == "A star in 11 runs, right on par. With help."
@@ -34,8 +32,7 @@ test "following the hints makes par even if the page is reloaded on the way" {
 test "after a Restart, the hints don't repeat the player's own runs" {
   tab = open_tab("/?puzzle=3")
   save_moves(tab, 3, [Move(0, 0)])
-  tab.click("Hint")
-  wait(100ms)
+  show_hint(tab)
   tab.click("Restart")
   follow_hints(tab)
   expect text(tab, "#status") == "A star in 2 runs, right on par. With help."
@@ -43,8 +40,7 @@ test "after a Restart, the hints don't repeat the player's own runs" {
 
 test "hints find a new way when the player strays from the last one" {
   tab = open_tab("/")
-  tab.click("Hint")
-  wait(100ms)
+  show_hint(tab)
   drag(tab, west_pearl, harmful_arrow)
   expect text(tab, "#beads") == "6"
   follow_hints(tab)
@@ -53,16 +49,14 @@ test "hints find a new way when the player strays from the last one" {
 
 test "a hint costs no run, and stays while the pointer wanders" {
   tab = open_tab("/")
-  tab.click("Hint")
-  wait(100ms)
+  show_hint(tab)
   point(tab, Vector { x: -4.0, y: -4.0 })
   expect text(tab, "#status").ends_with("That makes the star!") and text(tab, "#runs") == "0"
 }
 
 test "one puzzle's hint is never given for another" {
   tab = open_tab("/")
-  tab.click("Hint")
-  wait(100ms)
+  show_hint(tab)
   tab.click(css("#puzzle-2"))
   follow_hints(tab)
   expect text(tab, "#status") == "A star in 2 runs, right on par. With help."
@@ -70,13 +64,12 @@ test "one puzzle's hint is never given for another" {
 
 test "the rest of a long route is dropped once the player strays from it" {
   tab = open_tab("/?puzzle=10")
-  tab.click("Hint")
-  wait(100ms)
+  show_hint(tab)
   for key in ["escape", "left", "enter", "enter"] { tab.press_in(css("#board"), key) }
   expect text(tab, "#runs") == "1"
   tab.click("Hint")
   expect tab.attribute("Hint", "aria-busy") == "true"
-  wait(100ms)
+  wait_for_hint()
   expect tab.is_visible("Play it")
 }
 
@@ -84,8 +77,7 @@ test "a hint is only shown, even if the player has already aimed that very run" 
   tab = open_tab("/")
   click(tab, tip_pearl)
   tab.press_in(css("#board"), "right")
-  tab.click("Hint")
-  wait(100ms)
+  show_hint(tab)
   expect text(tab, "#runs") == "0" and tab.is_visible("Play it")
 }
 
@@ -96,18 +88,18 @@ test "whichever arrow is aimed, a hint takes one press to show and another to pl
 
   // This leaves the keys at the pearl that the hint will choose, and the page with no route for it.
   tab.press_in(css("#board"), "h")
-  wait(100ms)
+  wait_for_hint()
   tab.press("escape")
   tab.click(css("#puzzle-{number % 3 + 1}"))
   tab.press("h")
-  wait(100ms)
+  wait_for_hint()
   tab.click(css("#puzzle-{number}"))
 
   for key in ["enter", "enter"] { tab.press_in(css("#board"), key) }
   for _ in 0..turns { tab.press("right") }
   for (label, runs) in [("Hint", "0"), ("Play it", "1")] {
     tab.click(label)
-    wait(100ms)
+    wait_for_hint()
     expect text(tab, "#runs") == runs
   }
 }
@@ -167,9 +159,7 @@ test "the hint is the run that makes the star upside down" {
   tab = open_tab("/?puzzle=3")
   save_moves(tab, 3, nearly_upside_down)
   expect text(tab, "#runs, #beads") == "7|1"
-  tab.click("Hint")
-  wait(100ms)
-  tab.click("Play it")
+  play_hint(tab)
   wait(3s)
   expect text(tab, "#status") == "A star in 8 runs, 6 over par. With help."
     and text(tab, "#best") == "8"
@@ -194,13 +184,9 @@ test "wherever one run makes a star, the hint is such a run, whatever was hinted
     // The player misses the win, and may ask for a hint before taking that run back.
     misses = sequels(game).filter(next => not next.is_won())
     save_moves(tab, 3, misses[rng.below(misses.size)].moves)
-    if rng.below(2) == 0 { tab.click("Hint") }
-    wait(100ms)
+    if rng.below(2) == 0 { show_hint(tab) }
     tab.click("Undo")
-
-    tab.click("Hint")
-    wait(100ms)
-    tab.click("Play it")
+    play_hint(tab)
     expect tab.is_disabled("Hint") and text(tab, "#runs") == "{game.moves.size + 1}"
 
     // The next position is a run further on, and still one from a star.

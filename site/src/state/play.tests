@@ -1,6 +1,8 @@
 import random
 import test_tabs { BrowserTab, css, open_tab, wait }
-import ../player { drawn_tiles, pass_on, save_moves, saved_in, send_a_run, stored_texts, text }
+import ../player {
+  drawn_tiles, pass_on, save_moves, saved_in, send_a_run, stored_texts, text, wait_for_held_saves,
+}
 
 with test_tabs
 
@@ -83,7 +85,7 @@ test "two tabs play one game, and neither changes runs that it hasn't shown" {
     (tab, deed, is_heard) = (tabs[own], Deed.all[rng.below(Deed.all.size)], rng.below(2) == 0)
     (before, shown) = (saved_moves(tab), text(tab, "#runs"))
     carry_out(tab, deed)
-    wait(100ms)
+    wait_for_held_saves()
     after = saved_moves(tab)
     if is_behind[own] and after == before { continue }
     expect shown == "{before.size}" and is_result(deed, before, after)
@@ -155,7 +157,7 @@ test "a change that may have been made from old news gives way to the news, and 
   has_news = each(false, true)
   if has_news { save_moves(tab, 5, [Move(29, 1), Move(45, 3)]) }
 
-  wait(100ms)
+  wait_for_held_saves()
   kept = if has_news { 2 } else { 0 }
   expect text(tab, "#runs") == "{kept}" and saved_moves(tab).size == kept
   expect tab.is_visible("This puzzle was played in another tab. Here's where it was left.")

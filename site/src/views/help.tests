@@ -1,5 +1,5 @@
-import test_tabs { css, open_tab, wait }
-import ../player { place, text }
+import test_tabs { css, open_tab }
+import ../player { place, text, wait_for_held_saves, wait_for_hint }
 import ../rules/vector { Vector }
 
 with test_tabs
@@ -24,7 +24,7 @@ test "the shortcuts do what the help says, but not while it's open" {
     ("escape", "1"), ("r", "0"),
   ] {
     tab.press(key)
-    wait(100ms)
+    if key == "h" { wait_for_hint() } else { wait_for_held_saves() }
     expect text(tab, "#runs") == runs
   }
 
