@@ -1,10 +1,9 @@
 // Bringing back a puzzle's best game.
 import test_tabs { BrowserTab, css, open_tab }
-import ./player {
-  drawn_tiles, follow_hints, is_helped, send_a_run, send_by_hand, stored_texts, text, unheard,
-}
+import ./player { drawn_tiles, follow_hints, is_helped, send_a_run, send_by_hand, text }
 import ./routes { long, nearly_upside_down, other_long, short, upside_down_ending }
 import ./rules/run { Move }
+import ./saves { SavedGame, save_game, saved_in, stored_texts, unheard, won_by }
 
 with test_tabs
 
@@ -108,20 +107,6 @@ test "a best game may end in an upside-down star" {
   expect text(tab, "#runs") == "8" and shows_star(tab) and drawn_tiles(tab) == upside_down
 }
 
-test "an old save keeps its scores, and has no best game until a win matches its Best" {
-  set_time_limit(120s)
-  tab = open_tab("/?puzzle=2")
-  old_save = `{"attempts":[[2,{"moves":[],"fewest_runs":2,"fewest_unaided":2,"is_helped":false,"restarts":1}]]}`
-  tab.store(:local, "progress", old_save)
-  tab.reload()
-  expect text(tab, "#runs, #best, #unaided") == "0|2|2" and tab.is_disabled("Best game")
-  for (moves, is_kept) in [(long, false), (short, true)] {
-    send_by_hand(tab, moves)
-    tab.click("Restart")
-    expect tab.is_enabled("Best game") == is_kept
-  }
-}
-
 test "the key does nothing with no best game, or with its runs on the board" {
   set_time_limit(120s)
   tab = open_tab("/?puzzle=2")
@@ -135,11 +120,8 @@ test "the key does nothing with no best game, or with its runs on the board" {
 
 // Opens puzzle 2 with no runs, and with `long` as its best game.
 fn open_with_best(is_helped: Bool = false) -> BrowserTab {
-  moves = `[{"tile":7,"index":0},{"tile":0,"index":3},{"tile":3,"index":0}]`
-  unaided = if is_helped { "" } else { `"fewest_unaided":3,` }
-  best = "\"best_game\":\{\"moves\":{moves},\"is_helped\":{is_helped}}"
   tab = open_tab("/?puzzle=2")
-  tab.store(:local, "progress", "\{\"attempts\":[[2,\{\"fewest_runs\":3,{unaided}{best}}]]}")
+  save_game(tab, 2, won_by(long, is_helped: is_helped).restarted())
   tab
 }
 
@@ -244,12 +226,10 @@ test "Best game works when nothing more can be saved, and keeps its mark" {
 test "a saved best game that makes no star doesn't replace the game on the board" {
   tab = open_with_best()
   send_a_run(tab)
-  saved = tab.stored(:local, "progress/2") else panic("nothing was saved")
-  damage = each(`{"tile":900,"index":0}`, `{"tile":0,"index":3}`)
-  damaged = saved.replace(`{"tile":3,"index":0}`, damage)
-  expect damaged != saved
-  tab.store(:local, "progress/2", damaged)
+  damaged = won_by(long[..2] + [each(Move(900, 0), Move(0, 3))]).restarted()
+  save_game(tab, 2, SavedGame { ..damaged, moves: saved_in(tab).moves(2) })
+  before = stored_texts(tab)
   tab.click("Best game")
-  expect text(tab, "#runs") == "1" and tab.stored(:local, "progress/2") == damaged
+  expect text(tab, "#runs") == "1" and stored_texts(tab) == before
   expect tab.is_visible("Your best game couldn't be read from this browser's storage.")
 }

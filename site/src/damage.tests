@@ -1,28 +1,27 @@
-// Saves that have been damaged.
+// Saves that have been damaged. A test that takes a Form tries both today's saves and older ones.
 import json
 import random
 import test_tabs { BrowserTab, css, open_blank_tab, open_tab }
-import ./player { follow_hints, is_helped, send_by_hand, text }
+import ./player { follow_hints, is_helped, send_by_hand, tells_of_damage, text }
 import ./routes { first_win, short }
 import ./rules/run { Move }
+import ./saves { Form, SavedGame, older_text, save_as, won_by }
+import ./state/saved { Win }
 
 with test_tabs
 
-// Puzzle 2 was won, and then puzzle 1 was won and restarted.
-const save = `{"last_opened":1,"attempts":[[2,{"moves":[{"tile":0,"index":3},{"tile":3,"index":0}],"fewest_runs":2,"fewest_unaided":2,"best_game":{"moves":[{"tile":0,"index":3},{"tile":3,"index":0}],"is_helped":false},"is_helped":false,"restarts":0}],[1,{"moves":[],"fewest_runs":1,"fewest_unaided":1,"best_game":{"moves":[{"tile":3,"index":0}],"is_helped":false},"is_helped":false,"restarts":1}]]}`
-
-fn open_with(stored: Str, puzzle: Int) -> BrowserTab {
+fn open_with(form: Form, games: [(Int, SavedGame)], puzzle: Int) -> BrowserTab {
   tab = open_blank_tab()
-  tab.store(:local, "progress", stored)
+  save_as(tab, form, games)
   tab.visit("/?puzzle={puzzle}")
   tab
 }
 
-fn tells_of_damage(tab: BrowserTab) -> Bool { tab.has_text(css("body"), "couldn't be read") }
-
 test "a damaged best game costs only itself, and the page says so" {
   set_time_limit(120s)
-  tab = open_with(save.replace(`[{"tile":3,"index":0}]`, "[]"), 2)
+  best_game = Win { moves: [], is_helped: false }
+  damaged = SavedGame { ..won_by(first_win).restarted(), best_game }
+  tab = open_with(each(Form.todays, :older), [(2, won_by(short)), (1, damaged)], 2)
   expect text(tab, "#runs, #best, #unaided") == "2|2|2" and tab.count(css(".radiance")) == 1
   expect tells_of_damage(tab)
   tab.click(css("#puzzle-1"))
@@ -36,34 +35,33 @@ test "a damaged best game costs only itself, and the page says so" {
   expect not tells_of_damage(tab)
 }
 
-test "a save that can't be read at all starts afresh, and the page says so once" {
-  set_time_limit(120s)
-  tab = open_with(save.first_bytes(save.size / 2), 1)
-  expect tells_of_damage(tab) and text(tab, "#runs, #best") == "0|–"
-  send_by_hand(tab, first_win)
-  tab.reload()
-  expect text(tab, "#best") == "1" and not tells_of_damage(tab)
-  tab.click(css("#puzzle-2"))
-  expect text(tab, "#runs, #best") == "0|–" and not is_helped(tab)
-}
-
 // One puzzle's part of a save, and what the page shows of it.
 data Part { head: Text, best_game: Text, tail: Text, shown: Text }
 
-fn won(number: Int, moves: [Move], is_helped: Bool) -> Part {
-  (runs, mark) = (json.encode(moves), "\"is_helped\":{is_helped}")
-  unaided = if is_helped { "" } else { "\"fewest_unaided\":{moves.size}," }
+fn won_part(form: Form, puzzle: Int, moves: List<Move>, is_helped: Bool) -> Part {
+  game = won_by(moves, is_helped: is_helped)
+  whole = if form == :older { json.encode((puzzle, game)) } else { json.encode(game) }
+  best_game = json.encode(game.best_game)
+  (head, tail) = whole.cut_text(best_game)
   Part {
-    head: "[{number},\{\"moves\":{runs},\"fewest_runs\":{moves.size},{unaided}\"best_game\":",
-    best_game: "\{\"moves\":{runs},{mark}}",
-    tail: ",{mark},\"restarts\":0}]",
+    head,
+    best_game,
+    tail: tail else panic("a win has a best game"),
     shown: "{moves.size}|{moves.size}|{if is_helped { "–" } else { "{moves.size}" }}",
   }
 }
 
-fn whole_save(parts: [Part]) -> Text {
-  attempts = parts.map(part => part.head + part.best_game + part.tail)
-  "\{\"last_opened\":1,\"attempts\":[{attempts.join(",")}]}"
+// The parts are those of puzzle 1 and on.
+fn open_with_parts(form: Form, parts: [Part]) -> BrowserTab {
+  texts = parts.map(part => part.head + part.best_game + part.tail)
+  tab = open_blank_tab()
+  match form {
+    :todays => for i, stored in texts { tab.store(:local, "progress/{i + 1}", stored) }
+    :older => tab.store(:local, "progress", older_text(texts))
+  }
+
+  tab.visit("/?puzzle=1")
+  tab
 }
 
 fn spoiled(intact: Str, edit rng: random.Rng) -> Text {
@@ -74,7 +72,8 @@ fn spoiled(intact: Str, edit rng: random.Rng) -> Text {
 test "wherever a puzzle's save is damaged, the page says so, and nothing else is lost or earned" {
   set_time_limit(120s)
   var rng = random.new(each(0..30))
-  var parts = [won(1, first_win, true), won(2, short, false)]
+  form = each(Form.todays, :older)
+  var parts = [won_part(form, 1, first_win, true), won_part(form, 2, short, false)]
   (hit, place) = (rng.below(2), rng.below(3))
   match place {
     0 => parts[hit].head = spoiled(parts[hit].head, edit rng)
@@ -82,7 +81,7 @@ test "wherever a puzzle's save is damaged, the page says so, and nothing else is
     else => parts[hit].tail = spoiled(parts[hit].tail, edit rng)
   }
 
-  tab = open_with(whole_save(parts), 1)
+  tab = open_with_parts(form, parts)
   expect tells_of_damage(tab)
   for i, part in parts {
     tab.click(css("#puzzle-{i + 1}"))
@@ -97,9 +96,9 @@ test "wherever a puzzle's save is damaged, the page says so, and nothing else is
 
 test "saved runs that can't have been played are told of, and earn no Unaided" {
   // The first is refused by the rules. The second is a win in three that has lost a run.
-  moves = json.encode(each([short[0], Move(900, 0)].list(), short))
-  attempt = `{"moves":MOVES,"fewest_runs":3,"fewest_unaided":3,"is_helped":false}`
-  tab = open_with("\{\"attempts\":[[2,{attempt.replace("MOVES", moves)}]]}", 2)
+  moves = each([short[0], Move(900, 0)].list(), short)
+  game = SavedGame { moves, fewest_runs: 3, fewest_unaided: 3 }
+  tab = open_with(each(Form.todays, :older), [(2, game)], 2)
   expect tells_of_damage(tab) and is_helped(tab)
   for key in ["ctrl+z", "ctrl+shift+z"] { tab.press(key) }
   tab.reload()

@@ -2,12 +2,13 @@
 import random
 import test_tabs { BrowserTab, css, open_tab }
 import ./player {
-  click, follow_hints, is_helped, play_hint, save_moves, saved_in, send_a_run, send_by_hand, text,
-  tip_pearl, wait_for_held_saves, winning_arrow,
+  click, follow_hints, is_helped, play_hint, send_a_run, send_by_hand, text, tip_pearl,
+  wait_for_held_saves, winning_arrow,
 }
 import ./puzzles { Number }
 import ./routes { first_win, short }
 import ./rules/run { Move }
+import ./saves { save_moves, saved_in }
 
 with test_tabs
 

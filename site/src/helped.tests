@@ -1,12 +1,12 @@
 // The mark on a game that has been helped, and the score for doing without.
 import test_tabs { css, open_tab }
 import ./player {
-  click, follow_hints, is_helped, listed, point, save_moves, save_older, send_a_run, send_by_hand,
-  show_hint, text, tip_pearl, unheard, wait_for_held_saves, wait_for_hint, winning_arrow,
+  click, follow_hints, is_helped, listed, point, send_a_run, send_by_hand, show_hint, text,
+  tip_pearl, wait_for_held_saves, wait_for_hint, winning_arrow,
 }
 import ./puzzles { Puzzle, search_width }
 import ./routes { first_win, long, short }
-import ./rules/run { Move }
+import ./saves { Form, SavedGame, save_as, save_game, unheard, unmarked }
 import ./solver/search { find_route }
 
 with test_tabs
@@ -55,17 +55,6 @@ test "undoing the Restart of a game that wasn't helped sets no mark" {
   send_a_run(tab)
   for label in ["Restart", "Undo", "Redo"] { tab.click(label) }
   expect not is_helped(tab)
-}
-
-test "an old game with runs stays helped once they're undone, and one with none isn't" {
-  tab = open_tab("/?puzzle=3")
-  save_older(tab, 3, [])
-  expect not is_helped(tab)
-  save_older(tab, 3, [Move(0, 0)])
-  expect is_helped(tab)
-  tab.click("Undo")
-  tab.reload()
-  expect text(tab, "#runs") == "0" and is_helped(tab)
 }
 
 test "the mark alone doesn't put a wild patch on the list" {
@@ -159,7 +148,7 @@ test "a mark that couldn't be saved is saved with the next run" {
 test "a tab keeps its mark when another, or an older copy of the page, saves without it" {
   tab = open_tab("/?puzzle=5")
   show_hint(tab)
-  if each(false, true) { save_older(tab, 5, []) } else { save_moves(tab, 5, []) }
+  save_as(tab, each(Form.todays, :older), [(5, unmarked([]))])
   tab.click("Play it")
   tab.reload()
   expect text(tab, "#runs") == "1" and is_helped(tab)
@@ -213,8 +202,12 @@ test "nor is a win that was held, if news of the hint comes before it's saved" {
   // A key with nothing focused begins a hold.
   tab.press("x")
   for place in [tip_pearl, winning_arrow] { click(tab, place) }
-  (news, unaided) = each((`{"is_helped":true}`, "–"), (`{"restarts":1}`, "–"), (`{}`, "1"))
-  tab.store(:local, "progress/1", news)
+  (news, unaided) = each(
+    (SavedGame { is_helped: true }, "–"),
+    (SavedGame { restarts: 1 }, "–"),
+    (SavedGame {}, "1"),
+  )
+  save_game(tab, 1, news)
   wait_for_held_saves()
   tab.reload()
   expect text(tab, "#best, #unaided") == "1|{unaided}"

@@ -1,10 +1,9 @@
 // Moving between puzzles, and the browser's Back and Forward.
 import random
 import test_tabs { css, open_tab, wait }
-import ./player {
-  drawn_tiles, follow_hints, number_shown, saved_in, send_a_run, text, wait_for_held_saves,
-}
+import ./player { drawn_tiles, follow_hints, number_shown, send_a_run, text, wait_for_held_saves }
 import ./puzzles { Number }
+import ./saves { saved_in }
 
 with test_tabs
 

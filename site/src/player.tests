@@ -1,13 +1,11 @@
 // What the page tests use to read the picture and to point at it.
-import json
-import test_tabs { BrowserTab, css, open_tab, wait }
+import test_tabs { BrowserTab, css, wait }
 import ./picture/targets { arrows, pearls }
 import ./puzzles { Number }
 import ./routes { game_after }
 import ./rules/run { Move, moves_from }
 import ./rules/vector { Vector }
-import ./state/layout { key_of, read_stored }
-import ./state/saved { Saved }
+import ./saves { saved_in }
 
 pub fn number(text: Str) -> F64 { text.to_float() else panic("that isn't a number") }
 
@@ -59,9 +57,6 @@ pub fn drag(tab: BrowserTab, from: Vector, to: Vector) {
 pub fn send_a_run(tab: BrowserTab) {
   for key in ["enter", "enter", "enter"] { tab.press_in(css("#board"), key) }
 }
-
-// What a reload would find.
-pub fn saved_in(tab: BrowserTab) -> Saved { read_stored(stored_texts(tab)).saved }
 
 pub fn number_shown(tab: BrowserTab) -> Number {
   text(tab, "#title small").replace("No. ", "").to_int() else panic("that isn't a number")
@@ -126,35 +121,4 @@ pub fn is_helped(tab: BrowserTab) -> Bool {
 // The entries in the shelf's list of wild patches.
 pub fn listed(tab: BrowserTab) -> List<Text> { tab.texts(css("#wild-patches button")) }
 
-// Saves a game, as another tab would.
-pub fn save_moves(tab: BrowserTab, puzzle: Number, moves: List<Move>) {
-  tab.store(:local, key_of(puzzle), "\{\"moves\":{json.encode(moves)}}")
-}
-
-// The same, as the page did before there were marks.
-pub fn save_older(tab: BrowserTab, puzzle: Number, moves: List<Move>) {
-  tab.store(:local, "progress", "\{\"attempts\":[[{puzzle},\{\"moves\":{json.encode(moves)}}]]}")
-}
-
-// Everything in a tab's storage.
-pub fn stored_texts(tab: BrowserTab) -> Map<Text, Text> {
-  Map.of(
-    tab.stored_keys(:local),
-    key => (key, tab.stored(:local, key) else panic("a key has gone")),
-  )
-}
-
-// Writes what `from` has stored since `before` over what `to` has, as one browser would.
-pub fn pass_on(from: BrowserTab, before: Map<Text, Text>, to: BrowserTab, is_heard: Bool = true) {
-  for key, stored in stored_texts(from) {
-    if before.get(key) != stored { to.store(:local, key, stored, is_heard: is_heard) }
-  }
-}
-
-// Does something in a second tab, which the first doesn't hear of.
-pub fn unheard(tab: BrowserTab, deed: fn(BrowserTab)) {
-  other = open_tab(tab.address(), browser: "other")
-  pass_on(tab, Map(), other)
-  deed(other)
-  pass_on(other, stored_texts(tab), tab, is_heard: false)
-}
+pub fn tells_of_damage(tab: BrowserTab) -> Bool { tab.has_text(css("body"), "couldn't be read") }

@@ -18,6 +18,12 @@ pub const nearly_upside_down: List<Move> = [
 
 pub const upside_down_ending = Move(52, 0)
 
+// These can be sent in puzzle 5, and don't win it.
+pub const two_runs: List<Move> = [Move(29, 1), Move(45, 3)]
+
+// No puzzle has this tile.
+pub const refused = Move(900, 1)
+
 pub fn game_after(number: Number, moves: [Move]) -> Game {
   var game = Game(Puzzle(number).patch())
   for move in moves { expect game.play(move) }

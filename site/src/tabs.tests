@@ -2,10 +2,8 @@
 // the best game.
 import random
 import test_tabs { BrowserTab, css, open_tab, wait }
-import ./player {
-  drag, follow_hints, is_helped, pass_on, saved_in, show_hint, stored_texts, text, tip_pearl,
-  winning_arrow,
-}
+import ./player { drag, follow_hints, is_helped, show_hint, text, tip_pearl, winning_arrow }
+import ./saves { pass_on, saved_in, stored_texts }
 
 type Deed = hint | guide | win | undo | redo | restart | best_game | reload | visit_another
 

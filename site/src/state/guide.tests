@@ -1,4 +1,3 @@
-import json
 import test_tabs { BrowserTab, css, open_tab, wait }
 import ../player {
   aim_by_hand, click, drag, harmful_arrow, is_helped, place, play_hint, point, send_a_run,
@@ -6,6 +5,7 @@ import ../player {
 }
 import ../routes { first_win, nearly_upside_down, upside_down_ending }
 import ../rules/vector { Vector }
+import ../saves { save_older, unmarked }
 
 with test_tabs
 
@@ -98,8 +98,7 @@ test "the guide leaves puzzle 1's opening advice, and what an aimed run says" {
 test "in an old save, a pearl that isn't lit makes an upside-down star, which shows no knots" {
   set_time_limit(120s)
   tab = open_tab("/?puzzle=3")
-  old_save = `{"last_opened":3,"attempts":[[3,{"moves":MOVES,"fewest_runs":9}]]}`
-  tab.store(:local, "progress", old_save.replace("MOVES", json.encode(nearly_upside_down)))
+  save_older(tab, [(3, unmarked(nearly_upside_down, fewest_runs: 9))])
   tab.reload()
   expect is_helped(tab) and text(tab, "#runs, #best, #unaided") == "7|9|–"
   tab.click("Guide")

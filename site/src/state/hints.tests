@@ -1,14 +1,15 @@
 import random
 import test_tabs { BrowserTab, css, open_tab, wait }
 import ../player {
-  click, drag, follow_hints, harmful_arrow, play_hint, point, save_moves, show_hint, text,
-  tip_pearl, wait_for_hint, west_pearl, winning_arrow,
+  click, drag, follow_hints, harmful_arrow, play_hint, point, show_hint, text, tip_pearl,
+  wait_for_hint, west_pearl, winning_arrow,
 }
 import ../puzzles { Puzzle, search_width }
 import ../routes { nearly_upside_down }
 import ../rules/neighbors { hexagons }
 import ../rules/run { moves_from }
 import ../rules/vector { Vector }
+import ../saves { save_moves }
 import ../solver/search { find_route }
 
 with test_tabs

@@ -1,4 +1,6 @@
-const win_in_one = `"fewest_runs":1,"best_game":{"moves":[{"tile":3,"index":0}],"is_helped":true}`
+import json
+import ../routes { first_win }
+import ../saves { SavedGame, older_text, unmarked, won_by }
 
 fn read(texts: [(Str, Str)]) -> Saved {
   stored = read_stored(Map.of(texts, ((key, text)) => (Text(key), Text(text))))
@@ -7,10 +9,11 @@ fn read(texts: [(Str, Str)]) -> Saved {
 }
 
 test "an older save is read whole, until a puzzle's own key has its game" {
-  older = "\{\"last_opened\":7,\"attempts\":[[1,\{\"moves\":[\{\"tile\":3,\"index\":0}],{win_in_one}}],[2,\{\"fewest_runs\":4}]]}"
+  parts = [(1, won_by(first_win, is_helped: true)), (2, unmarked([], fewest_runs: 4))]
+  older = older_text(parts.map(part => json.encode(part)), last_opened: 7)
   expect read([(older_key, older)]) == read_saved(older).found
 
-  own = `{"moves":[],"fewest_runs":3,"fewest_unaided":3,"is_helped":false,"restarts":1}`
+  own = json.encode(SavedGame { fewest_runs: 3, fewest_unaided: 3, restarts: 1 })
   saved = read([(older_key, older), (key_of(1), own), (opened_key, "1")])
   expect saved.last_opened == 1 and saved.moves(1).is_empty() and not saved.is_helped(1)
   expect (saved.fewest_runs(1), saved.fewest_unaided(1), saved.fewest_runs(2)) == (1, 3, 4)

@@ -1,8 +1,8 @@
 import random
 import test_tabs { BrowserTab, css, open_tab, wait }
-import ../player {
-  drawn_tiles, pass_on, save_moves, saved_in, send_a_run, stored_texts, text, wait_for_held_saves,
-}
+import ../player { drawn_tiles, send_a_run, text, wait_for_held_saves }
+import ../routes { refused, two_runs }
+import ../saves { pass_on, save_moves, saved_in, stored_texts }
 
 with test_tabs
 
@@ -17,8 +17,7 @@ test "a tab that was left open doesn't erase the runs that were made in another"
 
 test "a tab that missed a save says so in place of its run, and can then play on" {
   tab = open_tab("/?puzzle=5")
-  saved = `{"attempts":[[5,{"moves":[{"tile":29,"index":1},{"tile":45,"index":3}]}]]}`
-  tab.store(:local, "progress", saved, is_heard: false)
+  save_moves(tab, 5, two_runs, is_heard: false)
   send_a_run(tab)
   expect text(tab, "#runs") == "2" and tab.count(css(".splash")) == 0
   expect tab.is_visible("This puzzle was played in another tab. Here's where it was left.")
@@ -45,7 +44,7 @@ test "a game goes on when nothing more can be saved" {
 
 test "a game goes on when another tab saves moves that the rules refuse" {
   tab = open_tab("/?puzzle=5")
-  tab.store(:local, "progress", `{"attempts":[[5,{"moves":[{"tile":900,"index":1}]}]]}`)
+  save_moves(tab, 5, [refused])
   send_a_run(tab)
   expect text(tab, "#runs") == "1"
 }
@@ -133,17 +132,14 @@ test "a game goes just the same if the open puzzle's button is pressed at every 
 
 test "opening a puzzle leaves its saved runs alone, even those that it can't replay" {
   tab = open_tab("/?puzzle=1")
-  saved = `{"attempts":[[5,{"moves":[{"tile":900,"index":1},{"tile":29,"index":1}]}]]}`
-  tab.store(:local, "progress", saved)
+  save_moves(tab, 5, [refused, two_runs[0]])
   tab.click(css("#puzzle-5"))
   expect text(tab, "#runs") == "0" and saved_moves(tab).size == 2
 }
 
 test "a puzzle opens with the runs that another tab saved, even if this one didn't hear of them" {
   tab = open_tab("/?puzzle=1")
-  moves = `[{"tile":29,"index":1},{"tile":45,"index":3}]`
-  saved = `{"last_opened":5,"attempts":[[5,{"moves":MOVES}]]}`.replace("MOVES", moves)
-  tab.store(:local, "progress", saved, is_heard: false)
+  save_moves(tab, 5, two_runs, is_heard: false)
   tab.click(css("#puzzle-5"))
   expect text(tab, "#runs") == "2" and saved_moves(tab).size == 2
 }
@@ -151,11 +147,11 @@ test "a puzzle opens with the runs that another tab saved, even if this one didn
 // With nothing focused, the page can't tell how long a key has waited.
 test "a change that may have been made from old news gives way to the news, and says so" {
   tab = open_tab("/?puzzle=5")
-  save_moves(tab, 5, [Move(29, 1)])
+  save_moves(tab, 5, [two_runs[0]])
   tab.press("r")
   expect text(tab, "#runs") == "0" and saved_moves(tab).size == 1
   has_news = each(false, true)
-  if has_news { save_moves(tab, 5, [Move(29, 1), Move(45, 3)]) }
+  if has_news { save_moves(tab, 5, two_runs) }
 
   wait_for_held_saves()
   kept = if has_news { 2 } else { 0 }

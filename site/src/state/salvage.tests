@@ -1,3 +1,5 @@
+// These read older saves, which have every puzzle in one text. Each puzzle's part of one is read
+// just as today's save of that puzzle is.
 import ../routes { first_win, game_after, short }
 
 // Puzzle 1 was won and restarted, and then had a hint. Puzzle 2 was won, and puzzle 3 had a hint.

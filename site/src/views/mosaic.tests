@@ -1,9 +1,11 @@
 import test_tabs { BrowserTab, css, open_tab, wait }
 import ../player {
-  attribute, click, drag, follow_hints, harmful_arrow, number, parse_pair, place, save_moves, text,
-  tip_pearl, west_pearl, winning_arrow,
+  attribute, click, drag, follow_hints, harmful_arrow, number, parse_pair, place, text, tip_pearl,
+  west_pearl, winning_arrow,
 }
 import ../routes { nearly_upside_down }
+import ../rules/run { Move }
+import ../saves { save_moves }
 
 with test_tabs
 
@@ -95,7 +97,7 @@ test "the dotted star's points are where the gold diamonds end up" {
 
 test "a tile where the thread crosses itself has one bead, in the picture and in the score" {
   tab = open_tab("/?puzzle=3")
-  tab.store(:local, "progress", `{"attempts":[[3,{"moves":[{"tile":0,"index":0}]}]]}`)
+  save_moves(tab, 3, [Move(0, 0)])
   tab.reload()
 
   // The thread bends at five gold diamonds and five other tiles, and at one of those twice.

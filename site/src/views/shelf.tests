@@ -2,7 +2,9 @@ import test_tabs { BrowserTab, css, open_tab, wait }
 import ../player {
   attribute, click, drag, harmful_arrow, text, tip_pearl, west_pearl, winning_arrow,
 }
+import ../routes { refused }
 import ../rules/vector { Vector }
+import ../saves { SavedGame, save_game }
 
 with test_tabs
 
@@ -78,8 +80,7 @@ test "an address that names no puzzle opens the first" {
 
 test "saved moves that the rules refuse aren't played" {
   tab = open_tab("/")
-  saved = `{"attempts":[[1,{"moves":[{"tile":900,"index":1}],"fewest_runs":4}]]}`
-  tab.store(:local, "progress", saved)
+  save_game(tab, 1, SavedGame { moves: [refused], fewest_runs: 4 })
   tab.reload()
   expect text(tab, ".scores dd") == "0|1|4|–|2"
 }

@@ -1,6 +1,8 @@
 import random
 import test_tabs { BoundingBox, BrowserTab, css, open_tab }
 import ../player { follow_hints, listed, send_a_run, text }
+import ../rules/run { Move }
+import ../saves { Form, SavedGame, save_as, save_moves }
 
 with test_tabs
 
@@ -54,34 +56,24 @@ test "pressing the open patch's entry leaves Undo and Redo as they were" {
   expect text(tab, "#runs") == "2"
 }
 
-// One puzzle's part of what's saved, in the form that it had before there was a list.
-fn attempt(number: Int, runs: Size, best: Int?) -> Text {
-  moves = List.filled(runs, `{"tile":0,"index":0}`).join(",")
-  score = best.map(fewest => "{fewest}") else "null"
-  "[{number},\{\"moves\":[{moves}],\"fewest_runs\":{score}}]"
-}
-
-fn save(tab: BrowserTab, attempts: [Text]) {
-  tab.store(:local, "progress", "\{\"attempts\":[{attempts.join(",")}]}")
-}
-
-test "whatever is saved, the list has just the wild patches with a run or a score, in order" {
+test "in either form of save, the list has just the wild patches with a run or a score, in order" {
   set_time_limit(120s)
   var rng = random.new(0)
+  form = each(Form.todays, :older)
   tab = open_tab("/?puzzle=2")
   for _ in 0..20 {
-    var attempts = List<Text>(), expected = List<Text>()
+    var games = List<(Int, SavedGame)>(), expected = List<Text>()
     for number in [-1, 0, 1, 12, 13, 14, 99, 100, 1234, 999_999, 1_000_000] {
       (runs, best) = (rng.below(3), if rng.below(2) == 0 { some(rng.between(1, 30)) } else { none })
-      attempts.push(attempt(number, runs, best))
+      games.push((number, SavedGame { moves: List.filled(runs, Move(0, 0)), fewest_runs: best }))
       if 13 <= number <= 999_999 and (runs > 0 or best is not none) {
         score = best.map(fewest => " best {fewest}") else ""
         expected.push("Wild patch {number} {runs.with_noun("run", "runs")}{score}")
       }
     }
 
-    rng.shuffle(edit attempts)
-    save(tab, attempts)
+    rng.shuffle(edit games)
+    save_as(tab, form, games)
     expect listed(tab) == expected
     tab.reload()
     expect listed(tab) == expected
@@ -90,7 +82,7 @@ test "whatever is saved, the list has just the wild patches with a run or a scor
 
 // This lists the wild patches from 13 to `last`.
 fn reload_with_list(tab: BrowserTab, last: Int) {
-  save(tab, List.filled_by(last - 12, i => attempt(13 + i, 1, none)))
+  for number in 13..=last { save_moves(tab, number, [Move(0, 0)], is_heard: false) }
   tab.reload()
 }
 
