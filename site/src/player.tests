@@ -53,6 +53,12 @@ pub fn drag(tab: BrowserTab, from: Vector, to: Vector) {
   wait(3s)
 }
 
+// This wins the first puzzle, one over par.
+pub fn win_in_two(tab: BrowserTab) {
+  drag(tab, Vector { x: -1.902, y: 0.0 }, Vector { x: -3.269, y: -0.757 })
+  drag(tab, tip_pearl, winning_arrow)
+}
+
 // Sends the first run of the pearl that's nearest to where the keys last were.
 pub fn send_a_run(tab: BrowserTab) {
   for key in ["enter", "enter", "enter"] { tab.press_in(css("#board"), key) }

@@ -1,9 +1,138 @@
-// Drawn sessions in two tabs, against a plain model of the tickets' rules for help and
-// the best game.
+// Two tabs that share one storage. What another tab does to one feature, such as the guide, is
+// tested with that feature.
 import random
 import test_tabs { BrowserTab, css, open_tab, wait }
-import ./player { drag, follow_hints, is_helped, show_hint, text, tip_pearl, winning_arrow }
-import ./saves { pass_on, saved_in, stored_texts }
+import ./player {
+  drag, follow_hints, is_helped, send_a_run, show_hint, text, tip_pearl, wait_for_held_saves,
+  win_in_two, winning_arrow,
+}
+import ./routes { refused, two_runs }
+import ./saves { pass_on, save_moves, saved_in, stored_texts }
+import ./rules/run { Move }
+
+with test_tabs
+
+test "two tabs keep each other's progress" {
+  (first, second) = (open_tab("/?puzzle=1"), open_tab("/?puzzle=2"))
+  drag(first, tip_pearl, winning_arrow)
+  second.click(css("#puzzle-3"))
+  expect second.count(css("#puzzle-1 .is-lit")) == 3
+  first.reload()
+  expect text(first, ".scores dd") == "1|1|1|1|0"
+}
+
+test "a worse win in a tab that was already open doesn't raise the best score" {
+  set_time_limit(120s)
+  (first, second) = (open_tab("/?puzzle=1"), open_tab("/?puzzle=1"))
+  drag(first, tip_pearl, winning_arrow)
+  second.click("Restart")
+  win_in_two(second)
+  first.reload()
+  expect text(first, ".scores dd") == "2|1|1|1|0" and text(second, ".scores dd") == "2|1|1|1|0"
+}
+
+test "a tab that was left open doesn't erase the runs that were made in another" {
+  (older, newer) = (open_tab("/?puzzle=7"), open_tab("/?puzzle=7"))
+  for _ in 0..3 { send_a_run(newer) }
+  newer.close()
+  send_a_run(older)
+  older.reload()
+  expect text(older, "#runs") == "4"
+}
+
+test "a tab that missed a save says so in place of its run, and can then play on" {
+  tab = open_tab("/?puzzle=5")
+  save_moves(tab, 5, two_runs, is_heard: false)
+  send_a_run(tab)
+  expect text(tab, "#runs") == "2" and tab.count(css(".splash")) == 0
+  expect tab.is_visible("This puzzle was played in another tab. Here's where it was left.")
+  send_a_run(tab)
+  expect text(tab, "#runs") == "3" and tab.count(css(".splash")) == 1
+}
+
+test "another tab's work on a different puzzle leaves Redo and the aim alone" {
+  (tab, other) = (open_tab("/?puzzle=5"), open_tab("/?puzzle=6"))
+  send_a_run(tab)
+  for key in ["ctrl+z", "enter", "enter"] { tab.press(key) }
+  send_a_run(other)
+  expect tab.is_enabled("Redo") and tab.count(css(".is-aimed")) == 1
+}
+
+test "a game goes on when another tab saves moves that the rules refuse" {
+  tab = open_tab("/?puzzle=5")
+  save_moves(tab, 5, [refused])
+  send_a_run(tab)
+  expect text(tab, "#runs") == "1"
+}
+
+test "a puzzle opens with the runs that another tab saved, even if this one didn't hear of them" {
+  tab = open_tab("/?puzzle=1")
+  save_moves(tab, 5, two_runs, is_heard: false)
+  tab.click(css("#puzzle-5"))
+  expect text(tab, "#runs") == "2" and saved_in(tab).moves(5).size == 2
+}
+
+// With nothing focused, the page can't tell how long a key has waited.
+test "a change that may have been made from old news gives way to the news, and says so" {
+  tab = open_tab("/?puzzle=5")
+  save_moves(tab, 5, [two_runs[0]])
+  tab.press("r")
+  expect text(tab, "#runs") == "0" and saved_in(tab).moves(5).size == 1
+  has_news = each(false, true)
+  if has_news { save_moves(tab, 5, two_runs) }
+
+  wait_for_held_saves()
+  kept = if has_news { 2 } else { 0 }
+  expect text(tab, "#runs") == "{kept}" and saved_in(tab).moves(5).size == kept
+  expect tab.is_visible("This puzzle was played in another tab. Here's where it was left.")
+    == has_news
+}
+
+type Change = run | undo | restart | reopen
+
+fn make_change(tab: BrowserTab, change: Change) {
+  match change {
+    :run => send_a_run(tab)
+    :undo => tab.press("ctrl+z")
+    :restart => tab.press("r")
+    :reopen => for number in [1, 5] { tab.click(css("#puzzle-{number}")) }
+  }
+}
+
+fn is_result(change: Change, before: [Move], after: [Move]) -> Bool {
+  match change {
+    :run => after.size == before.size + 1 and after[..before.size] == before
+    :undo => before.is_empty() or after == before[..before.size - 1]
+    :restart => after.is_empty()
+    :reopen => after == before
+  }
+}
+
+test "two tabs play one game, and neither changes runs that it hasn't shown" {
+  set_time_limit(120s)
+  var rng = random.new(each(0..4))
+
+  // Each has a browser of its own, so that the test can choose which saves the other hears of. A
+  // frozen tab hears of none.
+  tabs = [open_tab("/?puzzle=5", browser: "left"), open_tab("/?puzzle=5", browser: "right")]
+  var is_behind = [false, false]
+  for _ in 0..60 {
+    own = rng.below(2)
+    (tab, change, is_heard) = (tabs[own], Change.all[rng.below(Change.all.size)], rng.below(2) == 0)
+    (before, shown) = (saved_in(tab).moves(5), text(tab, "#runs"))
+    make_change(tab, change)
+    wait_for_held_saves()
+    after = saved_in(tab).moves(5)
+    if is_behind[own] and after == before { continue }
+    expect shown == "{before.size}" and is_result(change, before, after)
+    expect text(tab, "#runs") == "{after.size}"
+    if after == before { continue }
+
+    pass_on(tab, stored_texts(tabs[1 - own]), tabs[1 - own], is_heard: is_heard)
+    is_behind[own] = false
+    is_behind[1 - own] = not is_heard
+  }
+}
 
 type Deed = hint | guide | win | undo | redo | restart | best_game | reload | visit_another
 
@@ -11,6 +140,7 @@ type Deed = hint | guide | win | undo | redo | restart | best_game | reload | vi
 data Position { is_won: Bool, is_helped: Bool }
 data Seat { is_guided: Bool = false, past: List<Position> = [], future: List<Position> = [] }
 
+// The rules for help and the best game, as README.md gives them. It shares no code with the page.
 data Model {
   now: Position = Position { is_won: false, is_helped: false },
   seats: List<Seat> = [Seat {}, Seat {}],
@@ -85,7 +215,7 @@ fn carry_out(tab: BrowserTab, deed: Deed) {
   wait(1s)
 }
 
-test "whatever two tabs do, the mark, the guide and the scores follow the rules" with test_tabs {
+test "whatever two tabs do, the mark, the guide and the scores follow the rules" {
   set_time_limit(180s)
   var rng = random.new(each(0..8)), model = Model {}
   tabs = [open_tab("/?puzzle=1"), open_tab("/?puzzle=1")]
@@ -109,8 +239,7 @@ test "whatever two tabs do, the mark, the guide and the scores follow the rules"
 }
 
 // A busy tab reads storage as it was, and its writes land on storage as it is.
-test "whatever a tab does with storage that's out of date, other puzzles keep all that they have"
-    with test_tabs {
+test "whatever a tab does with storage that's out of date, other puzzles keep all that they have" {
   set_time_limit(120s)
   (tab, busy) = (open_tab("/?puzzle=3"), open_tab("/?puzzle=1", browser: "busy"))
   follow_hints(busy)

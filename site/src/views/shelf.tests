@@ -1,17 +1,11 @@
-import test_tabs { BrowserTab, css, open_tab, wait }
+import test_tabs { css, open_tab, wait }
 import ../player {
-  attribute, click, drag, harmful_arrow, text, tip_pearl, west_pearl, winning_arrow,
+  attribute, click, drag, harmful_arrow, text, tip_pearl, west_pearl, win_in_two, winning_arrow,
 }
 import ../routes { refused }
-import ../rules/vector { Vector }
 import ../saves { SavedGame, save_game }
 
 with test_tabs
-
-fn win_in_two(tab: BrowserTab) {
-  drag(tab, Vector { x: -1.902, y: 0.0 }, Vector { x: -3.269, y: -0.757 })
-  drag(tab, tip_pearl, winning_arrow)
-}
 
 test "the best score can fall but never rises, and the shelf shows its stars" {
   set_time_limit(120s)
@@ -42,25 +36,6 @@ test "a game that's left in mid-run is there to come back to, even after a reloa
   expect text(tab, ".scores dd") == "1|1|–|–|6"
   tab.click("Undo")
   expect text(tab, ".scores dd") == "0|1|–|–|2"
-}
-
-test "two tabs keep each other's progress" {
-  (first, second) = (open_tab("/?puzzle=1"), open_tab("/?puzzle=2"))
-  drag(first, tip_pearl, winning_arrow)
-  second.click(css("#puzzle-3"))
-  expect second.count(css("#puzzle-1 .is-lit")) == 3
-  first.reload()
-  expect text(first, ".scores dd") == "1|1|1|1|0"
-}
-
-test "a worse win in a tab that was already open doesn't raise the best score" {
-  set_time_limit(120s)
-  (first, second) = (open_tab("/?puzzle=1"), open_tab("/?puzzle=1"))
-  drag(first, tip_pearl, winning_arrow)
-  second.click("Restart")
-  win_in_two(second)
-  first.reload()
-  expect text(first, ".scores dd") == "2|1|1|1|0" and text(second, ".scores dd") == "2|1|1|1|0"
 }
 
 test "a wild patch's address gives a friend the same patch" {
