@@ -124,3 +124,18 @@ test "a tab that only hears of damage doesn't keep the next one from telling of 
   tab.store(:local, "progress/1", "junk")
   expect tells_of_damage(tab) and tells_of_damage(open_tab("/?puzzle=1"))
 }
+
+test "a best game that has lost its move is told of at one reload, and not at the next" {
+  set_time_limit(120s)
+  tab = open_tab("/?puzzle=1")
+  send_by_hand(tab, first_win)
+  tab.click("Restart")
+  stored = tab.stored(:local, "progress/1") else panic("nothing was saved")
+  tab.store(:local, "progress/1", stored.replace(json.encode(first_win), "[]"), is_heard: false)
+  for is_told in [true, false] {
+    tab.reload()
+    expect tab.is_visible("Some of your saved progress couldn't be read.") == is_told
+    expect text(tab, "#runs, #best, #unaided") == "0|1|1" and not is_helped(tab)
+    expect tab.is_disabled("Best game")
+  }
+}

@@ -61,6 +61,16 @@ test "an old save keeps its scores, and has no best game until a win matches its
   }
 }
 
+test "an old win outlasts a Restart and a reload, and its text is never changed" {
+  tab = open_older(with_best_games, "/?puzzle=2")
+  tab.click("Restart")
+  tab.reload()
+  expect text(tab, "#runs, #best, #unaided") == "0|2|2"
+  tab.click("Best game")
+  expect text(tab, "#status") == "A star in 2 runs, right on par. Unaided."
+  expect tab.stored(:local, "progress") == with_best_games
+}
+
 test "an old best game comes back with its own mark" {
   tab = open_tab("/?puzzle=2")
   was_helped = each(false, true)

@@ -1,5 +1,5 @@
 // What the page tests use to read the picture and to point at it.
-import test_tabs { BrowserTab, css, wait }
+import test_tabs { BrowserTab, becomes_true, css, wait }
 import ./picture/targets { arrows, pearls }
 import ./puzzles { Number }
 import ./routes { game_after }
@@ -86,6 +86,9 @@ pub fn send_by_hand(tab: BrowserTab, moves: [Move]) {
     tab.pointer_down()
     tab.pointer_up()
     wait(3s)
+
+    // The pearls are hidden while a run plays, and a long one takes more than that.
+    expect becomes_true(10s, () => tab.count(css(".pearls")) == 1)
   }
 }
 

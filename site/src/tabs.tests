@@ -21,6 +21,15 @@ test "two tabs keep each other's progress" {
   expect text(first, ".scores dd") == "1|1|1|1|0"
 }
 
+test "Sound is on in every tab once it's switched on in one, and stays on after a reload" {
+  (first, second) = (open_tab("/?puzzle=1"), open_tab("/?puzzle=2"))
+  expect second.attribute("Sound", "aria-pressed") == "false"
+  first.click("Sound")
+  expect second.attribute("Sound", "aria-pressed") == "true"
+  first.reload()
+  expect first.attribute("Sound", "aria-pressed") == "true"
+}
+
 test "a worse win in a tab that was already open doesn't raise the best score" {
   set_time_limit(120s)
   (first, second) = (open_tab("/?puzzle=1"), open_tab("/?puzzle=1"))

@@ -1,5 +1,5 @@
 // Drives the built site in Chromium, on the real clock, with each tab in its own process. A page
-// test can't show a tab that's busy, or forced colors.
+// test can't show a tab that's busy, forced colors, refused storage or a mouse's middle button.
 import { spawn, spawnSync } from "node:child_process";
 import { mkdtempSync, readFileSync, rmSync } from "node:fs";
 import { createServer } from "node:http";
@@ -81,6 +81,7 @@ class Tab {
   }
 
   shown() { return this.until(`!window.isLeft && document.querySelector("#title small").textContent == "No. ${this.puzzle}"`); }
+  drawn() { return this.run("new Promise((done) => requestAnimationFrame(() => requestAnimationFrame(done)))"); }
   async load(puzzle = this.puzzle) { await this.visit(puzzle); await this.shown(); }
   text(selector) { return this.run(`[...document.querySelectorAll("${selector}")].map((it) => it.textContent).join("|")`); }
 
@@ -98,8 +99,8 @@ class Tab {
   }
 
   // As with a person's, a press and its release go out at once, even if the page is busy.
-  mouse(type, at) { return this.call("Input.dispatchMouseEvent", { type, ...at, button: "left", clickCount: 1 }); }
-  click(at) { return Promise.all(["mousePressed", "mouseReleased"].map((type) => this.mouse(type, at))); }
+  mouse(type, at, button) { return this.call("Input.dispatchMouseEvent", { type, ...at, button, clickCount: 1 }); }
+  click(at, button = "left") { return Promise.all(["mousePressed", "mouseReleased"].map((type) => this.mouse(type, at, button))); }
 
   tap(at) {
     return Promise.all([["touchStart", [at]], ["touchEnd", []]]
