@@ -256,7 +256,7 @@ The proofs carry the first two from there to every later position. Failing eithe
 | picture/ | Where pearls, arrows and previews go |
 | state/ | The open game, the gesture, the animation, the choice of hint and the guide |
 | state/saved, progress | The rules of a save, and the reading and writing of storage |
-| state/layout, salvage, busy | The keys in storage, what's kept of damaged text, and when saves are held |
+| state/storage_keys, salvage, busy | The keys in storage, what's kept of damaged text, and when saves are held |
 | views/ | The markup, each file with its own styles |
 
 It uses Stet's look, icons, dialog, toasts, tooltips, shortcuts and extra/undo. It leaves out

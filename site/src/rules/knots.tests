@@ -50,8 +50,8 @@ fn Band.has_on_left(self, point: Point) -> Bool {
     < [end.a, end.b, end.c, end.d, end.e].sum(steps => steps.abs())
 }
 
-// The knots, by the ticket's words. Ribbons leave room for a corner if some corner that's in the
-// patch now lies on the same side of each of them.
+// The knots, as README.md defines them. Ribbons leave room for a corner if some corner that's in
+// the patch now lies on the same side of each of them.
 fn knots_by_room(tiles: [Tile]) -> Int {
   all = bands(tiles)
   present = tiles.flat_map(tile => tile.corners)

@@ -1,5 +1,5 @@
 // De Bruijn's construction. Five families of evenly spaced lines cross each other, and each
-// crossing becomes a diamond of a Penrose tiling. The diamonds along one line are a ribbon.
+// intersection becomes a diamond of a Penrose tiling. The diamonds along one line are a ribbon.
 import ./lattice { Family, Point }
 import ./hexagon { Side }
 import ./neighbors { across }
@@ -16,14 +16,14 @@ pub data Pentagrid { offsets: [Int; 5] }
 pub const magnification = 2.5
 
 // Where a line of one family meets a line of the family that makes this shape with it.
-data Crossing { family: Family, shape: Shape, line: Int, second_line: Int }
+data Intersection { family: Family, shape: Shape, line: Int, second_line: Int }
 
 pub fn Pentagrid.distance_to(self, family: Family, line: Int) -> F64 {
   F64(line) + F64(@offsets[family]) / 100.0
 }
 
 pub fn Pentagrid.pentagon_corner(self, family: Family) -> Vector {
-  @place_of(Crossing { family, shape: :fat, line: 0, second_line: 0 })
+  @place_of(Intersection { family, shape: :fat, line: 0, second_line: 0 })
 }
 
 // Lays the tiles whose centers are within `radius` edges of the middle. The fat ones where two
@@ -31,8 +31,9 @@ pub fn Pentagrid.pentagon_corner(self, family: Family) -> Vector {
 pub fn Pentagrid.patch(self, radius: F64) -> Patch {
   farthest_line =
     (radius / magnification).to_int_clamped(0, 100) + @offsets.sum(offset => offset.abs()) / 100 + 1
-  all = crossings(farthest_line).sorted_by(crossing => not crossing.is_on_pentagon())
-  tiles = all.map(crossing => @tile_at(crossing)).filter(tile => center(tile).length() <= radius)
+  all = intersections(farthest_line).sorted_by(intersection => not intersection.is_on_pentagon())
+  tiles =
+    all.map(intersection => @tile_at(intersection)).filter(tile => center(tile).length() <= radius)
   Patch(without_spurs(tiles))
 }
 
@@ -48,14 +49,16 @@ fn without_spurs(tiles: [Tile]) -> List<Tile> {
   kept
 }
 
-fn Crossing.is_on_pentagon(self) -> Bool { @shape == :fat and @line == 0 and @second_line == 0 }
+fn Intersection.is_on_pentagon(self) -> Bool { @shape == :fat and @line == 0 and @second_line == 0 }
 
-fn crossings(farthest_line: Int) -> List<Crossing> {
-  var found = List<Crossing>()
+fn intersections(farthest_line: Int) -> List<Intersection> {
+  var found = List<Intersection>()
   for family in 0..5 {
     for line in -farthest_line..=farthest_line {
       for second_line in -farthest_line..=farthest_line {
-        for shape in Shape.all { found.push(Crossing { family, shape, line, second_line }) }
+        for shape in Shape.all {
+          found.push(Intersection { family, shape, line, second_line })
+        }
       }
     }
   }
@@ -63,22 +66,24 @@ fn crossings(farthest_line: Int) -> List<Crossing> {
   found
 }
 
-fn Pentagrid.place_of(self, crossing: Crossing) -> Vector {
-  second = second_family(crossing.family, crossing.shape)
-  (u, v) = (axis(crossing.family), axis(second))
-  (p, q) =
-    (@distance_to(crossing.family, crossing.line), @distance_to(second, crossing.second_line))
+fn Pentagrid.place_of(self, intersection: Intersection) -> Vector {
+  second = second_family(intersection.family, intersection.shape)
+  (u, v) = (axis(intersection.family), axis(second))
+  (p, q) = (
+    @distance_to(intersection.family, intersection.line),
+    @distance_to(second, intersection.second_line),
+  )
   Vector { x: p * v.y - q * u.y, y: q * u.x - p * v.x }.times(1.0 / u.cross(v))
 }
 
-// A tile's five coordinates say which line of each family comes next after its crossing.
-fn Pentagrid.tile_at(self, crossing: Crossing) -> Tile {
-  place = @place_of(crossing)
+// A tile's five coordinates say which line of each family comes next after its intersection.
+fn Pentagrid.tile_at(self, intersection: Intersection) -> Tile {
+  place = @place_of(intersection)
   var lines = List.filled_by(5, family => @next_line(family, place))
-  lines[crossing.family] = crossing.line
-  lines[second_family(crossing.family, crossing.shape)] = crossing.second_line
+  lines[intersection.family] = intersection.line
+  lines[second_family(intersection.family, intersection.shape)] = intersection.second_line
   start = Point { a: lines[0], b: lines[1], c: lines[2], d: lines[3], e: lines[4] }
-  Tile(start, crossing.family, crossing.shape)
+  Tile(start, intersection.family, intersection.shape)
 }
 
 fn Pentagrid.next_line(self, family: Family, place: Vector) -> Int {

@@ -1,6 +1,7 @@
 // Tells whether a flip helps. It carries a hub across three lines of the grid, into a region that
 // those lines left no room for before. If a corner of the star belongs in that region, then there
-// can be no star until that flip is made.
+// can be no star until that flip is made. Such a needed flip is one that undoes a knot, and its
+// reverse ties one. rules/knots.stet counts them in its own way, and its tests compare the two.
 import ../rules/lattice { Point }
 import ../rules/neighbors { sides }
 import ../rules/star { star_corners }
@@ -17,7 +18,7 @@ pub fn Compass.new(tiles: [Tile]) -> Compass {
   }
 }
 
-// This is 1 for a flip that has to be made, -1 for one that will have to be undone, or else 0.
+// This is 1 for a flip that undoes a knot, -1 for one that ties a knot, or else 0.
 pub fn Compass.gain(self, flip: Spokes) -> Int {
   if @is_needed(flip) { 1 } else if @is_needed(reversed(flip)) { -1 } else { 0 }
 }

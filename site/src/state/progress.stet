@@ -6,7 +6,7 @@ import ../puzzles { Number }
 import ../rules/game { Game }
 import ../rules/run { Move }
 import ./busy
-import ./layout { Stored, key_of, older_key, opened_key, read_stored, unread_key }
+import ./storage_keys { Stored, key_of, key_prefix, opened_key, read_stored, unread_key }
 import ./play
 import ./saved { Attempt, Restart, Saved, Standing, Win }
 
@@ -24,7 +24,7 @@ var known = Map<Text, Text>()
 // Damaged texts that this tab has told of. Its next save copies them, so that no tab tells again.
 var told = Map<Text, Text?>()
 
-live other_tabs = storage.watch(older_key, on.outside_change: follow_others())
+live other_tabs = storage.watch(key_prefix, on.outside_change: follow_others())
 
 pub live played_wilds = @current.played_wilds()
 
@@ -131,7 +131,7 @@ fn follow_others() {
 fn read_again() {
   var latest = Map<Text, Text>()
   for key in Storage.keys(:local) {
-    if key.starts_with(older_key) and Storage.get(:local, key) is some(text) { latest[key] = text }
+    if key.starts_with(key_prefix) and Storage.get(:local, key) is some(text) { latest[key] = text }
   }
 
   if latest == @known { return }

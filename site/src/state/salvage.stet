@@ -9,7 +9,7 @@ pub data Reading<T> { found: T, is_damaged: Bool }
 data Outline { attempts: List<(Int, RawJson)> }
 Outline is Json
 
-pub fn read_saved(text: Str) -> Reading<Saved> {
+pub fn read_older_save(text: Str) -> Reading<Saved> {
   if exactly<Saved>(text) is some(found) and found.attempts.all(is_possible) {
     return Reading { found, is_damaged: false }
   }

@@ -15,7 +15,7 @@ fn played() -> Saved {
 }
 
 test "a save that's whole is read as it was written" {
-  expect read_saved(json.encode(played())) == Reading { found: played(), is_damaged: false }
+  expect read_older_save(json.encode(played())) == Reading { found: played(), is_damaged: false }
 }
 
 test "any one character that's lost or garbled costs its own best game, or at most its own puzzle" {
@@ -27,7 +27,7 @@ test "any one character that's lost or garbled costs its own best game, or at mo
   for at in 0..part.size {
     for garble in ["", "#", "[", "]", "\{", "}", ",", "\""] {
       if part[at..=at] == garble { continue }
-      reading = read_saved(whole.replace(part, "{part[..at]}{garble}{part[at + 1..]}"))
+      reading = read_older_save(whole.replace(part, "{part[..at]}{garble}{part[at + 1..]}"))
       found = reading.found
       expect reading.is_damaged and found.last_opened == saved.last_opened
       for other in 1..=3 {
@@ -52,7 +52,7 @@ test "a save that's cut off keeps each puzzle that came before the cut" {
   saved = played()
   whole = json.encode(saved)
   for size in 0..whole.size {
-    reading = read_saved(whole[..size])
+    reading = read_older_save(whole[..size])
     expect reading.is_damaged
     for number in 1..=3 {
       if whole[..size].contains(json.encode((number, saved.attempt(number)))) {
@@ -66,14 +66,15 @@ test "a save that's cut off keeps each puzzle that came before the cut" {
 
 test "a puzzle whose part is JSON, but no game, starts again as helped" {
   part = each("null", `"junk"`, `{"moves":[[1,0],[2,0]]}`, `{"fewest_runs":0}`, `{"is_helped":1}`)
-  reading = read_saved("\{\"attempts\":[[3,{part}],[2,\{\"fewest_runs\":2}]]}")
+  reading = read_older_save("\{\"attempts\":[[3,{part}],[2,\{\"fewest_runs\":2}]]}")
   expect reading.is_damaged and reading.found.attempts.keys() == [3, 2]
   expect reading.found.attempt(3) == Attempt.lost() and reading.found.fewest_runs(2) == 2
 }
 
 test "a part whose number is no puzzle's, or has been had already, is damage" {
-  reading =
-    read_saved("\{\"attempts\":[[2,\{\"fewest_runs\":2}],[{each(0, 2)},\{\"fewest_runs\":1}]]}")
+  reading = read_older_save(
+    "\{\"attempts\":[[2,\{\"fewest_runs\":2}],[{each(0, 2)},\{\"fewest_runs\":1}]]}"
+  )
   expect reading.is_damaged and reading.found.attempts.size == 1
   expect reading.found.fewest_runs(2) == 2
 }

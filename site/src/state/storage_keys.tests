@@ -11,7 +11,7 @@ fn read(texts: [(Str, Str)]) -> Saved {
 test "an older save is read whole, until a puzzle's own key has its game" {
   parts = [(1, won_by(first_win, is_helped: true)), (2, unmarked([], fewest_runs: 4))]
   older = older_text(parts.map(part => json.encode(part)), last_opened: 7)
-  expect read([(older_key, older)]) == read_saved(older).found
+  expect read([(older_key, older)]) == read_older_save(older).found
 
   own = json.encode(SavedGame { fewest_runs: 3, fewest_unaided: 3, restarts: 1 })
   saved = read([(older_key, older), (key_of(1), own), (opened_key, "1")])
@@ -22,4 +22,10 @@ test "an older save is read whole, until a puzzle's own key has its game" {
 
 test "no two puzzles share a key" (number: Number) {
   expect number_of(key_of(number)) == number and number_of(unread_key(key_of(number))) is none
+}
+
+test "every key has the prefix" (number: Number) {
+  for key in [Text(older_key), Text(opened_key), key_of(number)] {
+    expect key.starts_with(key_prefix) and unread_key(key).starts_with(key_prefix)
+  }
 }

@@ -2,10 +2,12 @@
 // another, however far behind a tab is. Older pages kept them all under one key, which is only
 // read.
 import ../puzzles { Number }
-import ./salvage { read_attempt, read_saved }
+import ./salvage { read_attempt, read_older_save }
 import ./saved { Saved }
 
-// Every other key begins with this one.
+// Every key below begins with this, so that a tab can find them all, and hear when one changes.
+pub const key_prefix = "progress"
+
 pub const older_key = "progress"
 pub const opened_key = "progress/opened"
 
@@ -19,7 +21,7 @@ fn number_of(key: Str) -> Number? { Number.of(try key.strip_prefix("progress/")?
 pub data Stored { saved: Saved, damaged_keys: List<Text> }
 
 pub fn read_stored(texts: Map<Text, Text>) -> Stored {
-  older = read_saved(texts.get(older_key) else `{}`)
+  older = read_older_save(texts.get(older_key) else `{}`)
   var attempts = copy older.found.attempts, damaged_keys = List<Text>()
   if older.is_damaged { damaged_keys.push(older_key) }
   for key, text in texts {
