@@ -6,7 +6,7 @@ import ./player { follow_hints, is_helped, send_by_hand, tells_of_damage, text }
 import ./routes { first_win, short }
 import ./rules/run { Move }
 import ./saves { Form, SavedGame, older_text, save_as, won_by }
-import ./state/saved { Win }
+import ./state/attempt { Win }
 
 with test_tabs
 

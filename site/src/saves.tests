@@ -5,8 +5,9 @@ import test_tabs { BrowserTab, open_blank_tab, open_tab }
 import ./player { send_by_hand, text }
 import ./routes { short }
 import ./rules/run { Move }
+import ./state/attempt { Win }
+import ./state/saved { Saved }
 import ./state/storage_keys { read_stored }
-import ./state/saved { Saved, Win }
 
 // One puzzle's save.
 pub data SavedGame {

@@ -7,11 +7,11 @@ import ../puzzles { Number, Puzzle, last_number }
 import ../rules/game { Game }
 import ../rules/run { Move }
 import ./aim
+import ./attempt { Standing }
 import ./busy
 import ./guide
 import ./motion
 import ./progress
-import ./saved { Standing }
 
 // A step keeps the mark, so that undoing a Restart brings it back.
 pub data Step { game: Game, is_helped: Bool }

@@ -5,10 +5,11 @@ import widgets/toasts
 import ../puzzles { Number }
 import ../rules/game { Game }
 import ../rules/run { Move }
+import ./attempt { Standing, Win }
 import ./busy
 import ./storage_keys { Stored, key_of, key_prefix, opened_key, read_stored, unread_key }
 import ./play
-import ./saved { Attempt, Restart, Saved, Standing, Win }
+import ./saved { Restart, Saved }
 
 // A change that storage doesn't have yet. `base` is the stored game that it was made to. A
 // puzzle's first such change, and each win, is untried until a write of it has failed.

@@ -1,7 +1,8 @@
 // Reads stored text, and keeps what it can of any that's damaged.
 import json { Json, RawJson }
 import ../puzzles { Number }
-import ./saved { Attempt, Saved }
+import ./attempt { Attempt }
+import ./saved { Saved }
 
 pub data Reading<T> { found: T, is_damaged: Bool }
 

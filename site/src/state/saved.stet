@@ -1,114 +1,9 @@
-// What the browser keeps between visits. A game is kept as its moves and replayed by the rules, so
-// that nothing in storage can put a broken patch on the table.
+// A player's progress on every puzzle, and the rules for changing it.
 import json { Json }
 import ../puzzles { Chosen, Number }
 import ../rules/game { Game }
 import ../rules/run { Move }
-
-// A win keeps its mark, so that bringing it back can't pass it off as unaided.
-pub data Win { moves: List<Move>, is_helped: Bool }
-
-pub type Attempt {
-  moves: List<Move> = [],
-  fewest_runs: Int? = none,
-  fewest_unaided: Int? = none,
-
-  // An older save may have a best score without this.
-  best_game: Win? = none,
-
-  // This is none in a save from before help was marked.
-  pub readonly is_helped: Bool? = none,
-  restarts: Int = 0,
-}
-  // Unaided is never below the best score.
-  claim if @fewest_unaided is some(unaided) { @fewest_runs is some(best) and best <= unaided }
-  // A best game has exactly Best runs, and is unmarked only if an unaided win was that short.
-  claim if @best_game is some(best) {
-    @fewest_runs == best.moves.size and (best.is_helped or @fewest_unaided == best.moves.size)
-  }
-
-// Nobody knows how an old game's runs were found.
-fn Attempt.counts_as_helped(self) -> Bool { @is_helped else (not @moves.is_empty()) }
-
-// Nor does anybody know whether a game was helped once damage has taken its mark.
-pub fn Attempt.lost() -> Attempt { Attempt { is_helped: true } }
-
-pub fn Attempt.helped_unless_known(self) -> Attempt {
-  Attempt { ..self, is_helped: @is_helped else true }
-}
-
-// No puzzle begins as a star.
-pub fn Attempt.has_possible_scores(self) -> Bool { (@fewest_runs else 1) >= 1 }
-
-pub fn Attempt.standing(self) -> Standing { Standing { moves: @moves, restarts: @restarts } }
-
-fn Attempt.note_win(edit self, take win: Win) {
-  runs = win.moves.size
-  if not win.is_helped { @fewest_unaided = min(runs, @fewest_unaided else runs) }
-  if runs <= (@fewest_runs else runs) {
-    @fewest_runs = runs
-    @best_game = win
-  }
-}
-
-// This game, with the better scores of the two. They share a mark unless a Restart parts them.
-pub fn Attempt.joined(self, other: Attempt) -> Attempt {
-  claim result.standing() == @standing()
-  claim result.counts_as_helped()
-    == (@counts_as_helped() or (other.counts_as_helped() and other.restarts == @restarts))
-
-  // Neither loses a score, and none is made up.
-  claim every side in [self, other] {
-    (if side.fewest_runs is some(best) { result.fewest_runs is some(now) and now <= best })
-      and (if side.fewest_unaided is some(best) {
-        result.fewest_unaided is some(now) and now <= best
-      })
-      and (if side.best_game is some(best) and result.fewest_runs == best.moves.size {
-        result.best_game is not none
-      })
-  }
-
-  claim result.fewest_runs == @fewest_runs or result.fewest_runs == other.fewest_runs
-  claim result.fewest_unaided == @fewest_unaided or result.fewest_unaided == other.fewest_unaided
-
-  fewest_runs = fewer(@fewest_runs, other.fewest_runs)
-  shares_mark = other.counts_as_helped() and other.restarts == @restarts
-  Attempt {
-    ..self,
-    fewest_runs,
-    fewest_unaided: fewer(@fewest_unaided, other.fewest_unaided),
-    best_game: @best_game_in(fewest_runs) else other.best_game_in(fewest_runs),
-    is_helped: @counts_as_helped() or shares_mark,
-  }
-}
-
-// Takes back a new Unaided that was noted on top of `base`, if `latest` shows that a hint or a
-// Restart had been missed by then.
-pub fn Attempt.unless_helped(self, base: Standing, latest: Attempt) -> Attempt {
-  claim result.standing() == @standing() and result.fewest_runs == @fewest_runs
-  claim if latest.counts_as_helped() or latest.restarts != base.restarts {
-    result.joined(latest).fewest_unaided == latest.fewest_unaided
-  } else {
-    result == self
-  }
-
-  has_missed = latest.counts_as_helped() or latest.restarts != base.restarts
-  if not has_missed or @fewest_unaided == latest.fewest_unaided { return self }
-  best_game = @best_game.map(best => Win { ..best, is_helped: true })
-  Attempt { ..copy self, fewest_unaided: none, best_game }
-}
-
-fn Attempt.best_game_in(self, runs: Int?) -> Win? {
-  if @fewest_runs == runs { @best_game } else { none }
-}
-
-fn fewer(first: Int?, second: Int?) -> Int? {
-  runs = first else return second
-  min(runs, second else runs)
-}
-
-// How far a puzzle has got. A Restart may leave the moves as they were, so it's counted too.
-pub data Standing { moves: List<Move> = [], restarts: Int = 0 }
+import ./attempt { Attempt, Standing, Win }
 
 pub type Restart = refused | made(was_helped: Bool)
 
@@ -158,9 +53,13 @@ pub type Saved {
     every puzzle: Number { @best_game(puzzle) == old @best_game(puzzle) }
   }
 
-pub Win is Json
-pub Attempt is Json { is_saved = true }
 pub Saved is Json { is_saved = true }
+
+spec fn differs_only_in(number: Number, after: Saved, before: Saved) -> Bool {
+  every other: Int {
+    other == number or after.attempts.get(other) == before.attempts.get(other)
+  }
+}
 
 pub fn Saved.new() -> Saved { Saved {} }
 
@@ -168,7 +67,7 @@ pub fn Saved.of(last_opened: Number, take attempts: Map<Int, Attempt>) -> Saved 
   Saved { last_opened, attempts }
 }
 
-pub fn Saved.attempt(self, number: Number) -> Attempt { @attempts.get(number) else Attempt {} }
+pub fn Saved.attempt(self, number: Number) -> Attempt { @attempts.get(number) else Attempt() }
 pub fn Saved.moves(self, number: Number) -> List<Move> { @attempts.get(number)?.moves else [] }
 pub fn Saved.fewest_runs(self, number: Number) -> Int? { @attempts.get(number)?.fewest_runs }
 pub fn Saved.fewest_unaided(self, number: Number) -> Int? { @attempts.get(number)?.fewest_unaided }
@@ -192,13 +91,13 @@ pub fn Saved.played_wilds(self) -> List<Number> {
   claim every i in 1..result.size { result[i - 1] < result[i] }
 
   var played = List<Number>()
-  for key, attempt in @attempts {
+  for key, kept in @attempts {
     invariant every found in played { not _rest.has(found) }
     invariant every i in 0..played.size {
       every j in 0..i { played[j] != played[i] }
     }
 
-    if attempt.moves.is_empty() and attempt.fewest_runs is none { continue }
+    if kept.moves.is_empty() and kept.fewest_runs is none { continue }
     if Number.of(key) is some(number) and number > Chosen.all.size { played.push(number) }
   }
 
@@ -242,19 +141,13 @@ pub fn Saved.note(edit self, number: Number, seen: Standing, game: Game, is_help
   claim @restarts(number) == old @restarts(number)
 
   // Saving one puzzle leaves the others alone.
-  claim every other: Int {
-    other == number or @attempts.get(other) == old @attempts.get(other)
-  }
+  claim differs_only_in(number, self, old self)
 
   @last_opened = number
   is_current = seen == @standing(number)
-  edit latest = @attempts.get_or_insert(number, Attempt {})
+  edit latest = @attempts.get_or_insert(number, Attempt())
   had_help = is_helped or latest.counts_as_helped()
-  if is_current {
-    latest.is_helped = had_help
-    latest.moves = game.moves
-  }
-
+  if is_current { latest.note_game(game.moves, had_help) }
   if game.is_won() {
     latest.note_win(Win {
       moves: game.moves,
@@ -274,12 +167,10 @@ pub fn Saved.note_help(edit self, number: Number, seen: Standing) -> Bool {
   claim @standing(number) == old @standing(number)
   claim @fewest_runs(number) == old @fewest_runs(number)
   claim @fewest_unaided(number) == old @fewest_unaided(number)
-  claim every other: Int {
-    other == number or @attempts.get(other) == old @attempts.get(other)
-  }
+  claim differs_only_in(number, self, old self)
 
   if seen != @standing(number) { return false }
-  @attempts.get_or_insert(number, Attempt {}).is_helped = true
+  @attempts.get_or_insert(number, Attempt()).mark()
   true
 }
 
@@ -298,17 +189,12 @@ pub fn Saved.restart(edit self, number: Number, seen: Standing) -> Restart {
   // It changes no score, and no other puzzle.
   claim @fewest_runs(number) == old @fewest_runs(number)
   claim @fewest_unaided(number) == old @fewest_unaided(number)
-  claim every other: Int {
-    other == number or @attempts.get(other) == old @attempts.get(other)
-  }
+  claim differs_only_in(number, self, old self)
 
   if seen != @standing(number) { return :refused }
   @last_opened = number
   was_helped = @is_helped(number)
-  edit latest = @attempts.get_or_insert(number, Attempt {})
-  latest.moves = []
-  latest.is_helped = false
-  latest.restarts += 1
+  @attempts.get_or_insert(number, Attempt()).restart()
   :made(was_helped)
 }
 
@@ -335,15 +221,11 @@ pub fn Saved.recall_best(edit self, number: Number, seen: Standing, start: Game)
   // It changes no score, and no other puzzle.
   claim @fewest_runs(number) == old @fewest_runs(number)
   claim @fewest_unaided(number) == old @fewest_unaided(number)
-  claim every other: Int {
-    other == number or @attempts.get(other) == old @attempts.get(other)
-  }
+  claim differs_only_in(number, self, old self)
 
   best = @best_game(number) else return :refused
   if not start.is_won_by_all(best.moves) { return :refused }
   :made(was_helped) = @restart(number, seen) else return :refused
-  edit latest = @attempts.get_or_insert(number, Attempt {})
-  latest.moves = best.moves
-  latest.is_helped = best.is_helped
+  @attempts.get_or_insert(number, Attempt()).note_game(best.moves, best.is_helped)
   :made(was_helped)
 }
