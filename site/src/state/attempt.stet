@@ -2,6 +2,7 @@
 // that nothing in storage can put a broken patch on the table.
 import json { Json }
 import ../rules/run { Move }
+import ./helped
 
 // A win keeps its mark, so that bringing it back can't pass it off as unaided.
 pub data Win { moves: List<Move>, is_helped: Bool }
@@ -17,7 +18,7 @@ pub type Attempt {
   // An older save may have a best score without this.
   pub readonly best_game: Win? = none,
 
-  // This is none in a save from before help was marked.
+  // This is none in a save from before help was marked, so ask `helped.as_saved`.
   pub readonly is_helped: Bool? = none,
   pub readonly restarts: Int = 0,
 }
@@ -33,14 +34,9 @@ pub Attempt is Json { is_saved = true }
 
 pub fn Attempt.new() -> Attempt { Attempt {} }
 
-// Nobody knows how an old game's runs were found.
-pub fn Attempt.counts_as_helped(self) -> Bool { @is_helped else (not @moves.is_empty()) }
-
-// Nor does anybody know whether a game was helped once damage has taken its mark.
-pub fn Attempt.lost() -> Attempt { Attempt { is_helped: true } }
-
-pub fn Attempt.helped_unless_known(self) -> Attempt {
-  Attempt { ..self, is_helped: @is_helped else true }
+// This is for what could be read of a damaged save, even if that was nothing.
+pub fn Attempt.salvaged(self) -> Attempt {
+  Attempt { ..self, is_helped: helped.after_damage(self) }
 }
 
 // No puzzle begins as a star.
@@ -72,8 +68,8 @@ pub fn Attempt.note_win(edit self, take win: Win) {
 // This game, with the better scores of the two. They share a mark unless a Restart parts them.
 pub fn Attempt.joined(self, other: Attempt) -> Attempt {
   claim result.standing() == @standing()
-  claim result.counts_as_helped()
-    == (@counts_as_helped() or (other.counts_as_helped() and other.restarts == @restarts))
+  claim helped.as_saved(result)
+    == (helped.as_saved(self) or (helped.as_saved(other) and other.restarts == @restarts))
 
   // Neither loses a score, and none is made up.
   claim every side in [self, other] {
@@ -90,28 +86,26 @@ pub fn Attempt.joined(self, other: Attempt) -> Attempt {
   claim result.fewest_unaided == @fewest_unaided or result.fewest_unaided == other.fewest_unaided
 
   fewest_runs = fewer(@fewest_runs, other.fewest_runs)
-  shares_mark = other.counts_as_helped() and other.restarts == @restarts
   Attempt {
     ..self,
     fewest_runs,
     fewest_unaided: fewer(@fewest_unaided, other.fewest_unaided),
     best_game: @best_game_in(fewest_runs) else other.best_game_in(fewest_runs),
-    is_helped: @counts_as_helped() or shares_mark,
+    is_helped: helped.when_joined(self, other),
   }
 }
 
 // Takes back a new Unaided that was noted on top of `base`, if `latest` shows that a hint or a
 // Restart had been missed by then.
-pub fn Attempt.unless_helped(self, base: Standing, latest: Attempt) -> Attempt {
+pub fn Attempt.without_false_unaided(self, base: Standing, latest: Attempt) -> Attempt {
   claim result.standing() == @standing() and result.fewest_runs == @fewest_runs
-  claim if latest.counts_as_helped() or latest.restarts != base.restarts {
+  claim if helped.as_saved(latest) or latest.restarts != base.restarts {
     result.joined(latest).fewest_unaided == latest.fewest_unaided
   } else {
     result == self
   }
 
-  has_missed = latest.counts_as_helped() or latest.restarts != base.restarts
-  if not has_missed or @fewest_unaided == latest.fewest_unaided { return self }
+  if not helped.when_won(base, latest) or @fewest_unaided == latest.fewest_unaided { return self }
   best_game = @best_game.map(best => Win { ..best, is_helped: true })
   Attempt { ..copy self, fewest_unaided: none, best_game }
 }

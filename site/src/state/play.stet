@@ -10,6 +10,7 @@ import ./aim
 import ./attempt { Standing }
 import ./busy
 import ./guide
+import ./helped
 import ./motion
 import ./progress
 
@@ -23,13 +24,12 @@ pub var history = undo.History<Step>.new()
 // The open puzzle's saved game, as this tab last read or wrote it.
 var seen = Standing {}
 
-// Whether this tab has marked the game, or found it damaged, whatever storage says.
-var has_marked = false
+var evidence = helped.Evidence {}
 
 pub live tiles = @game.patch.tiles
 pub live runs = @game.moves.size
 pub live is_won = @game.is_won()
-pub live is_helped = @has_marked or progress.is_helped(@puzzle.number)
+pub live is_helped = helped.on_board(@evidence, progress.is_helped(@puzzle.number))
 pub live can_start_over = @runs > 0 or @is_helped
 
 pub live can_recall_best =
@@ -76,6 +76,7 @@ fn load(number: Number) {
 fn resume() {
   @history.clear()
   replay_saved()
+  check_for_damage()
 }
 
 // Puts the saved game on the board at once, and adds a step for each of its runs.
@@ -88,11 +89,11 @@ fn replay_saved() {
   for move in latest.moves {
     if not record(move) { break }
   }
+}
 
-  // Only damage leaves runs that the rules refuse, or an unaided win that's better than Unaided.
-  is_scored = progress.fewest_unaided(@puzzle.number) is some(fewest) and fewest <= @runs
-  if @game.moves != latest.moves or (@is_won and not @is_helped and not is_scored) {
-    @has_marked = true
+fn check_for_damage() {
+  if helped.replay_shows_damage(progress.attempt(@puzzle.number), @game, @evidence) {
+    @evidence.has_found_damage = true
     progress.tell_of_damage()
   }
 }
@@ -136,7 +137,7 @@ fn return_to(step: Step) {
 pub fn start_over() {
   if not @can_start_over { return }
   :made(was_helped) = progress.save_restart(@puzzle.number, @seen) else return give_way()
-  @history.record(Step { game: @game, is_helped: was_helped or @has_marked })
+  @history.record(step_left(was_helped))
   @game = Game(@puzzle.patch())
   @seen = progress.standing(@puzzle.number)
   forget_help()
@@ -152,15 +153,20 @@ pub fn recall_best() {
     return
   }
 
-  left = Step { game: @game, is_helped: was_helped or @has_marked }
+  left = step_left(was_helped)
   if @runs > 0 or left.is_helped { @history.record(left) }
   replay_saved()
+}
+
+// The game that a Restart leaves. Its saved mark has just been cleared, so that's passed in.
+fn step_left(was_saved_as_helped: Bool) -> Step {
+  Step { game: @game, is_helped: helped.on_board(@evidence, was_saved_as_helped) }
 }
 
 // Marks the game as helped. No help may be shown unless this returns true.
 pub fn mark_helped() -> Bool {
   if progress.save_help(@puzzle.number, @seen) {
-    @has_marked = true
+    @evidence.has_shown_help = true
     return true
   }
 
@@ -170,7 +176,7 @@ pub fn mark_helped() -> Bool {
 
 // A different game is on the board now.
 fn forget_help() {
-  @has_marked = false
+  @evidence = helped.Evidence {}
   guide.switch_off()
 }
 

@@ -5,7 +5,7 @@ import widgets/toasts
 import ../puzzles { Number }
 import ../rules/game { Game }
 import ../rules/run { Move }
-import ./attempt { Standing, Win }
+import ./attempt { Attempt, Standing, Win }
 import ./busy
 import ./storage_keys { Stored, key_of, key_prefix, opened_key, read_stored, unread_key }
 import ./play
@@ -29,6 +29,7 @@ live other_tabs = storage.watch(key_prefix, on.outside_change: follow_others())
 
 pub live played_wilds = @current.played_wilds()
 
+pub fn attempt(number: Number) -> Attempt { @current.attempt(number) }
 pub fn moves(number: Number) -> List<Move> { @current.moves(number) }
 pub fn standing(number: Number) -> Standing { @current.standing(number) }
 pub fn is_helped(number: Number) -> Bool { @current.is_helped(number) }
@@ -150,7 +151,7 @@ fn read_again() {
     theirs = stored.attempt(number)
     var ours = @current.attempt(number)
     is_held = busy.is_catching_up and pending.is_untried
-    if is_held { ours = ours.unless_helped(pending.base, theirs) }
+    if is_held { ours = ours.without_false_unaided(pending.base, theirs) }
     is_overtaken = theirs.standing() != pending.base
     attempts[number] = if is_overtaken { theirs.joined(ours) } else { ours.joined(theirs) }
     pending.base = theirs.standing()

@@ -25,7 +25,7 @@ pub fn read_older_save(text: Str) -> Reading<Saved> {
   }
 
   // If nothing at all could be read, the player starts afresh.
-  if outline is none and attempts.all((_, attempt) => attempt == Attempt.lost()) {
+  if outline is none and attempts.all((_, attempt) => attempt == Attempt().salvaged()) {
     attempts.clear()
   }
 
@@ -47,11 +47,11 @@ pub fn read_attempt(text: Str) -> Reading<Attempt> {
   for repaired in [some(Text(text)), without_best_game(text)] {
     if json.try_decode<Attempt>(repaired else continue) is some(kept)
         and kept.has_possible_scores() {
-      return Reading { found: kept.helped_unless_known(), is_damaged: true }
+      return Reading { found: kept.salvaged(), is_damaged: true }
     }
   }
 
-  Reading { found: Attempt.lost(), is_damaged: true }
+  Reading { found: Attempt().salvaged(), is_damaged: true }
 }
 
 // A name that isn't known may be what's left of one that was.

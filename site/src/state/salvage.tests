@@ -68,7 +68,8 @@ test "a puzzle whose part is JSON, but no game, starts again as helped" {
   part = each("null", `"junk"`, `{"moves":[[1,0],[2,0]]}`, `{"fewest_runs":0}`, `{"is_helped":1}`)
   reading = read_older_save("\{\"attempts\":[[3,{part}],[2,\{\"fewest_runs\":2}]]}")
   expect reading.is_damaged and reading.found.attempts.keys() == [3, 2]
-  expect reading.found.attempt(3) == Attempt.lost() and reading.found.fewest_runs(2) == 2
+  expect reading.found.attempt(3) == Attempt().salvaged() and reading.found.is_helped(3)
+  expect reading.found.fewest_runs(2) == 2
 }
 
 test "a part whose number is no puzzle's, or has been had already, is damage" {

@@ -4,6 +4,7 @@ import ../puzzles { Chosen, Number }
 import ../rules/game { Game }
 import ../rules/run { Move }
 import ./attempt { Attempt, Standing, Win }
+import ./helped
 
 pub type Restart = refused | made(was_helped: Bool)
 
@@ -77,7 +78,7 @@ pub fn Saved.restarts(self, number: Number) -> Int { @attempts.get(number)?.rest
 pub fn Saved.standing(self, number: Number) -> Standing { @attempt(number).standing() }
 
 pub fn Saved.is_helped(self, number: Number) -> Bool {
-  @attempts.get(number)?.counts_as_helped() else false
+  @attempts.get(number) is some(kept) and helped.as_saved(kept)
 }
 
 pub fn Saved.played_wilds(self) -> List<Number> {
@@ -146,12 +147,14 @@ pub fn Saved.note(edit self, number: Number, seen: Standing, game: Game, is_help
   @last_opened = number
   is_current = seen == @standing(number)
   edit latest = @attempts.get_or_insert(number, Attempt())
-  had_help = is_helped or latest.counts_as_helped()
-  if is_current { latest.note_game(game.moves, had_help) }
+  if is_current {
+    latest.note_game(game.moves, is_helped or helped.as_saved(latest))
+  }
+
   if game.is_won() {
     latest.note_win(Win {
       moves: game.moves,
-      is_helped: had_help or seen.restarts != latest.restarts,
+      is_helped: is_helped or helped.when_won(seen, latest),
     })
   }
 

@@ -1,13 +1,13 @@
 // The mark on a game that has been helped, and the score for doing without.
 import test_tabs { css, open_tab }
-import ./player {
+import ../player {
   click, follow_hints, is_helped, listed, point, send_a_run, send_by_hand, show_hint, text,
   tip_pearl, wait_for_held_saves, wait_for_hint, winning_arrow,
 }
-import ./puzzles { Puzzle, search_width }
-import ./routes { first_win, long, short }
-import ./saves { Form, SavedGame, save_as, save_game, unheard, unmarked }
-import ./solver/search { find_route }
+import ../puzzles { Puzzle, search_width }
+import ../routes { first_win, long, short }
+import ../saves { Form, SavedGame, save_as, save_game, unheard, unmarked }
+import ../solver/search { find_route }
 
 with test_tabs
 
