@@ -95,17 +95,11 @@ pub fn Attempt.joined(self, other: Attempt) -> Attempt {
   }
 }
 
-// Takes back a new Unaided that was noted on top of `base`, if `latest` shows that a hint or a
-// Restart had been missed by then.
-pub fn Attempt.without_false_unaided(self, base: Standing, latest: Attempt) -> Attempt {
+// The same game and Best, as if every win had been helped.
+pub fn Attempt.without_unaided(self) -> Attempt {
   claim result.standing() == @standing() and result.fewest_runs == @fewest_runs
-  claim if helped.as_saved(latest) or latest.restarts != base.restarts {
-    result.joined(latest).fewest_unaided == latest.fewest_unaided
-  } else {
-    result == self
-  }
+  claim result.fewest_unaided is none
 
-  if not helped.when_won(base, latest) or @fewest_unaided == latest.fewest_unaided { return self }
   best_game = @best_game.map(best => Win { ..best, is_helped: true })
   Attempt { ..copy self, fewest_unaided: none, best_game }
 }

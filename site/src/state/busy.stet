@@ -39,5 +39,5 @@ task finish_before_closing {
 
 fn finish() {
   @is_catching_up = false
-  progress.write_again()
+  progress.end_hold()
 }

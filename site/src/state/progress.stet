@@ -7,17 +7,14 @@ import ../rules/game { Game }
 import ../rules/run { Move }
 import ./attempt { Attempt, Standing, Win }
 import ./busy
-import ./storage_keys { Stored, key_of, key_prefix, opened_key, read_stored, unread_key }
 import ./play
 import ./saved { Restart, Saved }
-
-// A change that storage doesn't have yet. `base` is the stored game that it was made to. A
-// puzzle's first such change, and each win, is untried until a write of it has failed.
-data Unsaved { base: Standing, is_untried: Bool = true }
+import ./storage_keys { Stored, key_of, key_prefix, opened_key, read_stored, unread_key }
+import ./unsaved { Unsaved, merge }
 
 // What's stored, with this tab's unsaved changes.
 var current = Saved()
-var unsaved = Map<Number, Unsaved>()
+var pending = Map<Number, Unsaved>()
 
 // The stored texts, as this tab last read or wrote them.
 var known = Map<Text, Text>()
@@ -69,9 +66,9 @@ fn change<R: Owned>(number: Number, make: pure fn(edit Saved) -> R, is_win: Bool
   read_again()
   before = copy @current.attempt(number)
   answer = make(edit @current)
-  if @current.attempt(number) != before or is_win {
-    edit pending = @unsaved.get_or_insert(number, Unsaved { base: before.standing() })
-    if is_win { pending.is_untried = true }
+  if is_win or (@current.attempt(number) != before and not @pending.has(number)) {
+    base = @pending.get(number)?.base else before.standing()
+    @pending[number] = Unsaved { base, is_held: busy.is_catching_up }
   }
 
   write_unsaved()
@@ -84,16 +81,16 @@ fn write_unsaved() {
   _ = write(opened_key, "{@current.last_opened}")
   if busy.is_catching_up { return }
 
-  for number, pending in copy @unsaved {
+  for number, entry in copy @pending {
     if write(key_of(number), json.encode(@current.attempt(number))) {
-      _ = @unsaved.swap_remove(number)
-    } else if pending.is_untried {
-      @unsaved[number] = Unsaved { ..pending, is_untried: false }
+      _ = @pending.swap_remove(number)
+    } else if entry.needs_warning {
+      @pending[number] = Unsaved { ..entry, needs_warning: false }
       warn()
     }
   }
 
-  if @unsaved.is_empty() { warn.stop() }
+  if @pending.is_empty() { warn.stop() }
 }
 
 fn write(key: Str, text: Str) -> Bool {
@@ -113,7 +110,12 @@ action warn() {
   }
 }
 
-pub fn write_again() {
+pub fn end_hold() {
+  for _, edit entry in @pending { entry.is_held = false }
+  write_again()
+}
+
+fn write_again() {
   follow_others()
   write_unsaved()
 }
@@ -125,7 +127,7 @@ pub fn tell_of_damage() {
 fn follow_others() {
   busy.note_news()
   read_again()
-  play.catch_up(had_unsaved: @unsaved.has(play.puzzle.number))
+  play.catch_up(had_unsaved: @pending.has(play.puzzle.number))
 }
 
 // Takes in what other tabs have saved. Where one has played a puzzle that's unsaved here, its game
@@ -145,17 +147,6 @@ fn read_again() {
   if not untold.is_empty() { tell_of_damage() }
   for key in untold { @told[key] = latest.get(key) }
   @known = latest
-
-  var attempts = copy stored.attempts
-  for number, edit pending in @unsaved {
-    theirs = stored.attempt(number)
-    var ours = @current.attempt(number)
-    is_held = busy.is_catching_up and pending.is_untried
-    if is_held { ours = ours.without_false_unaided(pending.base, theirs) }
-    is_overtaken = theirs.standing() != pending.base
-    attempts[number] = if is_overtaken { theirs.joined(ours) } else { ours.joined(theirs) }
-    pending.base = theirs.standing()
-  }
-
-  @current = Saved.of(stored.last_opened, attempts)
+  @current = merge(stored, @current, @pending)
+  for number, edit entry in @pending { entry.base = stored.standing(number) }
 }
