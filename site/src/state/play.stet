@@ -9,6 +9,7 @@ import ../rules/run { Move }
 import ./aim
 import ./attempt { Standing }
 import ./busy
+import ./damage
 import ./guide
 import ./helped
 import ./motion
@@ -94,7 +95,7 @@ fn replay_saved() {
 fn check_for_damage() {
   if helped.replay_shows_damage(progress.attempt(@puzzle.number), @game, @evidence) {
     @evidence.has_found_damage = true
-    progress.tell_of_damage()
+    damage.tell()
   }
 }
 

@@ -1,5 +1,4 @@
-// The player's progress, in the browser's storage.
-import json
+// The player's progress as this tab has it. Each change is made to what's stored, and then written.
 import storage
 import widgets/toasts
 import ../puzzles { Number }
@@ -7,20 +6,18 @@ import ../rules/game { Game }
 import ../rules/run { Move }
 import ./attempt { Attempt, Standing, Win }
 import ./busy
+import ./damage
+import ./local_storage
 import ./play
 import ./saved { Restart, Saved }
-import ./storage_keys { Stored, key_of, key_prefix, opened_key, read_stored, unread_key }
+import ./storage_keys { key_prefix }
 import ./unsaved { Unsaved, merge }
 
 // What's stored, with this tab's unsaved changes.
 var current = Saved()
+
+// The puzzles that have such changes.
 var pending = Map<Number, Unsaved>()
-
-// The stored texts, as this tab last read or wrote them.
-var known = Map<Text, Text>()
-
-// Damaged texts that this tab has told of. Its next save copies them, so that no tab tells again.
-var told = Map<Text, Text?>()
 
 live other_tabs = storage.watch(key_prefix, on.outside_change: follow_others())
 
@@ -42,7 +39,7 @@ pub fn read_last_opened() -> Number {
 pub fn save_opened(number: Number) {
   read_again()
   @current.note_opened(number)
-  write_unsaved()
+  write_changes()
 }
 
 // Each of these is refused, and keeps the saved game, unless that's the one in `seen`.
@@ -71,18 +68,27 @@ fn change<R: Owned>(number: Number, make: pure fn(edit Saved) -> R, is_win: Bool
     @pending[number] = Unsaved { base, is_held: busy.is_catching_up }
   }
 
-  write_unsaved()
+  write_changes()
   answer
 }
 
-fn write_unsaved() {
-  for key, text in @told { _ = Storage.set(:local, unread_key(key), text) }
-  @told.clear()
-  _ = write(opened_key, "{@current.last_opened}")
-  if busy.is_catching_up { return }
+// Takes in what other tabs have saved.
+fn read_again() {
+  stored = local_storage.read_if_changed() else return
+  @current = merge(stored, @current, @pending)
+  for number, edit entry in @pending { entry.base = stored.standing(number) }
+}
 
+// Only the puzzles wait for a hold to end, since nothing else can erase another tab's play.
+fn write_changes() {
+  damage.write_copies()
+  _ = local_storage.write_opened(@current.last_opened)
+  if not busy.is_catching_up { write_pending() }
+}
+
+fn write_pending() {
   for number, entry in copy @pending {
-    if write(key_of(number), json.encode(@current.attempt(number))) {
+    if local_storage.write_attempt(number, @current.attempt(number)) {
       _ = @pending.swap_remove(number)
     } else if entry.needs_warning {
       @pending[number] = Unsaved { ..entry, needs_warning: false }
@@ -91,13 +97,6 @@ fn write_unsaved() {
   }
 
   if @pending.is_empty() { warn.stop() }
-}
-
-fn write(key: Str, text: Str) -> Bool {
-  if not Storage.set(:local, key, text) { return false }
-  @known[key] = text
-  _ = Storage.set(:local, unread_key(key), none)
-  true
 }
 
 // A new warning takes the last one's place.
@@ -117,36 +116,11 @@ pub fn end_hold() {
 
 fn write_again() {
   follow_others()
-  write_unsaved()
-}
-
-pub fn tell_of_damage() {
-  toasts.show("Some of your saved progress couldn't be read.", kind: :warning, duration: 0s)
+  write_changes()
 }
 
 fn follow_others() {
   busy.note_news()
   read_again()
   play.catch_up(had_unsaved: @pending.has(play.puzzle.number))
-}
-
-// Takes in what other tabs have saved. Where one has played a puzzle that's unsaved here, its game
-// stands.
-fn read_again() {
-  var latest = Map<Text, Text>()
-  for key in Storage.keys(:local) {
-    if key.starts_with(key_prefix) and Storage.get(:local, key) is some(text) { latest[key] = text }
-  }
-
-  if latest == @known { return }
-  Stored { saved: stored, damaged_keys } = read_stored(latest)
-
-  untold = damaged_keys.filter(
-    key => latest.get(key) != @known.get(key) and latest.get(key) != latest.get(unread_key(key))
-  )
-  if not untold.is_empty() { tell_of_damage() }
-  for key in untold { @told[key] = latest.get(key) }
-  @known = latest
-  @current = merge(stored, @current, @pending)
-  for number, edit entry in @pending { entry.base = stored.standing(number) }
 }

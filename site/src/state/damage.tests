@@ -2,11 +2,11 @@
 import json
 import random
 import test_tabs { BrowserTab, css, open_blank_tab, open_tab }
-import ./player { follow_hints, is_helped, send_by_hand, tells_of_damage, text }
-import ./routes { first_win, short }
-import ./rules/run { Move }
-import ./saves { Form, SavedGame, older_text, save_as, won_by }
-import ./state/attempt { Win }
+import ../player { follow_hints, is_helped, send_by_hand, tells_of_damage, text }
+import ../routes { first_win, short }
+import ../rules/run { Move }
+import ../saves { Form, SavedGame, older_text, save_as, won_by }
+import ./attempt { Win }
 
 with test_tabs
 
