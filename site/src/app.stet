@@ -29,11 +29,11 @@ view Page() {
   // A button's click follows one of these events.
   <main
     class="dark"
-    on.pointerup={busy.note_since(event.time_stamp)}
-    on.keyup.space={busy.note_since(event.time_stamp)}
+    on.pointerup={busy.hold_if_busy_since(event.time_stamp)}
+    on.keyup.space={busy.hold_if_busy_since(event.time_stamp)}
     on.keydown={
       // With nothing focused, a key arrives here as a copy that has lost its time.
-      if event.target_is_self { busy.catch_up() } else { busy.note_since(event.time_stamp) }
+      if event.target_is_self { busy.hold() } else { busy.hold_if_busy_since(event.time_stamp) }
       commands.press(event)
     }
   >

@@ -43,11 +43,11 @@ pub action ask(pressed_at: F64) {
   if play.is_won or play.puzzle.number != asked_on { return }
   (game, start) = (copy play.game, busy.now())
   found = choose_hint(edit @kept_plan, play.puzzle, game)
-  busy.note_since(start)
+  busy.hold_if_busy_since(start)
   move = found else return admit_defeat()
 
   // The mark is saved before the hint is shown. The game may change while that waits.
-  await until not busy.is_catching_up
+  await until not busy.is_holding
   if play.game == game and play.puzzle.number == asked_on and play.mark_helped() { show(move) }
 }
 

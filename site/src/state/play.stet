@@ -65,7 +65,7 @@ pub fn open(number: Number) {
 fn load(number: Number) {
   start = busy.now()
   @puzzle = Puzzle(number)
-  busy.note_since(start)
+  busy.hold_if_busy_since(start)
   forget_help()
 
   // This save also reads what other tabs have played, so it comes first.
@@ -100,7 +100,7 @@ fn check_for_damage() {
 }
 
 // Each puzzle has one game, so a tab follows what the others play.
-pub fn catch_up(had_unsaved: Bool) {
+pub fn follow_saved_game(had_unsaved: Bool) {
   if progress.standing(@puzzle.number) == @seen { return }
   if had_unsaved { give_way() } else { resume() }
 }

@@ -65,7 +65,7 @@ fn change<R: Owned>(number: Number, make: pure fn(edit Saved) -> R, is_win: Bool
   answer = make(edit @current)
   if is_win or (@current.attempt(number) != before and not @pending.has(number)) {
     base = @pending.get(number)?.base else before.standing()
-    @pending[number] = Unsaved { base, is_held: busy.is_catching_up }
+    @pending[number] = Unsaved { base, is_held: busy.is_holding }
   }
 
   write_changes()
@@ -83,7 +83,7 @@ fn read_again() {
 fn write_changes() {
   damage.write_copies()
   _ = local_storage.write_opened(@current.last_opened)
-  if not busy.is_catching_up { write_pending() }
+  if not busy.is_holding { write_pending() }
 }
 
 fn write_pending() {
@@ -120,7 +120,7 @@ fn write_again() {
 }
 
 fn follow_others() {
-  busy.note_news()
+  busy.extend_hold()
   read_again()
-  play.catch_up(had_unsaved: @pending.has(play.puzzle.number))
+  play.follow_saved_game(had_unsaved: @pending.has(play.puzzle.number))
 }

@@ -20,7 +20,7 @@ pub view Board() {
     aria-label="Mosaic. Use the arrow keys and Enter to choose a pearl, and then an arrow."
     tabindex="0"
     on.keydown={
-      busy.note_since(event.time_stamp)
+      busy.hold_if_busy_since(event.time_stamp)
       keyboard.press(event)
     }
     on.pointerdown={
@@ -30,7 +30,7 @@ pub view Board() {
     }
     on.pointermove={aim.pointer_move(event.id, place_of(event))}
     on.pointerup={
-      busy.note_since(event.time_stamp)
+      busy.hold_if_busy_since(event.time_stamp)
       aim.pointer_up(event.id)
     }
     on.pointercancel={aim.pointer_lost()}
