@@ -1,11 +1,11 @@
 import widgets/toasts
 import widgets/tooltips
-import ./state/busy
 import ./state/commands
 import ./state/guide
 import ./state/hints
 import ./views/help { Help }
 import ./state/play
+import ./state/presses
 import ./state/progress
 import ./state/saved
 import ./views/board { Board }
@@ -26,16 +26,11 @@ claim before hints.show(_) { play.mark_helped returned true }
 claim before guide.switch_on() { play.mark_helped returned true }
 
 view Page() {
-  // A button's click follows one of these events.
   <main
     class="dark"
-    on.pointerup={busy.hold_if_busy_since(event.time_stamp)}
-    on.keyup.space={busy.hold_if_busy_since(event.time_stamp)}
-    on.keydown={
-      // With nothing focused, a key arrives here as a copy that has lost its time.
-      if event.target_is_self { busy.hold() } else { busy.hold_if_busy_since(event.time_stamp) }
-      commands.press(event)
-    }
+    on.pointerup={presses.page_release(event.time_stamp)}
+    on.keyup.space={presses.page_release(event.time_stamp)}
+    on.keydown={presses.page_key_down(event)}
   >
     <header>
       <h1>"Ripples " <span>"in Rhombus Tiles"</span></h1>

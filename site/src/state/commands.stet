@@ -24,14 +24,15 @@ pub var shows_help = false
 pub fn open_help() { @shows_help = true }
 pub fn close_help() { @shows_help = false }
 
-pub fn press(event: KeyEvent) {
+// `may_send` is false for a key that's held down, or that came before a hint was drawn.
+pub fn press(event: KeyEvent, may_send: Bool) {
   order = @listener.press(event, all) else return
   match order {
     :undo => play.undo_run()
     :redo => play.redo_run()
     :start_over => play.start_over()
     :best_game => play.recall_best()
-    :hint => if not event.repeat { hints.ask(event.time_stamp) }
+    :hint => if may_send { hints.ask() }
     :guide => guide.toggle()
     :ribbons => settings.toggle_ribbons()
     :help => open_help()

@@ -6,6 +6,7 @@ import ./aim
 import ./busy
 import ./plan { Plan, choose_hint }
 import ./play
+import ./presses
 
 // A hint holds only in the game that it was chosen for.
 data Hint { game: Game, move: Move }
@@ -13,24 +14,15 @@ data Hint { game: Game, move: Move }
 var kept_plan: Plan? = none
 var hint: Hint? = none
 
-// When the hint had reached the screen, on the clock of an event's time stamp.
-var drawn_at: F64? = none
-
 // A hint from before a Restart mustn't give itself away in a game that isn't helped.
 pub live is_shown =
   play.is_helped and @hint is some(hint) and aim.aimed?.move == hint.move and hint.game == play.game
 
-// Whether a press that began then came too soon for the player to have seen the hint.
-pub fn was_unseen(pressed_at: F64) -> Bool {
-  @is_shown and not (@drawn_at is some(drawn) and drawn <= pressed_at)
-}
-
 // The first call aims the next run, and the second sends it.
-pub action ask(pressed_at: F64) {
+pub action ask() {
   skip if running
 
   // This goes by what the button said when it was pressed, and not by what a search finds later.
-  if was_unseen(pressed_at) { return }
   if @is_shown {
     return play.send(@hint?.move else panic("a hint that's shown has a move"))
   }
@@ -54,16 +46,7 @@ pub action ask(pressed_at: F64) {
 fn show(move: Move) {
   @hint = Hint { game: play.game, move }
   aim.pin(move)
-  note_drawing()
-}
-
-// A frame is painted after its callbacks have run, so this waits for the one that follows.
-action note_drawing() {
-  restart if running
-
-  @drawn_at = none
-  for _ in 0..2 { _ = await Window.next_frame() }
-  @drawn_at = busy.now()
+  presses.wait_for_hint_to_be_drawn()
 }
 
 fn admit_defeat() {

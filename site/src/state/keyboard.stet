@@ -2,20 +2,20 @@
 import ../picture/targets { Pearl, pearl_beyond }
 import ../rules/vector { Vector }
 import ./aim
-import ./hints
 import ./play
 
 // A run takes its pearl away, so the next walk starts from the nearest one to here.
 var last_place = Vector {}
 
-pub fn press(event: KeyEvent) {
+// `may_send` is false for a key that's held down, or that came before a hint was drawn.
+pub fn press(event: KeyEvent, may_send: Bool) {
   if event.alt or event.ctrl or event.meta { return }
   match event.key {
     "ArrowLeft" => steer(Vector { x: -1.0 }, -1)
     "ArrowUp" => steer(Vector { y: -1.0 }, -1)
     "ArrowRight" => steer(Vector { x: 1.0 }, 1)
     "ArrowDown" => steer(Vector { y: 1.0 }, 1)
-    "Enter" | " " => if not event.repeat and not hints.was_unseen(event.time_stamp) { confirm() }
+    "Enter" | " " => if may_send { confirm() }
     "Escape" => if aim.chosen is some(pearl) { visit(pearl) }
     else => return
   }

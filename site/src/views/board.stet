@@ -1,11 +1,9 @@
 // The picture that the game is played on.
 import ../rules/vector { Vector }
 import ../state/aim
-import ../state/busy
-import ../state/hints
-import ../state/keyboard
 import ../state/motion
 import ../state/play
+import ../state/presses
 import ./effects { Radiance, Splashes }
 import ./handles { Arrows, Narration, Pearls }
 import ./mosaic { Frame, Mosaic }
@@ -19,20 +17,10 @@ pub view Board() {
     role="application"
     aria-label="Mosaic. Use the arrow keys and Enter to choose a pearl, and then an arrow."
     tabindex="0"
-    on.keydown={
-      busy.hold_if_busy_since(event.time_stamp)
-      keyboard.press(event)
-    }
-    on.pointerdown={
-      if event.button == 0 and not hints.was_unseen(event.time_stamp) {
-        aim.pointer_down(event.id, place_of(event))
-      }
-    }
+    on.keydown={presses.board_key_down(event)}
+    on.pointerdown={presses.board_pointer_down(event, place_of(event))}
     on.pointermove={aim.pointer_move(event.id, place_of(event))}
-    on.pointerup={
-      busy.hold_if_busy_since(event.time_stamp)
-      aim.pointer_up(event.id)
-    }
+    on.pointerup={presses.board_pointer_up(event)}
     on.pointercancel={aim.pointer_lost()}
     on.pointerleave={aim.pointer_lost()}
   >

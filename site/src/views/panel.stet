@@ -7,6 +7,7 @@ import ../state/guide
 import ../state/hints
 import ../state/motion
 import ../state/play
+import ../state/presses
 import ../state/progress
 
 pub view Scores() {
@@ -113,15 +114,12 @@ pub view Controls() {
 }
 
 view HintButton() {
-  // A click comes when a press ends, but what counts is what the button said when it began.
-  var began_at: F64? = none
-
   <button
     disabled={play.is_won}
     aria-busy={hints.ask.running}
-    on.pointerdown={@began_at = event.time_stamp}
-    on.keydown={if not event.repeat { @began_at = event.time_stamp }}
-    on.click={hints.ask(@began_at.take() else event.time_stamp)}
+    on.pointerdown={presses.hint_button_pointer_down(event)}
+    on.keydown={presses.hint_button_key_down(event)}
+    on.click={presses.hint_button_click(event.time_stamp)}
   >
     if hints.is_shown {
       <Icon name={icons.play}/>"Play it"
