@@ -1,4 +1,4 @@
-// Runs that several tests play. `Move(3, 0)` pushes tile 3 through its side 0.
+// Runs that several tests play. A move is its tile and then its index, as it's saved.
 import ./puzzles { Number, Puzzle }
 import ./rules/game { Game }
 import ./rules/run { Move }

@@ -7,6 +7,7 @@ import ./tile { Index, Tile }
 pub data Side { tile: Size, index: Index }
 Side is Json
 
+// This lets the tests write a route briefly, with each move as `Move(3, 0)`.
 pub fn Side.new(tile: Size, index: Index) -> Side { Side { tile, index } }
 
 pub fn Side.next(self) -> Side { Side { tile: @tile, index: (@index + 1) % 4 } }
