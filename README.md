@@ -1,265 +1,247 @@
 # Ripples in Rhombus Tiles
 
-A puzzle on a patch of Penrose tiling. Wherever three diamonds form a hexagon, they can flip inside
-its outline. One move sends a run of those flips along a ribbon of tiles until it jams. Bring the
-five gold diamonds together into a star, in as few runs as you can.
+This web page is a puzzle for people who like geometric mosaics. It's played on a patch of Penrose
+tiling, where any three diamonds that form a hexagon can flip inside its outline. Each move sends a
+run of those flips along a ribbon of tiles until it jams. Your aim is to bring the five gold
+diamonds together into a star, in as few runs as you can.
 
-    stet run --watch    # serves the page, and prints its address
-    stet test           # needs Node 22.15 or later, and Chromium
-    stet test --scripts # also runs test/, which uses real tabs on the real clock
+## Start it
+The page is written in Stet, so you need `stet`, and Node 22.15 or later. Run this in the project's
+folder, and open the address that it prints, which is usually http://127.0.0.1:8080.
+
+    stet run --watch
+
+## Win your first puzzle
+1. On your first visit the page opens No. 1, First Light, where one gold diamond has strayed from
+   the star. A white pearl marks each hexagon, and one pearl has a ring round it.
+2. Press the ringed pearl. Six arrows appear, and each one's number says how many flips it sends.
+3. Point at an arrow to see what it will do, and then press it. Here, any of the six wins.
+4. The page says "A star in 1 run, right on par. Unaided." Press Next puzzle to go on.
+
+Later puzzles take more runs. If you're stuck, Hint shows a run to send, and Guide counts the
+knots, which are the tangles that stand between you and the star. Either one marks the game as
+helped. The browser keeps your game on each puzzle, with two scores: Best is your shortest win, and
+Unaided is your shortest without help. Best game brings that shortest win back to the board.
+
+## What's proved and what's tested
+These commands check the page. The tests also need Chromium.
+
     stet prove
+    stet test --scripts
 
-It's written in Stet, whose pages are experimental. It has only been tried in Chromium. On a phone,
-very large text may be cut off.
+### Proved
+A proof holds for every input, as long as the code finishes without a panic. The proofs are about
+the game's rules. That the page gives those rules the right puzzle, game and move, and draws their
+answers, is only tested.
 
-## How to play
-- A white pearl marks each hexagon. Press one and pick an arrow, or drag from it. An aimed arrow
-  shows what will flip, where the run will stop and where the gold will land.
-- A thread follows the ribbons between the gold diamonds, with a bead on each tile that keeps them
-  apart. When the last bead has gone, they're a star. It counts either way up. A star moves the
-  focus to Next puzzle.
-- With the mosaic focused, the arrow keys, Enter and Escape do the same. `?` lists the other keys.
-- Undo and hints cost no runs. Par is the length of the route that the page's own search finds, and
-  can sometimes be beaten. It earns three stars, and half as many runs again, rounded up, earns two.
-  With forced colors, an earned star is solid and the rest are hollow.
-- Whenever one run makes a star, either way up, the hint is such a run. From farther off, hints aim
-  for the upright star. Following them from the start never takes more than par, even with a reload
-  or another puzzle on the way. Off par's route, they may take the long way, or find none.
-- Hint, or `h`, shows a run, and Play it sends it. A press that began before the hint reached the
-  screen doesn't send it, on the button or on the board, and nor does a key that's held down. A hint
-  is dropped if the game changes while it's being found.
-- Restart can be undone too. Redo, and the chance to undo a Restart, end at a reload, on opening a
-  different puzzle, or when another tab changes its runs or restarts it. Pressing the open puzzle's
-  own button changes nothing.
-- After twelve chosen puzzles come wild ones, which grow from their numbers, so the address can be
-  shared. Two numbers may give the same patch, as 19 and 49 do. The browser keeps your runs and your
-  scores on each.
-- The shelf lists each wild patch that has a saved run or a best score, lowest number first. On a
-  wide screen the shelf scrolls to show them, and on a narrow one the list does.
-- The address names the puzzle on the board. Opening a different one is a step in the browser's
-  history, which Back and Forward follow, and nothing else adds a step. Moving between puzzles
-  never changes their saved runs or best scores.
-- A puzzle has one game, however many tabs show it. A tab that has missed another's runs takes them
-  up at its next change, in place of that change, and says so. The same goes for a missed Restart,
-  and asking for a hint or the guide counts as a change.
+- **The tiling stays whole.** Every tile is an exact diamond. No flip or run adds, removes, turns or
+  reshapes one, opens a crack, shifts the border or breaks a ribbon.
+- **A run goes where it should.** It follows its ribbon, skips no tile, and ends only at the border
+  or at a tile that's in no hexagon. Any move from a hexagon of an unwon game is made whole, and
+  counts as one. The preview and the animation have that run's flips, in order.
+- **Only the star wins,** and it always does. It's made just when the thread between the five gold
+  diamonds has no beads. Which tiles the thread passes through is only tested.
+- **A flip changes the knots by one at most,** and removes one just when its hexagon is a knot. This
+  assumes that no two ribbons of a new patch cross twice, which is only tested.
+- **A hint wins whenever one run can.**
+- **The list of wild patches** has just those that were played, in order. An entry's figures are
+  only tested.
 
-### Knots and the guide
-- Three ribbons that all cross each other do so at three tiles, near or far apart. Those tiles are a
-  knot if the ribbons, as they lie, leave no room for some corner of the dotted, upright star.
-- Guide, or `g`, switches the guide on or off. In a won game it can only be switched off.
-- While it's on, the page shows Knots, which counts along as a run plays, and an aimed run says how
-  many it leaves. A pearl is lit just when its hexagon is a knot, and the others still work. If none
-  is lit, the advice says that another run must open one up. While any is, it says what a lit pearl
-  does in place of the advice about white pearls or beads, though puzzle 1's opening advice stays.
-- A won game shows 0 knots, whichever way up its star stands. So the run that makes an upside-down
-  star ends with a drop to 0, which is the one exception to rule 6.
-- The guide stays on through runs, Undo and Redo, even the Redo of a Restart. It goes off at a
-  Restart in any tab, at a reload, and on opening a different puzzle.
+The other proofs say how a save changes the progress that its tab has read. Reading and writing
+storage are only tested, and so is what counts as helped in an old or damaged save.
 
-### Helped games, and Unaided
-- A game is marked as helped from the moment that a hint or the guide is shown in it. The mark is
-  saved at once and shared by all tabs. It changes no run or score, ends no tab's Redo, and doesn't
-  put a wild patch on the list.
-- Only a Restart clears the mark, and it works in a helped game with no runs. Undo and Redo never
-  clear it, and undoing a Restart brings it back.
-- Best and the stars go by any win. Unaided is the fewest runs of a win that wasn't helped, and a
-  chosen puzzle's button has a badge once there is one. Restarting and replaying what you've learned
-  counts as unaided.
-- A save from before there were marks keeps its runs and Best, and has no Unaided. If its game has
-  runs, it counts as helped.
+- **Scores only improve,** and only by a win. A win counts toward Unaided just when its game isn't
+  marked as helped and its tab has missed no Restart.
+- **Help is marked.** The page asks for the mark, and gets a yes, before it shows any help, and only
+  Restart or Best game clears it. That a yes means a mark, that clearing it takes the help away, and
+  that Undo brings it back are only tested.
+- **The best game is kept.** It has exactly Best runs, and only a win that's as short replaces it.
+  Bringing it back keeps its mark and changes no score. That the board follows it is only tested.
+- **A save touches one puzzle,** and opening one changes none. Only playing saves runs, and they
+  replace the saved ones just when the tab has missed no run or Restart. That a tab keeps track of
+  what it has seen is only tested.
+- **An unsaved change merges fairly.** Another tab's game stands just when that tab has played the
+  puzzle. The better scores are kept, and so is either mark unless a Restart parts them, but a win
+  whose save was held back adds no Unaided if it missed a hint or a Restart. Keeping track of which
+  changes are unsaved or held is only tested.
 
-### The best game
-- Each puzzle keeps its best game, which is the latest win in Best's number of runs. That includes
-  one reached by Undo or Redo, or in a tab that then has to catch up. A longer win leaves it alone,
-  and a helped tie replaces an unaided one.
-- Best game, or `m`, restarts the puzzle and sends those runs at once, with no animation. That's
-  then the saved game, and other tabs follow it. It does nothing if no best game is kept, or if its
-  runs are the ones on the board.
-- Undo takes those runs back one by one, and you can play on from any of them. If there was anything
-  to restart, one more Undo returns the game that you left. As always, Undo goes back 1,000 steps at
-  most.
-- It's a Restart like any other: the guide goes off, the mark of the game that you left is cleared,
-  and a tab that has missed another's runs takes those up instead.
-- A best game that was won with help comes back marked as helped, because of rule 7. So Best game
-  never earns Unaided by itself, and nor does a new ending to a helped game. Undo doesn't clear that
-  mark, even on returning to the game that you left. A win in a tab that had missed a Restart is
-  kept as helped too, since nobody knows.
-- An older save has no best game until a win matches or beats its Best. Its finished game doesn't
-  become one by being loaded.
+### Checked as the page runs
+- A new patch has no two tiles at the same place on a ribbon, and has its five gold diamonds and an
+  unbroken thread. Failing that is a panic, and the proofs carry it to every later position.
+- The search isn't proved, so each route that it finds is replayed on the real tiles.
+- A best game is replayed each time that it's asked for, to see that it makes a star.
 
-### Saving
-- Each puzzle is saved under its own key, so playing or opening one can't erase another.
-- A browser tells a tab of other tabs' saves only while it's idle. So a tab that has been busy holds
-  its own until it has had a quiet twentieth of a second, or is closed. So does one that gets a key
-  with nothing focused, since it can't tell how long that waited.
-- A browser has no lock on its storage. If two tabs save the same puzzle in the same instant, about
-  a twentieth of a second, only the later save may be kept, with no warning.
-- A browser that's killed may lose its latest saves.
-- Older pages saved every puzzle under one key, `progress`. That's still read, and never changed. A
-  tab that's still running such a page adds its wins to the scores here, but once a puzzle has been
-  saved here the two tabs no longer share its game, so reload any that were left open.
-- A change that the browser can't save, as when its storage is full, stays in its tab. It's saved
-  with that tab's next change once there's room, or by Try again, and otherwise ends at a reload.
-- The page warns at a puzzle's first such change, and at every win that it can't save, even if the
-  last warning was dismissed. The warning goes when everything has been saved.
-- If another tab plays a puzzle whose change is held or unsaved, its game stands, and the page says
-  so. The better scores of the two are kept.
-- A damaged best game costs only itself. Other damage costs its own puzzle at most, and if nothing
-  can be read the player starts afresh. The page says so when it finds the damage, and not again
-  at later loads. Damaged runs are told of whenever their puzzle is opened, until it's played on.
-- A game counts as helped, until a Restart, if damage has taken its mark, has left runs that the
-  rules refuse, or has made it a win that beats Unaided.
-- Damage that leaves a save which could have been played, such as a different digit in a score,
-  can't be told from the real thing.
+### Only tested
+- **The tiles.** A new patch, whose tiles are chosen by floats, is a Penrose tiling, and no tiles
+  overlap on the screen after a run. The definition of a hexagon, which the code and the proofs
+  share, finds each inner corner where just three tiles meet.
+- **Beads and knots.** Both match slow, plain models, and an unwon game has knots, in all 62 tilings
+  of a decagon and through random games. The knots are the flips that the search needs.
+- **The puzzles.** The chosen ones, and a sample of wild ones, keep their tiles and can be done in
+  par, and on a sample the hints make par. Nothing proves that every number finds a wild patch.
+- **Two tabs.** They follow each other's runs, marks and scores through random sessions, and in real
+  tabs a busy one erases nothing.
+- **Storage.** The tests open each form of save, refuse storage, and fill and empty it at random.
+  They also lose or garble each character of a sample save, and cut it off at each place.
+- **The page.** The tests read back the drawing, previews, scores, stars, forced colors and the list
+  of wild patches. They try gestures, keys, Undo, Back and Forward, the guide, and each kind of
+  press on a hint that hasn't been drawn.
 
-## The rules that it keeps
-1. A tile's corners are exact: five whole numbers each. Flipping never opens a crack.
+Stet's pages are experimental, and this one has only been tried in Chromium. No test listens to the
+chimes, or uses a real screen reader. On a phone, very large text may be cut off.
+
+## The rules
+
+### What must always hold
+1. A tile's corners are exact, with five whole numbers each. Flipping never opens a crack.
 2. The patch's border and its count of fat and thin diamonds never change.
 3. A run stops where the next three tiles don't form a hexagon.
 4. The next three tiles are the ribbon's next diamond and any two tiles that close a hexagon with
    it. If there are two such hexagons, the nearer flips, which ferries the run's front tile onward.
 5. Every number keeps its tiles and its par, since saved games and links rely on them.
 6. A flip changes the knots by one at most, flipping a lit hexagon removes one, and an unwon game
-   always has some.
+   always has some. The one exception is that a won game shows 0 knots, so the run that makes an
+   upside-down star ends with a drop to 0.
 7. No win counts as unaided if that game was helped, whatever came between.
 8. Unaided is never lost, never rises, and is never below Best.
 9. A puzzle's best game always makes a star in exactly Best runs.
 10. A best game is never lost, except to a win that's as short or shorter.
-11. Playing or opening one puzzle never erases another's runs, mark, scores or best game.
+11. Playing or opening one puzzle never erases another's runs, mark, scores or best game. Moving
+    between puzzles changes no saved runs or best scores at all.
 12. A win is saved, or the player is told that it wasn't.
-13. A hint sends no run until the player could see it.
+13. A hint sends no run until the player could see it. A press that began before it reached the
+    screen doesn't send it, on the button or on the board, and nor does a key that's held down.
 14. Damage never earns Unaided.
 
-Saving, above, gives the limits of rules 8, 10, 12 and 14.
+Saving and Damage, below, give the limits of rules 8, 10, 12 and 14.
 
-## What's proved
-The proofs are about the game's rules, and assume that the code finishes without a panic. That the
-page hands those rules the right puzzle, game and move, and draws their answers, is only tested.
+### Playing
+- You can drag from a pearl in place of pressing an arrow. An aimed arrow shows what will flip,
+  where the run will stop and where the gold will land.
+- With the mosaic focused, the arrow keys, Enter and Escape do the same. `?` lists the other keys.
+- A thread follows the ribbons between the gold diamonds, with a bead on each tile that keeps them
+  apart. When the last bead has gone, they're a star, which counts either way up. The focus then
+  moves to Next puzzle.
+- Par is the length of the route that the page's own search finds, and can sometimes be beaten. It
+  earns three stars, and half as many runs again, rounded up, earns two. With forced colors, an
+  earned star is solid and the rest are hollow.
+- Undo and hints cost no runs. Undo goes back 1,000 steps at most, and can undo a Restart.
+- Redo, and the chance to undo a Restart, end at a reload, on opening a different puzzle, or when
+  another tab changes that puzzle's runs or restarts it.
 
-**Tiles and flips** (rules/tile, patch)
-- Every tile is an exact diamond of its own shape.
-- No flip or move adds, removes, turns or reshapes a tile.
-- No flip or move opens a crack or shifts the border. For every edge, the number of tiles on its
-  left less the number on its right stays as it was.
-- No flip or move breaks a ribbon, or puts two tiles on the same side of one edge.
-- A flip moves each of its three tiles by one edge, and no other tile.
+### Choosing a puzzle
+- After twelve chosen puzzles come wild ones, which grow from their numbers, so an address can be
+  shared. Two numbers may give the same patch, as 19 and 49 do. A wild patch is offered only if it
+  has an unbroken thread and the search has solved it.
+- The shelf lists each wild patch that has a saved run or a best score, lowest number first. On a
+  wide screen the shelf scrolls to show them, and on a narrow one the list does.
+- The address names the puzzle on the board. Opening a different one is a step in the browser's
+  history, which Back and Forward follow, and nothing else adds a step. Pressing the open puzzle's
+  own button changes nothing.
 
-**Runs** (rules/run, game and picture/ripple)
-- A run keeps to the move's own ribbon, skips no tile, never turns back, and ends.
-- Of two hexagons, the nearer flips first.
-- A run stops only at the border, or against a tile that's in no hexagon.
-- The patch after a run is what the flips that it lists make of the patch before.
-- A move is accepted just when it starts in a hexagon and the game isn't won. Its whole run is then
-  made, and counts as one. Otherwise nothing changes.
-- The stages of a preview or an animation are such a run's flips, in order.
+### Hints
+- Hint, or `h`, shows a run, and Play it sends it. A hint is dropped if the game changes while it's
+  being found.
+- Whenever one run makes a star, either way up, the hint is such a run. From farther off, hints aim
+  for the upright star.
+- Following hints from the start never takes more than par, even with a reload or another puzzle on
+  the way. Off par's route, they may take the long way, or find none and say so.
 
-**The star** (rules/star, thread, game and picture/ripple)
-- Every position of a game, and every stage of a run from it, has five fat gold diamonds, one of
-  each direction. The thread from each of them to the next is always found.
-- The game is won just when their tips meet, which is just when the last bead has gone.
-- Each tile on the thread that isn't gold has one bead, even where the thread crosses itself. Which
-  tiles the thread lists is only tested, beyond whether there are any.
+### Knots and the guide
+- Three ribbons that all cross each other do so at three tiles, near or far apart. Those tiles are a
+  knot if the ribbons, as they lie, leave no room for some corner of the dotted, upright star.
+- Guide, or `g`, switches the guide on or off. In a won game it can only be switched off.
+- While it's on, the page shows Knots, which counts along as a run plays, and an aimed run says how
+  many it leaves. A pearl is lit just when its hexagon is a knot, and the others still work.
+- If no pearl is lit, the advice says that another run must open one up. While any is, it says what
+  a lit pearl does in place of the advice about white pearls or beads, though puzzle 1's opening
+  advice stays.
+- The guide stays on through runs, Undo and Redo, even the Redo of a Restart. It goes off at a
+  Restart in any tab, at a reload, and on opening a different puzzle.
 
-**Knots** (rules/knots and unknotting)
-- The count of knots looks once at each place where three ribbons all cross each other.
-- A flip changes the count by one at most, and removes one just when its hexagon is a knot. This
-  assumes that no two ribbons of a new patch cross twice, which is only tested.
+### Helped games, and Unaided
+- A game is marked as helped from the moment that a hint or the guide is shown in it. The mark is
+  saved like any other change, so it may be held or wait for room, and then all tabs share it. It
+  changes no run or score, ends no tab's Redo, and doesn't put a wild patch on the list.
+- Only a Restart clears the mark, and it works in a helped game with no runs. Undo and Redo never
+  clear it, and undoing a Restart brings it back.
+- Best and the stars go by any win. Unaided is the fewest runs of a win that wasn't helped, and a
+  chosen puzzle's button has a badge once there is one. Restarting and replaying what you've learned
+  counts as unaided.
+- A win in a tab that had missed a Restart counts as helped, since nobody knows whether it was.
 
-**Hints** (state/plan)
-- If any one run would win the game, the run that's chosen as the hint wins it, whatever was hinted
-  before.
+### The best game
+- Each puzzle keeps its best game, which is the latest win in Best's number of runs. That includes
+  one reached by Undo or Redo, or in a tab that then has to catch up. A helped tie replaces an
+  unaided one.
+- Best game, or `m`, is a Restart like any other, and then sends those runs at once, with no
+  animation. That's then the saved game, and other tabs follow it. It does nothing if no best game
+  is kept, or if its runs are the ones on the board.
+- Undo takes those runs back one by one, and you can play on from any of them. If there was anything
+  to restart, one more Undo returns the game that you left.
+- A best game that was won with help comes back marked, because of rule 7. So Best game never earns
+  Unaided by itself, and nor does a new ending to a helped game. That mark stays even when Undo
+  returns the game that you left.
 
-**Saving** (state/saved and app)
+### Saving
+- Each puzzle's runs and scores are saved under its own key, as soon as they change, unless the tab
+  is holding its saves or the browser refuses them.
+- A puzzle has one game, however many tabs show it. A tab that has missed another's runs or Restart
+  takes them up at its next change, in place of that change, and says so. Asking for a hint or the
+  guide counts as a change.
+- A browser tells a tab of other tabs' saves only while it's idle. So a tab that has been busy holds
+  its own until it has had a quiet twentieth of a second, or is closed. So does one that gets a key
+  with nothing focused, since it can't tell how long that waited.
+- A change that the browser can't save, as when its storage is full, stays in its tab. It's saved
+  with that tab's next change once there's room, or by Try again, and otherwise ends at a reload.
+- The page warns at a puzzle's first such change, and at every win that it can't save, even if the
+  last warning was dismissed. The warning goes when everything has been saved.
+- If another tab plays a puzzle whose change is held or unsaved, its game stands, and the page says
+  so. The better scores of the two are kept.
+- A browser has no lock on its storage. If two tabs save the same puzzle in the same instant, about
+  a twentieth of a second, only the later save may be kept, with no warning.
+- A browser that's killed may lose its latest saves.
 
-These say how a save changes the progress that its tab has read. Reading that from storage, and
-writing the result back, are only tested.
-- A save never raises or loses Best. It changes only for a first or a shorter win, and is then that
-  win's count of runs.
-- The same goes for Unaided, which is never below Best. A win counts toward it just when the game
-  isn't marked as helped and the tab has missed no Restart.
-- Marking a game as helped changes no run or score, and only Restart or Best game clears the mark.
-  That undoing either brings it back, and that they take the hint and the guide away, are only
-  tested.
-- The page asks for the mark, and gets a yes, before it shows a hint or the guide. That a yes means
-  the game has been marked is only tested.
-- A tab's runs replace the saved ones just when it has missed no run or Restart of that puzzle. That
-  a tab keeps track of what it has seen is only tested.
-- A save leaves every other puzzle's runs, mark, scores and best game alone. Noting which puzzle is
-  open changes none of those for any puzzle.
-- Only a run, Undo, Redo, Restart or Best game saves a game's runs.
-- A best game has exactly Best runs, and no save loses it or makes it longer. Each win that matches
-  or beats Best replaces it, and is kept as helped unless it counts toward Unaided. That its runs
-  make a star isn't proved, but is checked each time it's brought back.
-- Pressing Best game restarts the puzzle, and saves the best game's runs and mark as its game. That
-  changes no score or best game, so the press never earns Unaided. That the board and Undo then
-  follow those runs is only tested.
-- Joining two copies of a puzzle, such as a tab's unsaved one and the stored one, keeps the better
-  Best and the better Unaided, and makes up neither. A mark on either is kept, unless a Restart
-  parts them. Which copy's game stands is only tested.
-- A held win adds no Unaided if the stored game turns out to have been helped or restarted. That
-  the page asks this of each held win is only tested.
-- The list of wild patches has just those with a saved run or a best score, once each and lowest
-  first. The figures that an entry shows are only tested.
+### Older saves
+- Older pages saved every puzzle under one key, `progress`. That's still read, and never changed.
+- A tab that's still running such a page adds its wins to the scores here. Once a puzzle has been
+  saved here the two tabs no longer share its game, so reload any that were left open.
+- A save from before there were marks keeps its runs and Best, and has no Unaided. If its game has
+  runs, it counts as helped.
+- A save from before there were best games has none until a win matches or beats its Best. Its
+  finished game doesn't become one by being loaded.
 
-## What's checked as it runs
-The proofs carry the first two from there to every later position. Failing either is a panic.
-- No two tiles of a new patch are at the same place on a ribbon.
-- A new game's patch has its five gold diamonds and an unbroken thread.
-- A route that the search finds is replayed on the real tiles. A hint says so if there's none.
-- A wild patch is offered only if it has that thread and such a route, whose length is its par.
-- A best game is replayed each time it's asked for. If it makes no star, as when storage has been
-  damaged, the page says so and changes nothing.
-
-## What's only tested
-- That the definition of a hexagon, which the code and the claims share, finds the inner corners
-  where just three tiles meet, and that each of those gets a pearl.
-- That a new patch is a Penrose tiling with no gap or overlap. Floats choose its tiles, though no
-  flip uses one.
-- That tiles don't overlap on the screen after a run.
-- That the beads are the tiles that lie between the gold diamonds, in all 62 tilings of a decagon
-  and through random games.
-- That the knots are those that leave no room for a corner of the star, that they're the flips that
-  the search needs, and that an unwon game always has some. That's tried in all 62 tilings of a
-  decagon, apart from the search, and through random flips on a sample of puzzles.
-- That the guide is never on in an unmarked game, and that the mark, the guide, the scores and Best
-  game follow their rules through random sessions in two tabs.
-- That the moves which a win saves make the same star when they're replayed.
-- That each chosen puzzle, and a sample of wild ones, passes the checks above and can be done in
-  par. The search isn't proved, and nor is it proved that every number finds a wild patch.
-- That the chosen puzzles, and four wild ones, keep the tiles that saved games and links rely on.
-- That the arrow keys lead from every pearl to every other, and that each arrow shows its own run's
-  length and direction, through random games.
-- That a hint sends no run until it has been drawn, by any kind of press, and that two tabs follow
-  each other's runs.
-- That a busy tab erases nothing, on its own puzzle or another, in real tabs.
-- That each change is saved, or each win is warned of, through random sessions in which storage
-  fills and empties.
-- What damage costs, for each character of a sample save that's lost or garbled, and each place
-  where it's cut off. Also that the page says so.
-- That the stars are painted as earned, with Chromium's emulation of forced colors.
-- That the hints make par from the start, whatever happens between them, on a sample of puzzles.
-- That the address, the board and the browser's history agree, through random walks between puzzles,
-  and that pressing the open puzzle's button changes nothing.
-- That the list of wild patches stays current, moves nothing else, and can be used to its end by
-  pointer and by keyboard.
-- The page itself: the drawing, previews, scores and stars, gestures, keys, undo, hints, the guide
-  and the browser's storage. No test listens to the chimes, or uses a real screen reader.
+### Damage
+- A damaged best game costs only itself. Other damage costs its own puzzle at most, and if nothing
+  can be read the player starts afresh.
+- The page says so when it finds the damage, and not again at later loads. Damaged runs are told of
+  whenever their puzzle is opened, until it's played on. If a best game makes no star when it's
+  asked for, the page says so and changes nothing.
+- A game counts as helped, until a Restart, if damage has taken its mark, has left runs that the
+  rules refuse, or has made it a win that beats Unaided.
+- Damage that leaves a save which could have been played, such as a different digit in a score,
+  can't be told from the real thing.
 
 ## The code
 | In site/src/ | What it has |
 |-|-|
 | rules/ | Exact tiles, flips, runs, the five families of lines, the star, its thread and the knots. It has no vars or views |
-| rules/seams, posts, trades, links | The words that the claims use for cracks and ribbons, and the proofs about them |
-| rules/unknotting | The proof of what a flip does to the knots |
+| rules/seams, posts, trades, links, unknotting | The proofs about cracks, ribbons and knots, and the words that they use |
 | solver/ | The search behind par and the hints |
 | puzzles.stet | The chosen puzzles and the wild ones |
 | picture/ | Where pearls, arrows and previews go |
 | state/ | The open game, the gesture, the animation, the choice of hint and the guide |
-| state/saved, progress | The rules of a save, and the reading and writing of storage |
-| state/storage_keys, salvage, busy | The keys in storage, what's kept of damaged text, and when saves are held |
+| state/attempt, saved, unsaved | The rules for one puzzle's save, for all of them, and for merging with another tab's |
+| state/helped | When a game counts as helped |
+| state/progress, local_storage, storage_keys | A tab's progress, reading and writing it, and the keys that it's under |
+| state/salvage, damage | What's kept of damaged text, and telling the player |
+| state/presses, busy | The timing of presses, and when saves are held |
 | views/ | The markup, each file with its own styles |
+| player.tests, routes.tests, saves.tests | What the tests share: steps on the page, runs to play, and saves to write |
 
-It uses Stet's look, icons, dialog, toasts, tooltips, shortcuts and extra/undo. It leaves out
+The scripts in test/ drive real tabs on the real clock, for what a page test can't show.
+
+The page uses Stet's look, icons, dialog, toasts, tooltips, shortcuts and extra/undo. It leaves out
 extra/zoomable, because that takes drags and the arrow keys for panning, and here they aim a run.
 The board allows the browser's own pinch zoom instead. It also leaves out extra/data_table. The
 wild patches are a list of buttons in one fixed order, with nothing to sort, filter or select, and

@@ -1,5 +1,5 @@
-// Saves by older pages, which kept every puzzle under the one key `progress`. Other files write one
-// only by `save_older`, or as one of the two Forms.
+// Saves by older pages, which kept every puzzle under the one key `progress`. Other page tests
+// write one only by `save_older`, or as one of the two Forms.
 import test_tabs { BrowserTab, css, open_blank_tab, open_tab }
 import ./player { is_helped, listed, number_shown, send_a_run, send_by_hand, tells_of_damage, text }
 import ./routes { first_win, long, refused, short, two_runs }

@@ -7,8 +7,8 @@ import ./player {
   win_in_two, winning_arrow,
 }
 import ./routes { refused, two_runs }
-import ./saves { pass_on, save_moves, saved_in, stored_texts }
 import ./rules/run { Move }
+import ./saves { pass_on, save_moves, saved_in, stored_texts }
 
 with test_tabs
 
