@@ -44,8 +44,8 @@ answers, is only tested.
 - **A flip changes the knots by one at most,** and removes one just when its hexagon is a knot. This
   assumes that no two ribbons of a new patch cross twice, which is only tested.
 - **A hint wins whenever one run can.**
-- **The list of wild patches** has just those that were played, in order. An entry's figures are
-  only tested.
+- **The list of wild patches** has just those with a saved run or a best score, in order. An entry's
+  figures are only tested.
 
 The other proofs say how a save changes the progress that its tab has read. Reading and writing
 storage are only tested, and so is what counts as helped in an old or damaged save.
